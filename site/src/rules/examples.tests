@@ -1,0 +1,74 @@
+// Small runs for the rules' tests. They're on Comet, where a copy takes 60 ms.
+import ./plant { Edition, Press }
+import ./records { Minute, Notice, Reading, Run, SlowCause, StopCause, WasteCause }
+
+pub fn standing(minutes: Size) -> List<Reading> { List.filled(minutes, Reading {}) }
+
+pub fn flat_out(minutes: Size) -> List<Reading> {
+  List.filled(minutes, Reading { speed: 1000, good: 1000 })
+}
+
+pub fn notice(cause: StopCause, from: Minute, to: Minute) -> Notice { Notice { cause, from, to } }
+
+pub fn run_of(
+  readings: List<Reading>,
+  notices: List<Notice> = [],
+  start: Minute = 0,
+  pages_due: Minute = 0,
+  pages_in: Minute = 0,
+  edition: Edition = :city,
+  press: Press = :comet,
+) -> Run {
+  Run {
+    press,
+    edition,
+    crew: :marsh,
+    supplier: :kestrel,
+    start,
+    pages_due,
+    pages_in,
+    readings,
+    notices,
+  }
+}
+
+type Few = Int where 0 <= it <= 12
+type Share = Int where 0 <= it <= 300
+
+type MinuteSketch =
+  | idle
+  | busy(good: Share, spoiled: Share, missed: Share, slowed_by: SlowCause, spoiled_by: WasteCause)
+
+// What a generated run is built from. Its times are close together, so that things overlap.
+pub data Sketch {
+  minutes: List<MinuteSketch>,
+  notices: List<(StopCause, Few, Few)>,
+  pages_due: Few,
+  pages_in: Few,
+}
+
+pub fn Sketch.run(self, start: Minute = 0) -> Run {
+  var readings = standing(@pages_in)
+  for minute in @minutes[..min(@minutes.size, 40)] {
+    readings.push(match minute {
+      :idle => Reading {}
+      :busy(good, spoiled, missed, slowed_by, spoiled_by) => Reading {
+        speed: good + spoiled + missed,
+        good,
+        spoiled,
+        slowed_by,
+        spoiled_by,
+      }
+    })
+  }
+
+  run_of(
+    readings + flat_out(1),
+    notices: @notices.map(
+      ((cause, from, more)) => notice(cause, start + from, start + from + more + 1)
+    ),
+    start: start,
+    pages_due: start + @pages_due,
+    pages_in: start + @pages_in,
+  )
+}

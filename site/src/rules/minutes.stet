@@ -1,0 +1,78 @@
+// Divides one minute of a run among the activities. Every figure on the page is a sum of these.
+import ./activities { Activity }
+import ./records { Notice, Reading, Run }
+import ./plant { Press }
+import ./tally { Tally, minute_ms }
+
+// Where this minute's milliseconds went.
+pub fn divide(run: Run, minute: Int) -> Tally {
+  require run.covers(minute)
+
+  // However many notices are open, a minute is counted once, and all of it is counted.
+  claim result.total() == minute_ms
+
+  // Until the pages are in, the whole minute is theirs, whatever else was wrong with the press.
+  claim result.of(:late_pages) == if minute < run.pages_in { minute_ms } else { 0 }
+  claim if minute < run.pages_in {
+    every activity: Activity { activity == :late_pages or result.of(activity) == 0 }
+  }
+
+  // No notice can take away the time that good copies took, and nothing else is called productive.
+  claim result.of(:good_copies) == run.reading(minute).good * run.press.copy_ms
+
+  if minute < run.pages_in { return Tally.only(:late_pages, minute_ms) }
+  if holder(run, minute) is some(index) { return Tally.only(run.notices[index].cause, minute_ms) }
+  divide_reading(run.reading(minute), run.press)
+}
+
+// The index of the notice that a minute is charged to, which is the open one that opened first. The
+// counters are trusted over the notices, so there's none if good copies were coming off the press.
+pub fn holder(run: Run, minute: Int) -> Int? {
+  require run.covers(minute)
+  claim (result is none)
+    == (minute < run.pages_in
+      or run.reading(minute).good > 0
+      or not run.notices.any(notice => notice.is_open(minute)))
+  claim if result is some(index) { is_first_open(run.notices, index, minute) }
+
+  if minute < run.pages_in or run.reading(minute).good > 0 { return none }
+  first_open(run.notices, minute)
+}
+
+spec fn is_first_open(notices: [Notice], index: Int, minute: Int) -> Bool {
+  0 <= index < notices.size and notices[index].is_open(minute) and every other in notices {
+    not other.is_open(minute) or notices[index].from <= other.from
+  }
+}
+
+// Of the notices that opened at the same time, this gives the one that's listed first.
+pub fn first_open(notices: [Notice], minute: Int) -> Int? {
+  claim (result is none) == not notices.any(notice => notice.is_open(minute))
+  claim if result is some(index) { is_first_open(notices, index, minute) }
+
+  var first: Int? = none
+  for index, notice in notices {
+    if not notice.is_open(minute) { continue }
+    if first is some(earlier) and notices[earlier].from <= notice.from { continue }
+    first = index
+  }
+
+  first
+}
+
+// Turns copies into time. Each copy that the press made, or could have made at its top speed, is
+// worth the time that one takes at that speed.
+fn divide_reading(reading: Reading, press: Press) -> Tally {
+  require reading.speed <= press.top_speed
+  claim result.total() == minute_ms
+  claim result.of(:good_copies) == reading.good * press.copy_ms
+  claim result.of(:late_pages) == 0
+
+  if reading.speed == 0 { return Tally.only(:unlogged, minute_ms) }
+
+  var tally = Tally.only(:good_copies, reading.good * press.copy_ms)
+  tally.add(reading.spoiled_by, reading.spoiled * press.copy_ms)
+  tally.add(reading.slowed_by, (press.top_speed - reading.speed) * press.copy_ms)
+  tally.add(:unlogged, (reading.speed - reading.good - reading.spoiled) * press.copy_ms)
+  tally
+}

@@ -1,0 +1,45 @@
+import ./examples { flat_out, notice, run_of, standing }
+
+// The activity that has all of each minute.
+fn owners(run: Run) -> List<Activity> {
+  List.filled_by(run.readings.size, i => run.start + i).filter_map(minute => {
+    Activity.all.first_where(activity => divide(run, minute).of(activity) == minute_ms)
+  })
+}
+
+test "a running minute is divided by what its copies would take at top speed" {
+  reading = Reading {
+    speed: 800,
+    good: 700,
+    spoiled: 60,
+    slowed_by: :weak_paper,
+    spoiled_by: :creases,
+  }
+
+  tally = divide(run_of([reading]), 0)
+  expect tally.of(:good_copies) == 42_000
+  expect tally.of(:creases) == 3600
+  expect tally.of(:weak_paper) == 12_000
+  expect tally.of(:unlogged) == 2400
+}
+
+test "where notices overlap, the one that opened first has the minute" {
+  notices = [notice(:folder_jam, 1, 4), notice(:web_break, 0, 2), notice(:mailroom_jam, 1, 3)]
+  run = run_of(standing(5), notices: notices)
+  expect owners(run) == [:web_break, :web_break, :folder_jam, :folder_jam, :unlogged]
+}
+
+test "a fault that's logged while the pages are late isn't charged until they're in" {
+  run = run_of(standing(4), notices: [notice(:folder_jam, 10, 14)], start: 10, pages_in: 12)
+  expect owners(run) == [:late_pages, :late_pages, :folder_jam, :folder_jam]
+}
+
+test "a notice that's left open doesn't count once good copies are coming" {
+  run = run_of(standing(1) + flat_out(2), notices: [notice(:web_break, 0, 3)])
+  expect owners(run) == [:web_break, :good_copies, :good_copies]
+}
+
+test "copies that are spoiled during setup are part of the setup" {
+  run = run_of([Reading { speed: 200, spoiled: 200 }], notices: [notice(:plate_change, 0, 1)])
+  expect owners(run) == [:plate_change]
+}
