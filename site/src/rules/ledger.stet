@@ -1,0 +1,128 @@
+// Adds up each run's minutes. A run is rounded to whole minutes just once, here, so every chart is
+// a sum of the same whole numbers and agrees with every other.
+import ./activities { Activity }
+import ./minutes { divide }
+import ./plant { Crew, Edition, Press, Supplier }
+import ./records { Run }
+import ./tally { Tally, minute_ms }
+
+// Where one run's scheduled minutes went.
+pub type Account {
+  pub readonly press: Press,
+  pub readonly edition: Edition,
+  pub readonly crew: Crew,
+  pub readonly supplier: Supplier,
+  pub readonly scheduled: Int,
+  pub readonly minutes: Tally,
+}
+  claim @minutes.total() == @scheduled
+
+pub fn Account.new(run: Run) -> Account {
+  claim result.scheduled == run.end() - run.start
+  claim (result.press, result.edition) == (run.press, run.edition)
+  claim (result.crew, result.supplier) == (run.crew, run.supplier)
+
+  // Rounding never moves a minute of waiting to the press, or one of the press's to waiting.
+  claim result.minutes.of(:late_pages) == max(0, run.pages_in - run.start)
+
+  Account {
+    press: run.press,
+    edition: run.edition,
+    crew: run.crew,
+    supplier: run.supplier,
+    scheduled: run.readings.size,
+    minutes: tally_until(run, run.end()).in_minutes(),
+  }
+}
+
+// Where the milliseconds went, from the run's start until the start of the minute `end`.
+fn tally_until(run: Run, end: Int) -> Tally {
+  require run.start <= end <= run.end()
+  claim result.total() == (end - run.start) * minute_ms
+  claim result.of(:late_pages) == max(0, min(end, run.pages_in) - run.start) * minute_ms
+
+  var tally = Tally()
+  for minute in run.start..end { tally = tally.plus(divide(run, minute)) }
+  tally
+}
+
+// The ways in which runs can be grouped.
+pub table Dimension | label: Str {
+  press             | "Press"
+  edition           | "Edition"
+  crew              | "Crew"
+  supplier          | "Paper supplier"
+}
+
+// One group of runs, such as those of one crew.
+pub type Group = press(Press) | edition(Edition) | crew(Crew) | supplier(Supplier)
+
+pub fn Dimension.groups(self) -> List<Group> {
+  match self {
+    :press => Press.all.map(press => Group.press(press))
+    :edition => Edition.all.map(edition => Group.edition(edition))
+    :crew => Crew.all.map(crew => Group.crew(crew))
+    :supplier => Supplier.all.map(supplier => Group.supplier(supplier))
+  }
+}
+
+pub fn Group.dimension(self) -> Dimension {
+  match self {
+    :press(_) => :press
+    :edition(_) => :edition
+    :crew(_) => :crew
+    :supplier(_) => :supplier
+  }
+}
+
+pub fn Group.label(self) -> Text {
+  match self {
+    :press(press) => press.label
+    :edition(edition) => edition.label
+    :crew(crew) => crew.label
+    :supplier(supplier) => supplier.label
+  }
+}
+
+fn Account.is_in(self, group: Group) -> Bool {
+  match group {
+    :press(press) => @press == press
+    :edition(edition) => @edition == edition
+    :crew(crew) => @crew == crew
+    :supplier(supplier) => @supplier == supplier
+  }
+}
+
+// The accounts that are in every one of the groups.
+pub fn within(accounts: [Account], groups: [Group]) -> List<Account> {
+  accounts.filter(account => groups.all(group => account.is_in(group)))
+}
+
+pub fn add_up(accounts: [Account]) -> Tally {
+  // Productive time and the losses add up exactly to the scheduled time, for any choice of runs.
+  claim result.total() == accounts.sum(account => account.scheduled)
+  claim every activity: Activity {
+    result.of(activity) == accounts.sum(account => account.minutes.of(activity))
+  }
+
+  var sum = Tally()
+  for account in accounts { sum = sum.plus(account.minutes) }
+  sum
+}
+
+pub data GroupTotal { key group: Group, minutes: Tally }
+
+// A total for each of a dimension's groups, among the accounts that `chosen` lets through. A group
+// that's chosen in this same dimension doesn't hide the others, so that they can be compared.
+pub fn break_down(accounts: [Account], dimension: Dimension, chosen: [Group]) -> List<GroupTotal> {
+  shown = within(accounts, chosen.filter(group => group.dimension() != dimension))
+  dimension.groups().map(group => GroupTotal { group, minutes: add_up(within(shown, [group])) })
+}
+
+// Chooses a group in place of any other in its dimension, or drops it if it's chosen already.
+pub fn toggled(chosen: [Group], group: Group) -> List<Group> {
+  claim result.has(group) == not chosen.has(group)
+
+  others = chosen.filter(other => other.dimension() != group.dimension())
+  if chosen.has(group) { others } else { others + [group] }
+}
