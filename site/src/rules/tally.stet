@@ -1,4 +1,4 @@
-import ./activities { Activity, Step }
+import ./activities { Activity, Cause, Step }
 
 // Time is divided in milliseconds, since a copy takes a whole number of them on every press.
 pub const minute_ms = 60_000
@@ -51,17 +51,17 @@ pub fn Tally.plus(self, other: Tally) -> Tally {
   Tally { amounts: List.filled_by(activity_count, i => @amounts[i] + other.amounts[i]) }
 }
 
-// The same tally with no time for the activities in `dropped`.
-pub fn Tally.without(self, dropped: [Activity]) -> Tally {
+// The same tally with no time for the causes in `dropped`.
+pub fn Tally.without(self, dropped: [Cause]) -> Tally {
   claim every activity: Activity {
-    result.of(activity) == if dropped.has(activity) { 0 } else { @of(activity) }
+    result.of(activity) == if dropped.any(cause => cause == activity) { 0 } else { @of(activity) }
   }
 
   claim result.total() <= @total()
   claim if dropped.is_empty() { result.total() == @total() }
 
   var kept = self
-  for activity in dropped { kept.amounts[Int(activity)] = 0 }
+  for cause in dropped { kept.amounts[Int(cause)] = 0 }
   kept
 }
 
