@@ -1,0 +1,62 @@
+import ./advice
+import ./examples { Sketch, flat_out, notice, run_of, standing }
+import ./plant { Edition }
+import ./records { Copies, Reading }
+import ./trucks { Load }
+
+fn night_of(runs: List<Run>, loads: List<(Minute, Edition, Copies)>) -> Night {
+  Night {
+    date: time.Date.parse("2027-01-08") else panic("That's a date."),
+    shifts: [Shift { press: :comet, runs }],
+    trucks: loads.map(((due, edition, copies)) => {
+      Truck { route: "{due}", due, loads: [Load { edition, copies }] }
+    }),
+  }
+}
+
+// City loses six minutes to a web break, so Sport begins at minute 10. Its pages came at minute 7.
+fn two_editions() -> Night {
+  city = run_of(standing(6) + flat_out(4), notices: [notice(:web_break, 0, 6)])
+  sport = run_of(flat_out(5), start: 10, pages_due: 2, pages_in: 7, edition: :sport)
+  night_of([city, sport], [(5, :city, 4000), (10, :sport, 5000)])
+}
+
+test "time won on one edition carries on to the next, as far as its pages allow" {
+  night = two_editions()
+  expect night.as_recorded().verdicts == [:late(5), :late(5)]
+  expect night.without([:web_break]).verdicts == [:on_time(1), :late(2)]
+  expect night.without([:late_pages]).verdicts == [:late(5), :late(5)]
+  expect night.without([:web_break, :late_pages]).verdicts == [:on_time(1), :on_time(1)]
+}
+
+test "the best cause to remove depends on what's been removed already" {
+  night = two_editions()
+  expect advice.best_causes(advice.try_each(night, []), 2) == [:web_break]
+  expect advice.best_causes(advice.try_each(night, [:web_break]), 1) == [:late_pages]
+  expect advice.best_causes(advice.try_each(night, [:web_break, :late_pages]), 0).is_empty()
+}
+
+test "spoiled copies fill no truck" {
+  half_spoiled = Reading { speed: 1000, good: 500, spoiled: 500, spoiled_by: :creases }
+  night = night_of([run_of(List.filled(6, half_spoiled))], [(4, :city, 2500), (9, :city, 1000)])
+  expect night.as_recorded().verdicts == [:late(1), :never_filled]
+  expect night.as_recorded().late_count() == 2
+
+  // The last of the first truck's copies comes at two and a half minutes, which counts as three.
+  expect night.without([:creases]).ready == [some(3), none]
+}
+
+test "a replay matches the record if nothing is removed, and otherwise delays no truck" (
+  first: Sketch,
+  second: Sketch,
+  removed: List<Cause>,
+) {
+  city = first.run()
+  sport = Run { ..second.run(start: city.end()), edition: :sport }
+  night = night_of([city, sport], [(9, :city, 600), (20, :sport, 300), (30, :sport, 700)])
+  recorded = night.as_recorded()
+  expect night.without([]).ready == recorded.ready
+  for index, ready in night.without(removed).ready {
+    expect ready is some(minute) and recorded.ready[index] is some(was) and minute <= was
+  }
+}
