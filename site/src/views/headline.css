@@ -1,0 +1,18 @@
+.lead {
+  display: flex;
+  flex-wrap: wrap;
+  align-items: center;
+  justify-content: space-between;
+  gap: 1rem 3rem;
+  padding-block: 1.4rem;
+}
+
+.lead > div:first-child { flex: 1 1 30rem; }
+h2 { margin: 0; font-size: clamp(1.8rem, 3.4vw, 2.7rem); line-height: 1.08; }
+em { color: var(--late); font-style: normal; }
+
+.deck {
+  max-width: 44rem;
+  margin: 0.5rem 0 0;
+  font: 1.15rem/1.4 var(--font-heading);
+}

@@ -1,0 +1,38 @@
+import ../rules/night { Outcome }
+import ../state/nights
+import ../words
+
+pub view Masthead() {
+  <header>
+    <div class="title">
+      <span class="inks" aria-hidden="true"><i></i><i></i><i></i><i></i></span>
+      <h1>"Where Press Time Goes"</h1>
+      <p>"A made-up newspaper plant, January 2027"</p>
+    </div>
+    <nav aria-label="Nights">
+      for day, outcome in nights.recorded_week key day {
+        <NightButton day={day} outcome={outcome}/>
+      }
+    </nav>
+  </header>
+}
+
+// A night, with a mark for each of its trucks.
+view NightButton(day: Int, outcome: Outcome) {
+  live date = nights.week[day].date
+  live name = words.weekday(@date)
+
+  <button
+    class="plain night"
+    aria-label="{@name}, {words.trucks(outcome.late_count())} late"
+    aria-pressed={day == nights.day}
+    on.click={nights.open(day)}
+  >
+    <span class="date"><b>{@name.first_bytes(3)}</b>" {@date.day}"</span>
+    <span class="marks">
+      for index, verdict in outcome.verdicts key index {
+        <i class.late={verdict is not :on_time(_)}></i>
+      }
+    </span>
+  </button>
+}

@@ -1,0 +1,50 @@
+// How times, counts and lists are written on the page.
+import time
+
+const shift_start = 22 * 60
+
+// A minute of the shift, as the clock on the wall shows it.
+pub fn clock(minute: Int) -> Text {
+  of_day = (shift_start + minute) % (24 * 60)
+  "{(of_day / 60).zero_pad(2)}:{(of_day % 60).zero_pad(2)}"
+}
+
+const weekdays: List<Text> = [
+  "Monday", "Tuesday", "Wednesday", "Thursday", "Friday", "Saturday", "Sunday",
+]
+
+pub fn weekday(date: time.Date) -> Text { weekdays[date.weekday() - 1] }
+
+pub fn minutes(count: Int) -> Text { "{count.with_commas()} min" }
+
+const small_numbers: List<Text> = [
+  "no", "one", "two", "three", "four", "five", "six", "seven", "eight", "nine",
+]
+
+// "no trucks", "one truck", "three trucks" or "12 trucks".
+pub fn trucks(count: Int) -> Text {
+  number = small_numbers.get(count) else "{count}"
+  if count == 1 { "{number} truck" } else { "{number} trucks" }
+}
+
+pub fn capitalized(text: Str) -> Text {
+  text.first_bytes(1).upper_ascii() + text[text.first_bytes(1).size..]
+}
+
+// "a", "a and b" or "a, b and c".
+pub fn listed(items: [Text], joiner: Str = "and") -> Text {
+  last = items.last() else return ""
+  if items.size == 1 { return last }
+  "{items[..items.size - 1].join(", ")} {joiner} {last}"
+}
+
+// `part` as a percentage of `whole`, which is 0 if there's no whole.
+pub fn percent(part: Int, whole: Int) -> F64 {
+  if whole == 0 { 0.0 } else { 100.0 * F64(part) / F64(whole) }
+}
+
+expect [0, 119, 120, 385].map(clock) == ["22:00", "23:59", "00:00", "04:25"]
+expect [0, 1, 3, 12].map(trucks) == ["no trucks", "one truck", "three trucks", "12 trucks"]
+expect capitalized("no trucks") == "No trucks"
+expect listed(["a", "b", "c"], joiner: "or") == "a, b or c" and listed(["a"]) == "a"
+expect percent(1, 8) == 12.5 and percent(0, 0) == 0.0
