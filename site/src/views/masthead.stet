@@ -1,4 +1,5 @@
 import ../rules/night { Outcome }
+import ../state/filters
 import ../state/nights
 import ../words
 
@@ -22,11 +23,16 @@ view NightButton(day: Int, outcome: Outcome) {
   live date = nights.week[day].date
   live name = words.weekday(@date)
 
+  fn open_night() {
+    nights.open(day)
+    filters.show_whole_week(false)
+  }
+
   <button
     class="plain night"
     aria-label="{@name}, {words.trucks(outcome.late_count())} late"
     aria-pressed={day == nights.day}
-    on.click={nights.open(day)}
+    on.click={open_night()}
   >
     <span class="date"><b>{@name.first_bytes(3)}</b>" {@date.day}"</span>
     <span class="marks">

@@ -11,7 +11,26 @@
   text-align: center;
 }
 
-.track { position: relative; height: 15rem; border-bottom: 1px solid var(--foreground); }
+.column:hover { background: var(--wash); }
+.column[aria-pressed="true"] { background: var(--card); box-shadow: inset 0 0 0 1px var(--foreground); }
+
+/* This spans the four steps that count against the press. */
+.bracket {
+  display: block;
+  grid-area: 1 / 3 / 2 / 7;
+  padding: 0.2rem;
+  border: 1px solid var(--faint);
+  border-bottom: 0;
+  border-radius: var(--radius) var(--radius) 0 0;
+  color: var(--muted-foreground);
+  font-size: 0.85rem;
+  text-align: center;
+}
+
+.bracket:hover { background: var(--wash); }
+.bracket[aria-pressed="true"] { border-color: var(--foreground); color: var(--foreground); }
+
+.track { position: relative; height: 16.5rem; border-bottom: 1px solid var(--foreground); }
 
 .bar {
   position: absolute;
@@ -44,6 +63,7 @@ small { color: var(--muted-foreground); }
     text-align: start;
   }
 
+  .bracket { grid-area: 8 / 1; margin-top: 0.4rem; padding: 0.5rem; border-bottom: 1px solid; border-radius: var(--radius); }
   .name { margin: 0; }
   .track { grid-area: 1 / 2 / 3; align-self: center; height: 1.7rem; border: 0; }
   .bar { inset: 0 auto 0 var(--base); width: var(--size); height: auto; }

@@ -1,0 +1,106 @@
+import test_tabs { BrowserTab, css, open_tab }
+import ./by_hand
+import ./rules/activities { Step }
+import ./rules/plant { Crew, Edition, Press, Supplier }
+import ./rules/records { Run }
+import ./sample/week { make_up_week }
+
+with test_tabs
+
+fn click_bar(tab: BrowserTab, label: Str) { tab.click(css(".bar-row .label", text: label)) }
+
+fn click_step(tab: BrowserTab, label: Str) { tab.click(css(".waterfall .name", text: label)) }
+
+// `groups` has the runs that each of a chart's bars should be about.
+fn check_chart(tab: BrowserTab, chart: Str, groups: List<List<Run>>, step: Step, total: Str) {
+  shown = tab.texts(css(".by-{chart} b"))
+  ran = groups.filter(runs => not runs.is_empty())
+  expect shown.size == ran.size
+  for i, runs in ran { expect by_hand.agrees(shown[i], runs, step) }
+  expect shown.sum(figure => by_hand.number(figure)) == by_hand.number(total)
+}
+
+test "clicking a step filters all four charts, and each adds up to that step" {
+  tab = open_tab("/")
+  runs = by_hand.friday_runs()
+  for i, step in Step.all {
+    click_step(tab, step.label)
+    total = tab.texts(css(".waterfall .bar"))[i + 1]
+    expect tab.texts(css(".subject")) == ["{step.label}: {total} min"]
+    check_chart(tab, "press", Press.all.map(it => runs.filter(run => run.press == it)), step, total)
+    check_chart(
+      tab,
+      "edition",
+      Edition.all.map(it => runs.filter(run => run.edition == it)),
+      step,
+      total,
+    )
+    check_chart(tab, "crew", Crew.all.map(it => runs.filter(run => run.crew == it)), step, total)
+    check_chart(
+      tab,
+      "supplier",
+      Supplier.all.map(it => runs.filter(run => run.supplier == it)),
+      step,
+      total,
+    )
+  }
+}
+
+test "a press's losses and its percentage leave out its wait for pages" {
+  tab = open_tab("/")
+  expect tab.texts(css(".by-press .label")) == ["Atlas", "Bertha", "Comet"]
+  expect tab.texts(css(".by-press b")) == ["141", "83", "86"]
+  expect tab.count(css(".by-press .step-waiting")) == 0
+
+  // Comet was scheduled for 350 minutes and waited for 53 of them, and 86 of 297 is 29%.
+  expect tab.texts(css(".by-press .share")) == ["39%", "28%", "29%"]
+  click_step(tab, "Scheduled")
+  expect tab.texts(css(".by-press b")) == ["363", "297", "350"]
+  expect tab.count(css(".by-press .step-waiting")) == 1
+}
+
+test "a cause narrows its step, and clicking again goes back up a level at a time" {
+  tab = open_tab("/")
+  click_bar(tab, "Web breaks")
+  expect tab.texts(css(".subject")) == ["Web breaks: 64 min"]
+  expect tab.texts(css(".by-cause .label")) == ["Web breaks", "Folder jams", "Unlogged stops"]
+  expect tab.texts(css(".by-cause b")) == ["64", "37", "4"]
+  expect tab.texts(css(".by-supplier b")).sum(figure => by_hand.number(figure)) == 64
+  click_bar(tab, "Web breaks")
+  expect tab.texts(css(".subject")) == ["Stops: 105 min"]
+  click_step(tab, "Stops")
+  expect tab.texts(css(".subject")) == ["Lost on the press: 310 min"]
+}
+
+test "bars filter the week's waterfall together, until they're cleared" {
+  tab = open_tab("/")
+  tab.click("Whole week")
+  click_bar(tab, "Kestrel Mill")
+  click_bar(tab, "Bertha")
+  runs = make_up_week()
+    .flat_map(night => night.runs())
+    .filter(run => run.supplier == :kestrel and run.press == :bertha)
+  shown = tab.texts(css(".waterfall .bar"))
+  expect by_hand.number(shown[0]) == runs.sum(run => run.readings.size)
+  for i, step in Step.all { expect by_hand.agrees(shown[i + 1], runs, step) }
+
+  tab.click("Clear filters")
+  tab.click("Friday, three trucks late")
+  expect tab.texts(css(".waterfall .bar"))[0] == "1,010"
+}
+
+test "a filter that matches nothing on another night says so, and can be taken away" {
+  tab = open_tab("/")
+  tab.click("Thursday, three trucks late")
+  click_bar(tab, "Lindqvist")
+  tab.click("Friday, three trucks late")
+  expect tab.is_visible("No run matches all of these filters. Take one away to see its minutes.")
+  tab.click("Stop filtering by Lindqvist")
+  expect tab.texts(css(".waterfall .bar"))[0] == "1,010"
+}
+
+test "a chart's bars are drawn to one scale" {
+  tab = open_tab("/")
+  widths = [1, 4].map(row => tab.bounding_box(css(".by-cause .bar-row:nth-child({row}) i")).width)
+  expect (widths[1] - widths[0] * 37.0 / 64.0).abs() < 1.0
+}

@@ -1,0 +1,59 @@
+// The part of the waterfall that the other charts are about.
+import ./activities { Activity, Cause, Step, causes }
+import ./tally { Tally }
+import ./waterfall
+
+pub type Focus = everything | press_losses | step(Step) | cause(Cause)
+
+pub fn Focus.includes(self, activity: Activity) -> Bool {
+  match self {
+    :everything => true
+    :press_losses => activity.step.is_press_loss()
+    :step(step) => activity.step == step
+    :cause(cause) => activity == cause
+  }
+}
+
+claim not Focus.press_losses.includes(:late_pages)
+
+// A cause's whole step. Any other focus stays as it is.
+pub fn Focus.widened(self) -> Focus {
+  if self is :cause(cause) { :step(cause.step) } else { self }
+}
+
+// The minutes that are in focus, and no others.
+pub fn Focus.narrow(self, tally: Tally) -> Tally {
+  var kept = Tally()
+  for activity in Activity.all {
+    if @includes(activity) { kept.add(activity, tally.of(activity)) }
+  }
+
+  kept
+}
+
+// What a percentage is taken of. Waiting is left out unless it's in focus, so that late pages make
+// a press look neither better nor worse.
+pub fn Focus.whole(self, tally: Tally) -> Int {
+  if @includes(:late_pages) { tally.total() } else { waterfall.press_time(tally) }
+}
+
+// The causes in focus that lost any time, with the worst first.
+pub fn Focus.ranked_causes(self, tally: Tally) -> List<Cause> {
+  causes
+    .filter(cause => @includes(cause) and tally.of(cause) > 0)
+    .sorted_by(cause => -tally.of(cause))
+}
+
+test "a focus keeps its own minutes, and measures them against the right whole" {
+  var tally = Tally.only(:late_pages, 20)
+  tally.add(:web_break, 5)
+  tally.add(:folder_jam, 9)
+  tally.add(:creases, 6)
+  tally.add(:good_copies, 60)
+  focuses: List<Focus> = [
+    :everything, :press_losses, :step(:waiting), :step(:stops), :cause(:web_break),
+  ]
+  expect focuses.map(focus => focus.narrow(tally).total()) == [100, 20, 20, 14, 5]
+  expect focuses.map(focus => focus.whole(tally)) == [100, 80, 100, 80, 80]
+  expect Focus.press_losses.ranked_causes(tally) == [:folder_jam, :creases, :web_break]
+}

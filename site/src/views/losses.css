@@ -1,0 +1,32 @@
+.overview {
+  display: grid;
+  grid-template-columns: minmax(0, 1fr) 24rem;
+  gap: 1rem 2.5rem;
+  align-items: start;
+
+  /* This is as tall as the longest list of causes, so that the charts below never jump. */
+  min-height: 23.5rem;
+}
+
+.subject { margin: 0; font-size: 1.05rem; }
+.method { margin: 0 0 0.4rem; color: var(--muted-foreground); font-size: 0.85rem; }
+
+.breakdowns {
+  display: grid;
+  grid-template-columns: repeat(4, minmax(0, 1fr));
+  gap: 1rem 1.75rem;
+  margin-top: 0.75rem;
+}
+
+.footnote { margin: 0.6rem 0 0; color: var(--muted-foreground); font-size: 0.8rem; }
+.chip { border-radius: 1rem; }
+.row:focus { outline: none; }
+
+@media (max-width: 70rem) {
+  .overview { grid-template-columns: 100%; min-height: 0; }
+  .breakdowns { grid-template-columns: repeat(2, minmax(0, 1fr)); }
+}
+
+@media (max-width: 38rem) {
+  .breakdowns { grid-template-columns: 100%; }
+}
