@@ -1,6 +1,8 @@
+import widgets/tooltips
 import ./views/headline { Headline }
 import ./views/losses { Losses }
 import ./views/masthead { Masthead }
+import ./views/replay_panel { ReplayPanel }
 
 view Page() {
   <div class="sheet">
@@ -8,6 +10,8 @@ view Page() {
     <main>
       <Headline/>
       <Losses/>
+      <ReplayPanel/>
     </main>
+    <tooltips.Tooltips/>
   </div>
 }

@@ -1,5 +1,6 @@
 // How times, counts and lists are written on the page.
 import time
+import ./rules/trucks { Verdict }
 
 const shift_start = 22 * 60
 
@@ -25,6 +26,13 @@ const small_numbers: List<Text> = [
 pub fn trucks(count: Int) -> Text {
   number = small_numbers.get(count) else "{count}"
   if count == 1 { "{number} truck" } else { "{number} trucks" }
+}
+
+pub table verdict(outcome: Verdict) -> Text {
+  :on_time(0)     => "just in time"
+  :on_time(spare) => "{spare} min to spare"
+  :late(delay)    => "{delay} min late"
+  :never_filled   => "never filled"
 }
 
 pub fn capitalized(text: Str) -> Text {

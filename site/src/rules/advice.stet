@@ -14,11 +14,8 @@ pub fn try_each(night: Night, removed: [Cause]) -> List<Trial> {
   })
 }
 
-// The causes whose removal leaves the fewest trucks late. There are none if no trial beats
-// `late_count`, which is how many are late without it.
-pub fn best_causes(trials: [Trial], late_count: Int) -> List<Cause> {
-  fewest = trials.map(trial => trial.late_count).min() else return []
-  trials
-    .filter(trial => trial.late_count == fewest and fewest < late_count)
-    .map(trial => trial.cause)
+// The trial that leaves the fewest trucks late, if it beats `late_count`, which is how many are
+// late without it. A tie goes to the cause that's listed first.
+pub fn best_trial(trials: [Trial], late_count: Int) -> Trial? {
+  trials.filter(trial => trial.late_count < late_count).min_by(trial => trial.late_count)
 }

@@ -83,3 +83,28 @@ fn output_of(timeline: Timeline) -> Output {
 
   Output { edition: timeline.edition, batches }
 }
+
+// How a truck fares in a replay, compared with the real night.
+pub type Fate = on_time | saved | late
+
+pub fn fates(recorded: Outcome, replayed: Outcome) -> List<Fate> {
+  List.filled_by(
+    recorded.verdicts.size,
+    index => fate(recorded.verdicts[index], replayed.verdicts[index]),
+  )
+}
+
+table fate(recorded: Verdict, replayed: Verdict) -> Fate {
+  :on_time(_) | :on_time(_) => :on_time
+  _           | :on_time(_) => :saved
+  _           | _           => :late
+}
+
+pub fn Night.routes_with(self, all_fates: [Fate], wanted: Fate) -> List<Text> {
+  var routes = List<Text>()
+  for index, truck in @trucks {
+    if all_fates[index] == wanted { routes.push(truck.route) }
+  }
+
+  routes
+}

@@ -31,9 +31,9 @@ test "time won on one edition carries on to the next, as far as its pages allow"
 
 test "the best cause to remove depends on what's been removed already" {
   night = two_editions()
-  expect advice.best_causes(advice.try_each(night, []), 2) == [:web_break]
-  expect advice.best_causes(advice.try_each(night, [:web_break]), 1) == [:late_pages]
-  expect advice.best_causes(advice.try_each(night, [:web_break, :late_pages]), 0).is_empty()
+  expect advice.best_trial(advice.try_each(night, []), 2)?.cause == some(:web_break)
+  expect advice.best_trial(advice.try_each(night, [:web_break]), 1)?.cause == some(:late_pages)
+  expect advice.best_trial(advice.try_each(night, [:web_break, :late_pages]), 0) is none
 }
 
 test "spoiled copies fill no truck" {

@@ -16,3 +16,6 @@ em { color: var(--late); font-style: normal; }
   margin: 0.5rem 0 0;
   font: 1.15rem/1.4 var(--font-heading);
 }
+
+.suggestion { flex: 0 1 24rem; padding-inline-start: 1.25rem; border-inline-start: 1px solid var(--faint); }
+.suggestion p { margin: 0 0 0.6rem; font: 1.05rem/1.35 var(--font-heading); }

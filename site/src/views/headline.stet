@@ -1,6 +1,10 @@
+import icons { Icon }
+import ../rules/activities { Cause }
+import ../rules/advice
 import ../rules/ledger
 import ../rules/waterfall
 import ../state/nights
+import ../state/what_if
 import ../words
 
 pub view Headline() {
@@ -28,5 +32,34 @@ pub view Headline() {
         }
       </p>
     </div>
+    if @late_count > 0 { <Suggestion late_count={@late_count}/> }
   </section>
+}
+
+// The one cause whose removal would have saved the most trucks.
+view Suggestion(late_count: Int) {
+  live best = advice.best_trial(advice.try_each(nights.night, []), late_count)
+
+  <aside class="suggestion">
+    if @best is some(trial) {
+      cause = trial.cause.label.lower_ascii()
+      <p>
+        "Removing "
+        <b>{cause}</b>
+        " would have got {words.trucks(late_count - trial.late_count)} out on time."
+      </p>
+      <button class="primary" on.click={show_replay(trial.cause)}>
+        <Icon name={icons.play}/>
+        "Replay without {cause}"
+      </button>
+    } else {
+      <p>"No one cause would have saved a truck. Try removing several, below."</p>
+    }
+  </aside>
+}
+
+fn show_replay(cause: Cause) {
+  what_if.remove_only(cause)
+  Window.focus("replay")
+  Window.scroll_to("replay")
 }

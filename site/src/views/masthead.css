@@ -37,6 +37,7 @@ nav { display: grid; grid-template-columns: repeat(7, 1fr); gap: 0.25rem; }
 .marks { display: grid; grid-template-columns: repeat(6, auto); gap: 2px; }
 .marks i { width: 7px; height: 7px; border-radius: 50%; background: var(--faint); }
 .marks i.late { border-radius: 0; background: var(--late); }
+.marks i.saved { border-radius: 0; background: var(--saved); rotate: 45deg; }
 
 @media (max-width: 40rem) {
   nav { width: 100%; gap: 0; }

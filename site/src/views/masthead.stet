@@ -1,6 +1,7 @@
 import ../rules/night { Outcome }
 import ../state/filters
 import ../state/nights
+import ../state/what_if
 import ../words
 
 pub view Masthead() {
@@ -22,6 +23,9 @@ pub view Masthead() {
 view NightButton(day: Int, outcome: Outcome) {
   live date = nights.week[day].date
   live name = words.weekday(@date)
+  live saved = what_if.week_fates[day].count(fate => fate == :saved)
+  live tip = "{words.capitalized(words.trucks(outcome.late_count()))} late"
+    + if @saved > 0 { ", and the replay saves {@saved}" } else { "" }
 
   fn open_night() {
     nights.open(day)
@@ -31,14 +35,13 @@ view NightButton(day: Int, outcome: Outcome) {
   <button
     class="plain night"
     aria-label="{@name}, {words.trucks(outcome.late_count())} late"
+    data-tip={@tip}
     aria-pressed={day == nights.day}
     on.click={open_night()}
   >
     <span class="date"><b>{@name.first_bytes(3)}</b>" {@date.day}"</span>
     <span class="marks">
-      for index, verdict in outcome.verdicts key index {
-        <i class.late={verdict is not :on_time(_)}></i>
-      }
+      for index, fate in what_if.week_fates[day] key index { <i class={fate.name}></i> }
     </span>
   </button>
 }

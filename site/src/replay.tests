@@ -1,0 +1,89 @@
+import test_tabs { BrowserTab, css, open_tab }
+import ./rules/activities { causes }
+
+with test_tabs
+
+fn verdict(tab: BrowserTab) -> Text { tab.texts(css(".tonight")).join("") }
+
+test "the dock shows each truck as it really left" {
+  tab = open_tab("/")
+  expect verdict(tab) == "As it happened, Highmoor, Elm Park and Airport left late."
+  expect tab.count(css(".truck")) == 12
+  expect tab.texts(css(".fate-late .route small")) == ["23:45", "01:15", "02:00"]
+  expect tab.texts(css(".fate-late .result")) == ["17 min late", "22 min late", "19 min late"]
+  expect tab.is_disabled("Put everything back")
+}
+
+// Before Highmoor's load was done, Atlas stood for web breaks for 12 and 20 minutes, but a folder
+// jam was open for 2 of those, so it gains 30. Airport gains those and another 16.
+test "removing web breaks saves two trucks, by the minutes that no other notice covers" {
+  tab = open_tab("/")
+  tab.click("Remove web breaks")
+  expect verdict(tab)
+    == "Without web breaks, Highmoor and Airport would have been on time. Elm Park would still have been late."
+  expect tab.texts(css(".fate-saved .result")) == ["13 min to spare", "27 min to spare"]
+  expect tab.texts(css(".fate-saved .was")) == ["was 17 min late", "was 19 min late"]
+  expect tab.texts(css(".lead h2")) == ["Three trucks left late on Friday night"]
+}
+
+// Comet waited 53 minutes, but was washing up for 8 of them, so Elm Park gains 45.
+test "pages that come on time still leave the wash-up to do" {
+  tab = open_tab("/")
+  tab.click("Remove late pages")
+  expect tab.texts(css(".fate-saved .route b")) == ["Elm Park"]
+  expect tab.texts(css(".fate-saved .result")) == ["23 min to spare"]
+}
+
+test "each cause saves just as many trucks as it says" {
+  tab = open_tab("/")
+  tab.click("Wednesday, seven trucks late")
+  for i, cause in causes {
+    promised = tab.texts(css(".switch:nth-of-type({i + 1}) .saves"))
+    tab.click("Remove {cause.label.lower_ascii()}")
+    saved = tab.count(css(".fate-saved"))
+    expect promised == if saved == 0 { [] } else { ["saves {saved}"] }
+    tab.click("Remove {cause.label.lower_ascii()}")
+  }
+}
+
+test "causes combine, and can all be put back" {
+  tab = open_tab("/")
+  tab.click("Remove creases")
+  expect verdict(tab)
+    == "Without creases, Highmoor, Elm Park and Airport would still have been late."
+  tab.click("Remove web breaks")
+  expect tab.texts(css(".switch:first-of-type .saves")) == ["saves 1 more"]
+  tab.click("Remove late pages")
+  expect verdict(tab)
+    == "Without late pages, web breaks and creases, Highmoor, Elm Park and Airport would have been on time."
+  tab.click("Put everything back")
+  expect verdict(tab) == "As it happened, Highmoor, Elm Park and Airport left late."
+  expect not tab.is_checked("Remove web breaks")
+}
+
+test "the headline's suggestion removes that cause alone, however often it's pressed" {
+  tab = open_tab("/")
+  tab.click("Remove creases")
+  expect tab.texts(css(".suggestion p"))
+    == ["Removing web breaks would have got two trucks out on time."]
+  tab.click("Replay without web breaks")
+  tab.click("Replay without web breaks")
+  expect tab.is_checked("Remove web breaks") and not tab.is_checked("Remove creases")
+}
+
+test "a removal carries over to other nights, and the week's count is theirs added up" {
+  tab = open_tab("/")
+  tab.click("Remove web breaks")
+  var saved = 0
+  for day in 1..=7 {
+    tab.click(css(".night:nth-child({day})"))
+    expect tab.count(css(".night:nth-child({day}) .saved")) == tab.count(css(".fate-saved"))
+    saved += tab.count(css(".fate-saved"))
+  }
+
+  expect tab.texts(css(".week"))
+    == ["Over the whole week, 20 trucks left late. This would have saved {saved} of them."]
+  tab.click("Tuesday, no trucks late")
+  expect verdict(tab) == "Every truck had its copies on time, so there are none to save."
+  expect tab.count(css(".suggestion")) == 0
+}

@@ -1,0 +1,53 @@
+.dock {
+  display: grid;
+  grid-template-columns: repeat(6, minmax(0, 1fr));
+  gap: 0.5rem;
+  margin: 0;
+  padding: 0;
+  list-style: none;
+}
+
+li { display: grid; margin: 0; }
+
+.truck {
+  --tone: var(--muted-foreground);
+  display: grid;
+  grid-template-columns: 100%;
+  gap: 0;
+  padding: 0.55rem 0.65rem 0.4rem;
+  border: 1px solid var(--faint);
+  border-radius: var(--radius);
+  background: var(--card);
+  font-size: 0.85rem;
+  line-height: 1.3;
+  text-align: start;
+}
+
+.fate-late { --tone: var(--late); }
+.fate-saved { --tone: var(--saved); }
+
+.fate-late, .fate-saved {
+  border-color: var(--tone);
+  background: color-mix(in srgb, var(--tone) 8%, var(--card));
+}
+
+.route { display: flex; align-items: baseline; justify-content: space-between; white-space: nowrap; }
+.result { color: var(--tone); }
+:is(.fate-late, .fate-saved) .result { font-weight: 700; }
+small { color: var(--muted-foreground); font-size: 0.75rem; }
+.was { min-height: 1lh; }
+
+svg { width: 4.6rem; height: auto; margin-bottom: 0.25rem; }
+.box { fill: var(--card); stroke: var(--tone); stroke-width: 1.5; }
+.cargo, .cab { fill: var(--tone); }
+.bundles { stroke: var(--card); }
+.window { fill: var(--card); }
+circle { fill: var(--foreground); stroke: var(--card); stroke-width: 1.5; }
+
+@media (max-width: 78rem) {
+  .dock { grid-template-columns: repeat(4, minmax(0, 1fr)); }
+}
+
+@media (max-width: 38rem) {
+  .dock { grid-template-columns: repeat(2, minmax(0, 1fr)); }
+}

@@ -1,0 +1,36 @@
+// The night's trucks, in the order in which they're due.
+import ../rules/trucks { Truck }
+import ../state/nights
+import ../state/what_if
+import ../words
+
+pub view Dock() {
+  <ul class="dock" aria-label="Trucks">
+    for index, truck in nights.night.trucks { <li><TruckCard index={index} truck={truck}/></li> }
+  </ul>
+}
+
+view TruckCard(index: Int, truck: Truck) {
+  live recorded = nights.recorded.verdicts[index]
+  live replayed = what_if.replayed.verdicts[index]
+
+  <div class="truck fate-{what_if.fates[index].name}">
+    <TruckPicture percent_full={100.0}/>
+    <span class="route"><b>{truck.route}</b><small>{words.clock(truck.due)}</small></span>
+    <span class="result">{words.verdict(@replayed)}</span>
+    <small class="was">
+      if @recorded != @replayed { "was {words.verdict(@recorded)}" }
+    </small>
+  </div>
+}
+
+view TruckPicture(percent_full: F64) {
+  <svg viewBox="0 0 80 38" aria-hidden="true">
+    <rect class="box" x="1" y="1" width="54" height="28" rx="1.5"/>
+    <rect class="cargo" x="4" y="4" width={0.48 * percent_full} height="22"/>
+    <path class="bundles" d="M16 4v22M28 4v22M40 4v22M4 11.3h48M4 18.6h48"/>
+    <path class="cab" d="M57 9h12l8 10v11H57z"/>
+    <path class="window" d="M61 12h7l5 7H61z"/>
+    for x in [12, 24, 66] { <circle cx={x} cy="32" r="4.5"/> }
+  </svg>
+}

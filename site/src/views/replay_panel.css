@@ -1,0 +1,47 @@
+section:focus { outline: none; }
+.bench { display: grid; grid-template-columns: 18.5rem minmax(0, 1fr); gap: 1rem 2.25rem; align-items: start; }
+.stage { display: grid; grid-template-columns: 100%; gap: 0.75rem; }
+
+.switches { display: grid; gap: 2px; margin: 0; padding: 0; border: 0; }
+
+legend {
+  margin-bottom: 0.3rem;
+  padding: 0;
+  font-size: 0.75rem;
+  font-weight: 700;
+  letter-spacing: 0.06em;
+  text-transform: uppercase;
+}
+
+.switch {
+  display: flex;
+  align-items: center;
+  gap: 0.5rem;
+  min-height: 2.35rem;
+  margin: 0;
+  padding: 0 0.5rem;
+  border-inline-start: 4px solid var(--tone);
+  font-size: 0.88rem;
+  white-space: nowrap;
+  cursor: pointer;
+}
+
+.switch:hover { background: var(--wash); }
+.switch:has(:checked) { background: var(--card); }
+.switch:has(:checked) .cause { text-decoration: line-through; }
+.switch input { flex: none; margin: 0; }
+.cause { flex: 1; }
+.unseen { color: var(--muted-foreground); }
+small { min-width: 2.7rem; color: var(--muted-foreground); font-size: 0.78rem; text-align: end; }
+.saves { color: var(--saved); font-size: 0.78rem; }
+
+.verdict p { margin: 0; }
+.tonight { font: 1.25rem/1.3 var(--font-heading); }
+.week { color: var(--muted-foreground); font-size: 0.85rem; }
+.late { color: var(--late); }
+.saved { color: var(--saved); }
+
+@media (max-width: 62rem) {
+  .bench { grid-template-columns: 100%; }
+  .switches { grid-template-columns: repeat(auto-fill, minmax(17rem, 1fr)); }
+}
