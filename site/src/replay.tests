@@ -9,7 +9,7 @@ test "the dock shows each truck as it really left" {
   tab = open_tab("/")
   expect verdict(tab) == "As it happened, Highmoor, Elm Park and Airport left late."
   expect tab.count(css(".truck")) == 12
-  expect tab.texts(css(".fate-late .route small")) == ["23:45", "01:15", "02:00"]
+  expect tab.texts(css(".fate-late .due")) == ["due 23:45", "due 01:15", "due 02:00"]
   expect tab.texts(css(".fate-late .result")) == ["17 min late", "22 min late", "19 min late"]
   expect tab.is_disabled("Put everything back")
 }
@@ -30,7 +30,7 @@ test "removing web breaks saves two trucks, by the minutes that no other notice 
 test "pages that come on time still leave the wash-up to do" {
   tab = open_tab("/")
   tab.click("Remove late pages")
-  expect tab.texts(css(".fate-saved .route b")) == ["Elm Park"]
+  expect tab.texts(css(".fate-saved .route")) == ["Elm Park"]
   expect tab.texts(css(".fate-saved .result")) == ["23 min to spare"]
 }
 
@@ -40,7 +40,7 @@ test "each cause saves just as many trucks as it says" {
   for i, cause in causes {
     promised = tab.texts(css(".switch:nth-of-type({i + 1}) .saves"))
     tab.click("Remove {cause.label.lower_ascii()}")
-    saved = tab.count(css(".fate-saved"))
+    saved = tab.count(css(".truck.fate-saved"))
     expect promised == if saved == 0 { [] } else { ["saves {saved}"] }
     tab.click("Remove {cause.label.lower_ascii()}")
   }
@@ -77,8 +77,8 @@ test "a removal carries over to other nights, and the week's count is theirs add
   var saved = 0
   for day in 1..=7 {
     tab.click(css(".night:nth-child({day})"))
-    expect tab.count(css(".night:nth-child({day}) .saved")) == tab.count(css(".fate-saved"))
-    saved += tab.count(css(".fate-saved"))
+    expect tab.count(css(".night:nth-child({day}) .saved")) == tab.count(css(".truck.fate-saved"))
+    saved += tab.count(css(".truck.fate-saved"))
   }
 
   expect tab.texts(css(".week"))

@@ -11,4 +11,8 @@ pub live night = @week[@day]
 pub live recorded = @recorded_week[@day]
 pub live accounts = @week_accounts[@day]
 
+// How many minutes the clock covers: until the last copy, or until the last truck is due.
+pub live length =
+  (@night.runs().map(run => run.end()) + @night.trucks.map(truck => truck.due)).max() else 0
+
 pub fn open(chosen: Int) { @day = chosen }

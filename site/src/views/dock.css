@@ -11,6 +11,7 @@ li { display: grid; margin: 0; }
 
 .truck {
   --tone: var(--muted-foreground);
+  position: relative;
   display: grid;
   grid-template-columns: 100%;
   gap: 0;
@@ -31,7 +32,7 @@ li { display: grid; margin: 0; }
   background: color-mix(in srgb, var(--tone) 8%, var(--card));
 }
 
-.route { display: flex; align-items: baseline; justify-content: space-between; white-space: nowrap; }
+.due { position: absolute; inset: 0.55rem 0.6rem auto auto; text-align: end; }
 .result { color: var(--tone); }
 :is(.fate-late, .fate-saved) .result { font-weight: 700; }
 small { color: var(--muted-foreground); font-size: 0.75rem; }

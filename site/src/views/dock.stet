@@ -16,7 +16,8 @@ view TruckCard(index: Int, truck: Truck) {
 
   <div class="truck fate-{what_if.fates[index].name}">
     <TruckPicture percent_full={100.0}/>
-    <span class="route"><b>{truck.route}</b><small>{words.clock(truck.due)}</small></span>
+    <small class="due">"due " <br/> {words.clock(truck.due)}</small>
+    <b class="route">{truck.route}</b>
     <span class="result">{words.verdict(@replayed)}</span>
     <small class="was">
       if @recorded != @replayed { "was {words.verdict(@recorded)}" }

@@ -7,6 +7,7 @@ import ../state/nights
 import ../state/what_if
 import ../words
 import ./dock { Dock }
+import ./timeline { NightTimeline }
 
 pub view ReplayPanel() {
   live minutes = ledger.add_up(nights.accounts)
@@ -32,6 +33,7 @@ pub view ReplayPanel() {
       <div class="stage">
         <Verdict/>
         <Dock/>
+        <NightTimeline/>
       </div>
     </div>
   </section>
