@@ -1,6 +1,6 @@
 // A whole night: every press's runs, and how its trucks fare as recorded or in a replay.
 import time
-import ./activities { Cause }
+import ./activities { Activity, Cause, causes }
 import ./ledger { Account }
 import ./plant { Press }
 import ./records { Minute, Run }
@@ -30,6 +30,17 @@ pub fn Night.runs(self) -> List<Run> { @shifts.flat_map(shift => shift.runs) }
 pub fn Night.accounts(self) -> List<Account> { @runs().map(run => Account(run)) }
 
 pub data Lane { key press: Press, timelines: List<Timeline> }
+
+// What's costing the press most at the start of a minute, or good copies if nothing is. It's none
+// once the press has finished.
+pub fn Lane.activity_at(self, minute: Int) -> Activity? {
+  now = minute * minute_ms
+  timeline = try @timelines.first_where(it => now < it.to)
+  if now < timeline.pages_at { return some(:late_pages) }
+  stretch = try timeline.stretches.first_where(it => now < it.to)
+  worst = try causes.max_by(cause => stretch.spent.of(cause))
+  if stretch.spent.of(worst) > 0 { some(worst) } else { some(:good_copies) }
+}
 
 // `ready` and `verdicts` have an item for each of the night's trucks.
 pub data Outcome {

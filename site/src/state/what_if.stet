@@ -3,6 +3,7 @@ import ../rules/activities { Cause, causes }
 import ../rules/advice
 import ../rules/night
 import ./nights
+import ./playback
 
 // These stay removed from one night to the next. They're in the order of `causes`.
 pub var removed: List<Cause> = []
@@ -25,9 +26,10 @@ pub live fates = @week_fates[nights.day]
 pub live trials = advice.try_each(nights.night, @removed)
 
 pub fn toggle(toggled: Cause) {
-  @removed = causes.filter(cause => @removed.has(cause) != (cause == toggled))
+  replay_without(causes.filter(cause => @removed.has(cause) != (cause == toggled)))
 }
 
-pub fn remove_only(cause: Cause) { @removed = [cause] }
-
-pub fn put_everything_back() { @removed = [] }
+pub fn replay_without(take chosen: List<Cause>) {
+  @removed = chosen
+  if @is_replaying { playback.start_over() } else { playback.show_whole_night() }
+}

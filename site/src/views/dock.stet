@@ -1,6 +1,7 @@
 // The night's trucks, in the order in which they're due.
 import ../rules/trucks { Truck }
 import ../state/nights
+import ../state/playback
 import ../state/what_if
 import ../words
 
@@ -13,9 +14,17 @@ pub view Dock() {
 view TruckCard(index: Int, truck: Truck) {
   live recorded = nights.recorded.verdicts[index]
   live replayed = what_if.replayed.verdicts[index]
+  live percent_full = if playback.minute is some(now) {
+    aboard = trucks.aboard(what_if.replayed.outputs, nights.night.trucks, index, now)
+    words.percent(aboard, truck.loads.sum(load => load.copies))
+  } else {
+    100.0
+  }
+
+  live has_left = playback.minute is some(now) and now >= truck.due and @percent_full == 100.0
 
   <div class="truck fate-{what_if.fates[index].name}">
-    <TruckPicture percent_full={100.0}/>
+    <span class="bay"><TruckPicture percent_full={@percent_full} class.gone={@has_left}/></span>
     <small class="due">"due " <br/> {words.clock(truck.due)}</small>
     <b class="route">{truck.route}</b>
     <span class="result">{words.verdict(@replayed)}</span>
@@ -25,8 +34,8 @@ view TruckCard(index: Int, truck: Truck) {
   </div>
 }
 
-view TruckPicture(percent_full: F64) {
-  <svg viewBox="0 0 80 38" aria-hidden="true">
+view TruckPicture(percent_full: F64, ...svg) {
+  <svg viewBox="0 0 80 38" aria-hidden="true" ...>
     <rect class="box" x="1" y="1" width="54" height="28" rx="1.5"/>
     <rect class="cargo" x="4" y="4" width={0.48 * percent_full} height="22"/>
     <path class="bundles" d="M16 4v22M28 4v22M40 4v22M4 11.3h48M4 18.6h48"/>

@@ -59,7 +59,7 @@ view Suggestion(late_count: Int) {
 }
 
 fn show_replay(cause: Cause) {
-  what_if.remove_only(cause)
+  what_if.replay_without([cause])
   Window.focus("replay")
   Window.scroll_to("replay")
 }

@@ -1,6 +1,7 @@
 import ../rules/night { Outcome }
 import ../state/filters
 import ../state/nights
+import ../state/playback
 import ../state/what_if
 import ../words
 
@@ -30,6 +31,7 @@ view NightButton(day: Int, outcome: Outcome) {
   fn open_night() {
     nights.open(day)
     filters.show_whole_week(false)
+    playback.show_whole_night()
   }
 
   <button

@@ -18,7 +18,7 @@ pub view ReplayPanel() {
         <h2 id="replay-title">"Replay {words.weekday(nights.night.date)} night"</h2>
         <p>"Remove a cause, and see which trucks would have had their copies on time."</p>
       </hgroup>
-      <button disabled={not what_if.is_replaying} on.click={what_if.put_everything_back()}>
+      <button disabled={not what_if.is_replaying} on.click={what_if.replay_without([])}>
         <Icon name={icons.undo_2}/>
         "Put everything back"
       </button>

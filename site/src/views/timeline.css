@@ -1,7 +1,7 @@
 .timeline { padding-top: 0.25rem; }
 
 /* The margins hold the captions on the left, and the finishing times on the right. */
-.lanes { position: relative; margin-inline: 4.8rem 2.6rem; padding-top: 1.4rem; overflow-y: clip; }
+.lanes { position: relative; margin-inline: 4.8rem 2.6rem; padding-top: 1.4rem; overflow-y: clip; cursor: crosshair; }
 
 .hours span {
   position: absolute;
@@ -34,6 +34,22 @@ h3 { position: absolute; inset: 0.7rem auto auto -4.8rem; margin: 0; font-size: 
 .edition ~ .edition { border-inline-start: 2px solid var(--paper); }
 
 .edition b { padding: 0 0.25rem; color: white; font-size: 0.68rem; text-shadow: 0 0 3px black; }
+
+/* A veil covers the part of a replay that the clock hasn't reached. */
+.replayed::after {
+  content: "";
+  position: absolute;
+  inset: 0 0 0 var(--now);
+  background: var(--paper);
+  opacity: 0.8;
+}
+
+.playhead {
+  position: absolute;
+  inset: 1.1rem auto 0 var(--now);
+  border-inline-start: 2px solid var(--foreground);
+  outline: 1px solid var(--paper);
+}
 
 .notices { position: relative; height: 12px; margin-bottom: 1px; }
 .notices i { position: absolute; height: 3px; background: var(--tone); }

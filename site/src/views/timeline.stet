@@ -3,13 +3,21 @@ import ../rules/activities { Step }
 import ../rules/night { Lane, Shift }
 import ../rules/tally { minute_ms }
 import ../state/nights
+import ../state/playback
 import ../state/what_if
 import ../words { percent }
 import ./shapes
+import ./transport { Transport }
 
 pub view NightTimeline() {
-  <div class="timeline" class.replaying={what_if.is_replaying}>
-    <div class="lanes">
+  live now = playback.clock.map(minutes => 100.0 * minutes / F64(nights.length)) else 100.0
+
+  fn seek(fraction: F64) {
+    playback.seek((fraction * F64(nights.length)).to_int_clamped(0, nights.length))
+  }
+
+  <div class="timeline" style.--now="{@now}%">
+    <div class="lanes" role="presentation" on.click={seek(event.x / event.width)}>
       <div class="hours" aria-hidden="true">
         for hour in 0..=nights.length / 60 {
           <span style.left="{across(hour * 60)}%">{words.clock(hour * 60)}</span>
@@ -28,7 +36,9 @@ pub view NightTimeline() {
       for index, fate in what_if.fates key index {
         if fate != :on_time { <LateTruck index={index}/> }
       }
+      if playback.clock is not none { <i class="playhead"></i> }
     </div>
+    <Transport/>
     <ul class="legend">
       for step in Step.all { <li class="step-{step.name}"><i></i>{step.label}</li> }
       <li class="step-stops"><i class="thin"></i>"One notice"</li>
