@@ -1,6 +1,6 @@
 // Tries out replays, to find which causes are worth removing.
 import ./activities { Cause, causes }
-import ./night { Night }
+import ./night { Night, Outcome }
 import ./records { Minute }
 
 // How the trucks would fare if one more cause were removed.
@@ -18,4 +18,18 @@ pub fn try_each(night: Night, removed: [Cause]) -> List<Trial> {
 // late without it. A tie goes to the cause that's listed first.
 pub fn best_trial(trials: [Trial], late_count: Int) -> Trial? {
   trials.filter(trial => trial.late_count < late_count).min_by(trial => trial.late_count)
+}
+
+// How many minutes sooner one truck is ready without a cause, and when that is.
+pub data Gain { key cause: Cause, minutes: Int, ready: Minute }
+
+// The trials that have a truck ready sooner than `current` does, with the largest gain first.
+pub fn gains(trials: [Trial], current: Outcome, truck_index: Int) -> List<Gain> {
+  now_ready = current.ready[truck_index] else return []
+  all_gains = trials.filter_map(trial => {
+    ready = try trial.ready[truck_index]
+    some(Gain { cause: trial.cause, minutes: now_ready - ready, ready })
+  })
+
+  all_gains.filter(gain => gain.minutes > 0).sorted_by(gain => -gain.minutes)
 }

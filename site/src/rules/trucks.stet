@@ -143,13 +143,19 @@ pub proof fn no_copy_is_loaded_twice(
 }
 
 // How many of a truck's own copies are aboard by this minute.
-pub fn aboard(outputs: [Output], trucks: [Truck], index: Int, minute: Int) -> Int {
+fn aboard(outputs: [Output], trucks: [Truck], index: Int, minute: Int) -> Int {
   Edition.all.sum(edition => {
     own = trucks[index].copies_of(edition)
     if own == 0 { return 0 }
     short = needed(trucks, index, edition) - made_by(outputs, edition, minute)
     own - short.clamp(0, own)
   })
+}
+
+pub fn percent_full(outputs: [Output], trucks: [Truck], index: Int, minute: Int) -> F64 {
+  whole_load = trucks[index].loads.sum(load => load.copies)
+  if whole_load == 0 { return 100.0 }
+  100.0 * F64(aboard(outputs, trucks, index, minute)) / F64(whole_load)
 }
 
 pub type Verdict = on_time(spare: Int) | late(minutes: Int) | never_filled

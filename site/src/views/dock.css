@@ -24,6 +24,7 @@ li { display: grid; margin: 0; }
   text-align: start;
 }
 
+.truck:hover { box-shadow: 0 0 0 1px var(--tone); }
 .fate-late { --tone: var(--late); }
 .fate-saved { --tone: var(--saved); }
 

@@ -4,26 +4,31 @@ import ../state/nights
 import ../state/playback
 import ../state/what_if
 import ../words
+import ./truck_dialog { TruckDialog }
 
 pub view Dock() {
+  var opened: Int? = none
+
   <ul class="dock" aria-label="Trucks">
-    for index, truck in nights.night.trucks { <li><TruckCard index={index} truck={truck}/></li> }
+    for index, truck in nights.night.trucks {
+      <li><TruckCard index={index} truck={truck} on.click={@opened = index}/></li>
+    }
   </ul>
+  if @opened is some(index) { <TruckDialog index={index} on.close={@opened = none}/> }
 }
 
-view TruckCard(index: Int, truck: Truck) {
+view TruckCard(index: Int, truck: Truck, ...button) {
   live recorded = nights.recorded.verdicts[index]
   live replayed = what_if.replayed.verdicts[index]
   live percent_full = if playback.minute is some(now) {
-    aboard = trucks.aboard(what_if.replayed.outputs, nights.night.trucks, index, now)
-    words.percent(aboard, truck.loads.sum(load => load.copies))
+    trucks.percent_full(what_if.replayed.outputs, nights.night.trucks, index, now)
   } else {
     100.0
   }
 
   live has_left = playback.minute is some(now) and now >= truck.due and @percent_full == 100.0
 
-  <div class="truck fate-{what_if.fates[index].name}">
+  <button class="plain truck fate-{what_if.fates[index].name}" aria-haspopup="dialog" ...>
     <span class="bay"><TruckPicture percent_full={@percent_full} class.gone={@has_left}/></span>
     <small class="due">"due " <br/> {words.clock(truck.due)}</small>
     <b class="route">{truck.route}</b>
@@ -31,7 +36,7 @@ view TruckCard(index: Int, truck: Truck) {
     <small class="was">
       if @recorded != @replayed { "was {words.verdict(@recorded)}" }
     </small>
-  </div>
+  </button>
 }
 
 view TruckPicture(percent_full: F64, ...svg) {

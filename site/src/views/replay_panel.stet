@@ -16,7 +16,9 @@ pub view ReplayPanel() {
     <header>
       <hgroup>
         <h2 id="replay-title">"Replay {words.weekday(nights.night.date)} night"</h2>
-        <p>"Remove a cause, and see which trucks would have had their copies on time."</p>
+        <p>
+          "Remove a cause, and see which trucks would have had their copies on time. Click a truck for its story."
+        </p>
       </hgroup>
       <button disabled={not what_if.is_replaying} on.click={what_if.replay_without([])}>
         <Icon name={icons.undo_2}/>

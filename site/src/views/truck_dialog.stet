@@ -1,0 +1,122 @@
+// One truck's night: how it filled, and what would have had it ready sooner.
+import icons { Icon }
+import widgets/dialog
+import ../rules/advice { Gain }
+import ../rules/night { Outcome }
+import ../rules/trucks { Truck }
+import ../state/nights
+import ../state/what_if
+import ../words { percent }
+
+pub view TruckDialog(index: Int, on.close) {
+  live truck = nights.night.trucks[index]
+  live gains = advice.gains(what_if.trials, what_if.replayed, index)
+
+  <dialog.Dialog class="truck-story" aria-label="{@truck.route} truck" on.close={on.close()}>
+    <div class="top">
+      <h2>{@truck.route}</h2>
+      <button class="ghost icon" aria-label="Close" on.click={on.close()}>
+        <Icon name={icons.x}/>
+      </button>
+    </div>
+    <p class="story">
+      "It was due out at {words.clock(@truck.due)} with {load_words(@truck)} copies. "
+      "It was {ready_words(nights.recorded, index)}."
+      if what_if.is_replaying {
+        " In the replay, it's {ready_words(what_if.replayed, index)}."
+      }
+    </p>
+    <FillChart index={index} truck={@truck}/>
+    <div class="gains" tabindex="-1">
+      <h3>"What would have had it ready sooner"</h3>
+      for gain in @gains {
+        <GainRow gain={gain} truck={@truck} largest={@gains.first()?.minutes else 0}/>
+      }
+      if @gains.is_empty() {
+        <p class="muted">"No one cause would have won it a minute."</p>
+      }
+      if what_if.is_replaying { <Removed/> }
+    </div>
+  </dialog.Dialog>
+}
+
+fn load_words(truck: Truck) -> Text {
+  words.listed(truck.loads.map(load => "{load.copies.with_commas()} {load.edition.label}"))
+}
+
+fn ready_words(outcome: Outcome, index: Int) -> Text {
+  minute = outcome.ready[index] else return "never filled"
+  "full at {words.clock(minute)} ({words.verdict(outcome.verdicts[index])})"
+}
+
+// The copies aboard, through the night. A unit across is a minute, and the whole load is 100 high.
+view FillChart(index: Int, truck: Truck) {
+  <figure class="fill">
+    <div class="plot">
+      <svg
+        viewBox="0 0 {nights.length} 100"
+        preserveAspectRatio="none"
+        role="img"
+        aria-label="Copies aboard through the night"
+      >
+        <polyline class="recorded" points={fill_points(nights.recorded, index)}/>
+        if what_if.is_replaying {
+          <polyline class="replayed" points={fill_points(what_if.replayed, index)}/>
+        }
+      </svg>
+      <span class="full">"full"</span>
+      <span class="empty-mark">"empty"</span>
+      <span class="due" style.left="{percent(truck.due, nights.length)}%">
+        <b>"due {words.clock(truck.due)}"</b>
+      </span>
+      for hour in 0..=nights.length / 60 {
+        <span class="hour" style.left="{percent(hour * 60, nights.length)}%">
+          {words.clock(hour * 60)}
+        </span>
+      }
+    </div>
+    <figcaption>
+      <span class="recorded">"Copies aboard, as recorded"</span>
+      if what_if.is_replaying { <span class="replayed">"In the replay"</span> }
+    </figcaption>
+  </figure>
+}
+
+fn fill_points(outcome: Outcome, index: Int) -> Text {
+  points = List.filled_by(nights.length + 1, minute => {
+    full = trucks.percent_full(outcome.outputs, nights.night.trucks, index, minute)
+    "{minute},{(100.0 - full).to_fixed(1)}"
+  })
+
+  points.join(" ")
+}
+
+view GainRow(gain: Gain, truck: Truck, largest: Int) {
+  live verdict = truck.verdict(some(gain.ready))
+
+  <button
+    class="plain gain step-{gain.cause.step.name}"
+    on.click={what_if.toggle(gain.cause)}
+  >
+    <span class="cause">"Remove {gain.cause.label.lower_ascii()}"</span>
+    <span class="track"><i style.width="{percent(gain.minutes, largest)}%"></i></span>
+    <span class="won">"{gain.minutes} min sooner"</span>
+    <b class.on-time={@verdict is :on_time(_)}>{words.verdict(@verdict)}</b>
+  </button>
+}
+
+view Removed() {
+  <div class="row removed">
+    "Removed already:"
+    for cause in what_if.removed key cause {
+      <button
+        class="small"
+        aria-label="Put back {cause.label.lower_ascii()}"
+        on.click={what_if.toggle(cause)}
+      >
+        {cause.label}
+        <Icon name={icons.undo_2}/>
+      </button>
+    }
+  </div>
+}
