@@ -8,6 +8,7 @@
   --font-sans: Inter, "Helvetica Neue", Arial, sans-serif;
   --font-heading: "Iowan Old Style", Charter, Georgia, "Times New Roman", serif;
   --paper: light-dark(#f8f5ee, #17181b);
+  --background: var(--paper);
   --wash: light-dark(#eee9dd, #26282d);
   --faint: light-dark(#cfc9bb, #484b53);
   --cyan: light-dark(#0f9bd0, #3cb9e8);
@@ -19,7 +20,6 @@
   --saved: light-dark(#13773f, #5fd08f);
 }
 
-html, body { background: var(--paper); }
 h1, h2 { font-family: var(--font-heading); font-weight: 700; letter-spacing: -0.015em; }
 
 .sheet { max-width: 82rem; margin-inline: auto; padding: 0 clamp(0.9rem, 3vw, 2.5rem) 3rem; }

@@ -2,6 +2,7 @@ import widgets/tooltips
 import ./views/headline { Headline }
 import ./views/losses { Losses }
 import ./views/masthead { Masthead }
+import ./views/record_book { RecordBook }
 import ./views/replay_panel { ReplayPanel }
 
 view Page() {
@@ -11,6 +12,7 @@ view Page() {
       <Headline/>
       <Losses/>
       <ReplayPanel/>
+      <RecordBook/>
     </main>
     <tooltips.Tooltips/>
   </div>

@@ -94,10 +94,7 @@ fn fill_points(outcome: Outcome, index: Int) -> Text {
 view GainRow(gain: Gain, truck: Truck, largest: Int) {
   live verdict = truck.verdict(some(gain.ready))
 
-  <button
-    class="plain gain step-{gain.cause.step.name}"
-    on.click={what_if.toggle(gain.cause)}
-  >
+  <button class="plain gain step-{gain.cause.step.name}" on.click={what_if.toggle(gain.cause)}>
     <span class="cause">"Remove {gain.cause.label.lower_ascii()}"</span>
     <span class="track"><i style.width="{percent(gain.minutes, largest)}%"></i></span>
     <span class="won">"{gain.minutes} min sooner"</span>

@@ -1,0 +1,45 @@
+import test_tabs { BrowserTab, css, open_tab }
+import ./by_hand
+
+with test_tabs
+
+fn row(tab: BrowserTab, number: Int) -> Text {
+  tab.texts(css(".records tbody tr:nth-of-type({number}) td")).join("|")
+}
+
+test "a notice that overlaps another, or the wait for pages, is counted only for the rest" {
+  tab = open_tab("/")
+  expect row(tab, 3) == "Comet|Business|Wash-ups|Crew|22:00|22:08|8|0"
+  expect row(tab, 6) == "Atlas|Country|Web breaks|Press sensor|22:49|23:01|12|12"
+  expect row(tab, 8) == "Atlas|Country|Folder jams|Crew|22:59|23:06|7|5"
+
+  // What's counted is the waterfall's setup, web breaks and folder jams.
+  logged = by_hand.friday_runs().sum(run => run.notices.sum(notice => notice.to - notice.from))
+  expect tab.texts(css(".note b")) == ["{logged} min", "{112 + 64 + 37} min"]
+}
+
+test "the counters end at their edition's totals" {
+  tab = open_tab("/")
+  tab.click("Copy counters")
+  city = by_hand.friday_runs()[1].readings
+  (good, spoiled) = (city.sum(it => it.good), city.sum(it => it.spoiled))
+  expect row(tab, 1)
+    == "Atlas|City|04:03|{(good + spoiled).with_commas()}|{good.with_commas()}|{spoiled.with_commas()}"
+}
+
+test "speed records join the minutes at one speed" {
+  tab = open_tab("/")
+  tab.click("Speed records")
+  expect row(tab, 2) == "Bertha|Coast|22:00|22:15|0|Standing"
+  expect row(tab, 4) == "Bertha|Coast|22:15|22:16|12,000|Slow run-ups"
+  expect row(tab, 8) == "Bertha|Coast|22:19|00:08|48,000|Top speed"
+}
+
+test "runs are in order across midnight, and follow the night that's open" {
+  tab = open_tab("/")
+  tab.click("Runs and pages")
+  expect row(tab, 3) == "Comet|Business|Okafor|Kestrel Mill|22:00|00:33|22:00|22:53"
+  expect row(tab, 7).starts_with("Comet|Sport|")
+  tab.click("Thursday, three trucks late")
+  expect row(tab, 1).starts_with("Atlas|Country|Lindqvist|")
+}

@@ -1,0 +1,2 @@
+.note { margin: 0.75rem 0; color: var(--muted-foreground); font-size: 0.9rem; }
+.note b { color: var(--foreground); }
