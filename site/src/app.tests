@@ -45,3 +45,22 @@ test "a night on which nothing was late says so" {
   tab.click("Tuesday, no trucks late")
   expect tab.texts(css(".lead h2")) == ["Every truck left on time on Tuesday night"]
 }
+
+test "the page fits a phone, a tablet and a laptop, with a replay showing" {
+  set_time_limit(120s)
+  tab = open_tab("/")
+  tab.click("Wednesday, seven trucks late")
+  tab.click("Remove web breaks")
+  tab.type("Time of night", "200")
+  for width in [360, 768, 1024, 1440] {
+    tab.resize(width, 800)
+    expect not tab.overflows_horizontally(css("html"))
+  }
+}
+
+test "clicking about at random never breaks the page" {
+  set_time_limit(120s)
+  tab = open_tab("/")
+  tab.set_frame_rate(2)
+  tab.run_random_steps(80)
+}

@@ -55,5 +55,9 @@ circle { fill: var(--foreground); stroke: var(--card); stroke-width: 1.5; }
 }
 
 @media (max-width: 38rem) {
-  .dock { grid-template-columns: repeat(2, minmax(0, 1fr)); }
+  .dock { grid-template-columns: repeat(3, minmax(0, 1fr)); gap: 0.3rem; }
+  .truck { padding-inline: 0.4rem; font-size: 0.78rem; }
+  .due { right: 0.4rem; }
+  .bay, svg { width: 3.8rem; }
+  small, .bay:has(.gone)::before { font-size: 0.66rem; }
 }

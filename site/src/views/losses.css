@@ -1,6 +1,6 @@
 .overview {
   display: grid;
-  grid-template-columns: minmax(0, 1fr) 24rem;
+  grid-template-columns: minmax(0, 1fr) clamp(17rem, 28vw, 24rem);
   gap: 1rem 2.5rem;
   align-items: start;
 
@@ -23,8 +23,11 @@
 .row:focus { outline: none; }
 
 @media (max-width: 70rem) {
-  .overview { grid-template-columns: 100%; min-height: 0; }
   .breakdowns { grid-template-columns: repeat(2, minmax(0, 1fr)); }
+}
+
+@media (max-width: 58rem) {
+  .overview { grid-template-columns: 100%; min-height: 0; }
 }
 
 @media (max-width: 38rem) {

@@ -142,7 +142,7 @@ view Log<T: fields.Fields + Owned + Copy>(
     on.query: @query = value,
   )
 
-  <data_table.DataTable table={@table} label={label}>
+  <data_table.DataTable table={@table} label={label} cards={false}>
     view cell(row, field) {
       text = @table.cell_text(row, field)
       is_time = @table.column_for(field)?.cell_class == some("time")

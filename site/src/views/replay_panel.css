@@ -43,5 +43,12 @@ small { min-width: 2.7rem; color: var(--muted-foreground); font-size: 0.78rem; t
 
 @media (max-width: 62rem) {
   .bench { grid-template-columns: 100%; }
-  .switches { grid-template-columns: repeat(auto-fill, minmax(17rem, 1fr)); }
+  .switches { grid-template-columns: repeat(auto-fill, minmax(9.5rem, 1fr)); }
+
+  /* The switches pack into tiles, so that the trucks are still in sight when one is ticked. */
+  .switch { display: grid; grid-template-columns: auto auto 1fr; gap: 0 0.4rem; padding: 0.2rem 0 0.2rem 0.4rem; }
+  .switch input { grid-row: 1 / 3; }
+  .cause { grid-column: 2 / 4; }
+  .switch small { grid-area: 2 / 2; min-width: 0; }
+  .saves { grid-area: 2 / 3; font-size: 0.72rem; }
 }

@@ -20,7 +20,7 @@ h3 { position: absolute; inset: 0.7rem auto auto -4.8rem; margin: 0; font-size: 
 .lane path { fill: var(--tone); shape-rendering: crispEdges; }
 .wait { position: absolute; inset-block: 0; background: var(--fill); }
 .caption { position: absolute; inset: auto auto 0.55rem -4.8rem; color: var(--muted-foreground); font-size: 0.72rem; }
-.end { position: absolute; top: 30%; padding-inline: 0.25rem; background: var(--paper); font-size: 0.75rem; }
+.end { position: absolute; top: 30%; z-index: 1; padding-inline: 0.25rem; background: var(--paper); font-size: 0.75rem; }
 
 .edition {
   position: absolute;

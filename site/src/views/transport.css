@@ -21,9 +21,10 @@ input { width: 100%; margin: 0; accent-color: var(--foreground); }
 }
 
 .now b, .now span { color: var(--foreground); }
-.now span { width: 10.5rem; white-space: nowrap; }
+.now span { flex: 1 0 9.5rem; max-width: 12rem; white-space: nowrap; }
 
 @media (max-width: 38rem) {
+  .transport { grid-template-columns: 4.3rem 1fr 1.8rem; }
   .now { grid-column: 1 / 4; align-content: start; min-height: 3lh; margin: 0.3rem 0 0; }
   .now b { width: 100%; }
 }
