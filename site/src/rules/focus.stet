@@ -23,6 +23,10 @@ pub fn Focus.widened(self) -> Focus {
 
 // The minutes that are in focus, and no others.
 pub fn Focus.narrow(self, tally: Tally) -> Tally {
+  claim every activity: Activity {
+    result.of(activity) == if @includes(activity) { tally.of(activity) } else { 0 }
+  }
+
   var kept = Tally()
   for activity in Activity.all {
     if @includes(activity) { kept.add(activity, tally.of(activity)) }

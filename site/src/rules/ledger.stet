@@ -25,24 +25,35 @@ pub fn Account.new(run: Run) -> Account {
   // Rounding never moves a minute of waiting to the press, or one of the press's to waiting.
   claim result.minutes.of(:late_pages) == max(0, run.pages_in - run.start)
 
+  // The productive minutes are what the good copies take at top speed, to within a minute.
+  spec good_ms = run.readings.sum(reading => reading.good * run.press.copy_ms)
+  claim (result.minutes.of(:good_copies) * minute_ms - good_ms).abs() < minute_ms
+
   Account {
     press: run.press,
     edition: run.edition,
     crew: run.crew,
     supplier: run.supplier,
     scheduled: run.readings.size,
-    minutes: tally_until(run, run.end()).in_minutes(),
+    minutes: tally_of(run).in_minutes(),
   }
 }
 
-// Where the milliseconds went, from the run's start until the start of the minute `end`.
-fn tally_until(run: Run, end: Int) -> Tally {
-  require run.start <= end <= run.end()
-  claim result.total() == (end - run.start) * minute_ms
-  claim result.of(:late_pages) == max(0, min(end, run.pages_in) - run.start) * minute_ms
+// Where a run's milliseconds went.
+fn tally_of(run: Run) -> Tally {
+  claim result.total() == run.readings.size * minute_ms
+  claim result.of(:late_pages) == max(0, run.pages_in - run.start) * minute_ms
+  claim result.of(:good_copies) == run.readings.sum(reading => reading.good * run.press.copy_ms)
 
   var tally = Tally()
-  for minute in run.start..end { tally = tally.plus(divide(run, minute)) }
+  for minute in run.start..run.end() {
+    invariant tally.of(:good_copies)
+      == run.readings[..minute - run.start].sum(reading => reading.good * run.press.copy_ms)
+    invariant tally.of(:late_pages) == max(0, min(minute, run.pages_in) - run.start) * minute_ms
+
+    tally = tally.plus(divide(run, minute))
+  }
+
   tally
 }
 

@@ -10,6 +10,7 @@ pub fn divide(run: Run, minute: Int) -> Tally {
 
   // However many notices are open, a minute is counted once, and all of it is counted.
   claim result.total() == minute_ms
+  claim if holder(run, minute) is some(index) { result.of(run.notices[index].cause) == minute_ms }
 
   // Until the pages are in, the whole minute is theirs, whatever else was wrong with the press.
   claim result.of(:late_pages) == if minute < run.pages_in { minute_ms } else { 0 }

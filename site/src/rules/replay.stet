@@ -43,13 +43,21 @@ pub fn as_recorded(run: Run) -> Timeline {
 pub fn replay(run: Run, from: Int, removed: [Cause]) -> Timeline {
   require 0 <= from <= run.start * minute_ms
   claim result.edition == run.edition and result.stretches.size == run.readings.size
-  claim result.pages_at == pages_minute(run, removed) * minute_ms
   claim from <= result.to <= run.end() * minute_ms
 
   // The same good copies are made, and none of them later than it really was.
   claim every i, stretch in result.stretches {
     stretch.good == run.readings[i].good and stretch.to <= (run.start + i + 1) * minute_ms
   }
+
+  // Pages come when they did. Without late pages they come when they were due, if that's sooner.
+  claim result.pages_at
+    == minute_ms
+      * if removed.has(:late_pages) and run.pages_due < run.pages_in {
+        run.pages_due
+      } else {
+        run.pages_in
+      }
 
   // No good copy is made before its pages are in, or faster than the press can go.
   claim every stretch in result.stretches { stretch.good == 0 or stretch.from >= result.pages_at }
@@ -86,7 +94,6 @@ pub fn replay(run: Run, from: Int, removed: [Cause]) -> Timeline {
   Timeline { edition: run.edition, from, pages_at, to: clock, stretches }
 }
 
-// Without late pages, they come when they were due, and no sooner.
 fn pages_minute(run: Run, removed: [Cause]) -> Int {
   if removed.has(:late_pages) { min(run.pages_due, run.pages_in) } else { run.pages_in }
 }
