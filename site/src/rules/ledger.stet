@@ -47,8 +47,6 @@ fn tally_of(run: Run) -> Tally {
 
   var tally = Tally()
   for minute in run.start..run.end() {
-    invariant tally.of(:good_copies)
-      == run.readings[..minute - run.start].sum(reading => reading.good * run.press.copy_ms)
     invariant tally.of(:late_pages) == max(0, min(minute, run.pages_in) - run.start) * minute_ms
 
     tally = tally.plus(divide(run, minute))

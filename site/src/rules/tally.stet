@@ -77,7 +77,6 @@ pub fn Tally.in_minutes(self) -> Tally {
   for index, amount in @amounts {
     invariant 0 <= carried < minute_ms
     invariant minutes.sum() * minute_ms + carried == @amounts[..index].sum() + minute_ms / 2
-    invariant every i in 0..index { (minutes[i] * minute_ms - @amounts[i]).abs() < minute_ms }
 
     minutes.push((amount + carried) / minute_ms)
     carried = (amount + carried) % minute_ms

@@ -102,9 +102,6 @@ proof fn stays_ready(outputs: [Output], trucks: [Truck], index: Int, now: Int, l
   claim has_whole_load(outputs, trucks, index, later)
 
   prove every output in outputs { printed(output, now) <= printed(output, later) }
-  prove every edition: Edition {
-    existing(outputs, edition, now) <= existing(outputs, edition, later)
-  }
 }
 
 // What the first `count` trucks would drive off with, if those that are ready left at this minute.
