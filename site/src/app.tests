@@ -46,6 +46,13 @@ test "a night on which nothing was late says so" {
   expect tab.texts(css(".lead h2")) == ["Every truck left on time on Tuesday night"]
 }
 
+test "a night on which no pages were late says so" {
+  tab = open_tab("/")
+  tab.click("Thursday, three trucks late")
+  expect by_hand.minutes(make_up_week()[5].runs(), :waiting) == 0.0
+  expect tab.texts(css(".deck"))[0].ends_with("and never waited for pages.")
+}
+
 test "the page fits a phone, a tablet and a laptop, with a replay showing" {
   set_time_limit(120s)
   tab = open_tab("/")

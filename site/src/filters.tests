@@ -104,3 +104,22 @@ test "a chart's bars are drawn to one scale" {
   widths = [1, 4].map(row => tab.bounding_box(css(".by-cause .bar-row:nth-child({row}) i")).width)
   expect (widths[1] - widths[0] * 37.0 / 64.0).abs() < 1.0
 }
+
+test "a stacked bar gives each step its own share" {
+  tab = open_tab("/")
+
+  // Atlas's two setups took 23 minutes each, out of the 141 that it lost.
+  whole = tab.bounding_box(css(".by-press .bar-row:first-of-type .pieces")).width
+  setup = tab.bounding_box(css(".by-press .bar-row:first-of-type .step-setup")).width
+  expect (setup - whole * 46.0 / 141.0).abs() < 1.0
+}
+
+test "choosing a press narrows the other charts, and leaves the presses to be compared" {
+  tab = open_tab("/")
+  expect tab.texts(css(".bracket")) == ["Lost on the press: 310 min"]
+  click_bar(tab, "Atlas")
+  expect tab.texts(css(".bracket")) == ["Lost on the press: 141 min"]
+  expect tab.texts(css(".by-edition b")) == ["78", "63"]
+  expect tab.texts(css(".by-crew b")) == ["141"]
+  expect tab.texts(css(".by-press b")) == ["141", "83", "86"]
+}

@@ -31,6 +31,11 @@ test "a truck drives off only when it's both due and full" {
   cargo = tab.attribute(css(".dock li:nth-child(3) .cargo"), "width")?.to_float()
   expect cargo is some(width) and width < 1.0
   expect tab.attribute(css(".dock li:nth-child(1) .cargo"), "width")?.to_float() == some(48.0)
+
+  // Without web breaks, Highmoor is full early, and leaves when it's due.
+  tab.click("Remove web breaks")
+  tab.type("Time of night", "105")
+  expect gone(tab) == ["Highmoor"]
 }
 
 test "removing a cause plays the night through, and it can be paused and resumed" {

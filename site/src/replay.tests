@@ -87,3 +87,13 @@ test "a removal carries over to other nights, and the week's count is theirs add
   expect verdict(tab) == "Every truck had its copies on time, so there are none to save."
   expect tab.count(css(".suggestion")) == 0
 }
+
+test "each switch gives its cause's minutes, and a night's tooltip counts what's saved" {
+  tab = open_tab("/")
+  minutes = tab.texts(css(".switch small"))
+  expect minutes[..5] == ["53 min", "51 min", "61 min", "64 min", "37 min"]
+  expect minutes.sum(text => text.strip_suffix(" min")?.to_int() else 0) == 1010 - 647
+  tab.click("Remove web breaks")
+  expect tab.attribute("Friday, three trucks late", "data-tip")
+    == some("Three trucks late, and the replay saves 2")
+}

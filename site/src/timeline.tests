@@ -34,3 +34,14 @@ test "waits, stops, notices and late trucks are drawn at their own minutes" {
   expect tab.attribute(css(".press-atlas .notices i:nth-child(3)"), "data-tip")
     == some("Web breaks, 22:49 to 23:01 (Press sensor)")
 }
+
+test "the replay's dots and the playhead stand at their own minutes" {
+  tab = open_tab("/")
+  tab.click("Remove web breaks")
+  tab.type("Time of night", "300")
+  expect span_of(tab, ".playhead").0 == 300
+
+  // Highmoor is the first late truck, and the replay has it ready at minute 92.
+  (from, to) = span_of(tab, ".press + .late-truck .dot")
+  expect from < 92 < to and to - from < 10
+}

@@ -41,3 +41,9 @@ test "a cause can be removed and put back from the story, and the dock follows" 
   tab.press("escape")
   expect tab.count(css(".story")) == 0
 }
+
+test "the chart marks the minute when the truck was due" {
+  tab = open_truck("Airport")
+  (plot, due) = (tab.bounding_box(css(".plot")), tab.bounding_box(css(".plot .due")))
+  expect (due.x - plot.x - plot.width * 240.0 / 375.0).abs() < 1.0
+}
