@@ -9,7 +9,7 @@ test "the page opens on Friday, with its late trucks and its minutes" {
   tab = open_tab("/")
   expect tab.texts(css(".lead h2")) == ["Three trucks left late on Friday night"]
   expect tab.texts(css(".deck")) == [
-    "The presses were scheduled for 1,010 minutes between them, and 647 made good copies. "
+    "The presses were scheduled for 1,010 minutes between them, and 647 of those made good copies. "
       + "They lost 310 themselves, and waited 53 more for late pages.",
   ]
   expect tab.texts(css(".waterfall .bar")) == ["1,010", "53", "112", "105", "58", "35", "647"]

@@ -41,7 +41,16 @@ small { color: var(--muted-foreground); font-size: 0.75rem; }
 
 /* A truck drives out of its bay once it's both full and due. */
 .bay { position: relative; width: 4.8rem; margin-bottom: 0.25rem; overflow: hidden; }
-.bay:has(.gone)::before { content: "On the road"; position: absolute; top: 25%; color: var(--tone); font-size: 0.75rem; font-style: italic; }
+
+.bay:has(.gone)::before {
+  content: "On the road";
+  position: absolute;
+  top: 25%;
+  color: var(--tone);
+  font-size: 0.75rem;
+  font-style: italic;
+}
+
 svg { position: relative; display: block; width: 4.6rem; height: auto; }
 svg.gone { translate: 110% 0; transition: translate 0.5s ease-in; }
 .box { fill: var(--card); stroke: var(--tone); stroke-width: 1.5; }

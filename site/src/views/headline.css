@@ -9,7 +9,7 @@
 
 .lead > div:first-child { flex: 1 1 30rem; }
 h2 { margin: 0; font-size: clamp(1.8rem, 3.4vw, 2.7rem); line-height: 1.08; }
-em { color: var(--late); font-style: normal; }
+em { display: inline-block; color: var(--late); font-style: normal; }
 
 .deck {
   max-width: 44rem;
@@ -17,5 +17,10 @@ em { color: var(--late); font-style: normal; }
   font: 1.15rem/1.4 var(--font-heading);
 }
 
-.suggestion { flex: 0 1 24rem; padding-inline-start: 1.25rem; border-inline-start: 1px solid var(--faint); }
+.suggestion {
+  flex: 0 1 24rem;
+  padding-inline-start: 1.25rem;
+  border-inline-start: 1px solid var(--faint);
+}
+
 .suggestion p { margin: 0 0 0.6rem; font: 1.05rem/1.35 var(--font-heading); }

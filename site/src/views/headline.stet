@@ -24,7 +24,7 @@ pub view Headline() {
       </h2>
       <p class="deck">
         "The presses were scheduled for {@minutes.total().with_commas()} minutes between them, and "
-        "{@minutes.of(:good_copies)} made good copies. They lost {waterfall.press_losses(@minutes)} themselves, and "
+        "{@minutes.of(:good_copies)} of those made good copies. They lost {waterfall.press_losses(@minutes)} themselves, and "
         if @waited == 0 {
           "never waited for pages."
         } else {

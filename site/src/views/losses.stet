@@ -86,7 +86,7 @@ fn title(focus: Focus) -> Text {
 fn method(focus: Focus) -> Text {
   match focus {
     :everything => "From the start of the shift until each press's last copy."
-    :step(:waiting) => "Every minute before an edition's pages came in. A wash-up or a fault during the wait isn't charged to the press."
+    :step(:waiting) => "Every minute before an edition's pages came in. A wash-up or a fault during the wait isn't charged to the press. The charts below show who was kept waiting, and not who's to blame."
     :step(:setup) => "Washing up and hanging plates, once the pages are in."
     :step(:stops) => "Where notices overlap, a minute counts once, for the one that opened first. Copies that the counters missed with no notice are unlogged stops."
     :step(:slow) =>

@@ -20,7 +20,7 @@ pub view RecordBook() {
     <header>
       <hgroup>
         <h2 id="records">"{words.weekday(nights.night.date)} night's records"</h2>
-        <p>"Every figure above is worked out from these."</p>
+        <p>"The night's minutes are all worked out from these."</p>
       </hgroup>
     </header>
     <tabs.Tabs

@@ -1,5 +1,12 @@
 section:focus { outline: none; }
-.bench { display: grid; grid-template-columns: 18.5rem minmax(0, 1fr); gap: 1rem 2.25rem; align-items: start; }
+
+.bench {
+  display: grid;
+  grid-template-columns: 18.5rem minmax(0, 1fr);
+  gap: 1rem 2.25rem;
+  align-items: start;
+}
+
 .stage { display: grid; grid-template-columns: 100%; gap: 0.75rem; }
 
 .switches { display: grid; gap: 2px; margin: 0; padding: 0; border: 0; }
@@ -46,7 +53,13 @@ small { min-width: 2.7rem; color: var(--muted-foreground); font-size: 0.78rem; t
   .switches { grid-template-columns: repeat(auto-fill, minmax(9.5rem, 1fr)); }
 
   /* The switches pack into tiles, so that the trucks are still in sight when one is ticked. */
-  .switch { display: grid; grid-template-columns: auto auto 1fr; gap: 0 0.4rem; padding: 0.2rem 0 0.2rem 0.4rem; }
+  .switch {
+    display: grid;
+    grid-template-columns: auto auto 1fr;
+    gap: 0 0.4rem;
+    padding: 0.2rem 0 0.2rem 0.4rem;
+  }
+
   .switch input { grid-row: 1 / 3; }
   .cause { grid-column: 2 / 4; }
   .switch small { grid-area: 2 / 2; min-width: 0; }

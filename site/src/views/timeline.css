@@ -1,7 +1,13 @@
 .timeline { padding-top: 0.25rem; }
 
 /* The margins hold the captions on the left, and the finishing times on the right. */
-.lanes { position: relative; margin-inline: 4.8rem 2.6rem; padding-top: 1.4rem; overflow-y: clip; cursor: crosshair; }
+.lanes {
+  position: relative;
+  margin-inline: 4.8rem 2.6rem;
+  padding-top: 1.4rem;
+  overflow-y: clip;
+  cursor: crosshair;
+}
 
 .hours span {
   position: absolute;
@@ -13,14 +19,35 @@
 }
 
 .press { position: relative; margin-bottom: 0.7rem; }
-h3 { position: absolute; inset: 0.7rem auto auto -4.8rem; margin: 0; font-size: 0.9rem; line-height: 1.2; }
+
+h3 {
+  position: absolute;
+  inset: 0.7rem auto auto -4.8rem;
+  margin: 0;
+  font-size: 0.9rem;
+  line-height: 1.2;
+}
 
 .lane { position: relative; height: 2.6rem; margin-bottom: 2px; }
 .lane svg { display: block; width: 100%; height: 100%; }
 .lane path { fill: var(--tone); shape-rendering: crispEdges; }
 .wait { position: absolute; inset-block: 0; background: var(--fill); }
-.caption { position: absolute; inset: auto auto 0.55rem -4.8rem; color: var(--muted-foreground); font-size: 0.72rem; }
-.end { position: absolute; top: 30%; z-index: 1; padding-inline: 0.25rem; background: var(--paper); font-size: 0.75rem; }
+
+.caption {
+  position: absolute;
+  inset: auto auto 0.55rem -4.8rem;
+  color: var(--muted-foreground);
+  font-size: 0.72rem;
+}
+
+.end {
+  position: absolute;
+  top: 30%;
+  z-index: 1;
+  padding-inline: 0.25rem;
+  background: var(--paper);
+  font-size: 0.75rem;
+}
 
 .edition {
   position: absolute;

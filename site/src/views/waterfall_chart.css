@@ -12,7 +12,11 @@
 }
 
 .column:hover { background: var(--wash); }
-.column[aria-pressed="true"] { background: var(--card); box-shadow: inset 0 0 0 1px var(--foreground); }
+
+.column[aria-pressed="true"] {
+  background: var(--card);
+  box-shadow: inset 0 0 0 1px var(--foreground);
+}
 
 /* This spans the four steps that count against the press. */
 .bracket {
@@ -40,7 +44,12 @@
   transition: bottom 0.35s, height 0.35s, left 0.35s, width 0.35s;
 }
 
-.bar b { position: absolute; inset: auto 0 100%; font-size: 1.1rem; font-variant-numeric: tabular-nums; }
+.bar b {
+  position: absolute;
+  inset: auto 0 100%;
+  font-size: 1.1rem;
+  font-variant-numeric: tabular-nums;
+}
 
 /* A thin line carries each bar's top back to the bar before it. */
 .column + .column .bar::before {
@@ -63,7 +72,14 @@ small { color: var(--muted-foreground); }
     text-align: start;
   }
 
-  .bracket { grid-area: 8 / 1; margin-top: 0.4rem; padding: 0.5rem; border-bottom: 1px solid; border-radius: var(--radius); }
+  .bracket {
+    grid-area: 8 / 1;
+    margin-top: 0.4rem;
+    padding: 0.5rem;
+    border-bottom: 1px solid;
+    border-radius: var(--radius);
+  }
+
   .name { margin: 0; }
   .track { grid-area: 1 / 2 / 3; align-self: center; height: 1.7rem; border: 0; }
   .bar { inset: 0 auto 0 var(--base); width: var(--size); height: auto; }
