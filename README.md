@@ -26,6 +26,8 @@ The brief leaves these open, so they're this page's own choices.
 - A press is scheduled from 22:00 until its last copy, so there's no idle time to explain.
 - A minute before an edition's pages are in is waiting, whatever else was going on. Otherwise, if no
   good copies came, it goes to the open notice that opened first. Otherwise it's running time.
+- A wait counts as "Late pages" from the pages' deadline on. Before that it's "Pages not yet due",
+  which a replay can't remove. The made-up week has none of those.
 - In running time, a copy is worth what it takes at the press's top speed. That prices the good
   copies, the spoiled ones, those given up by running slowly, and any that the counters missed,
   which are unlogged stops.

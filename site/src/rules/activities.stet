@@ -15,6 +15,7 @@ pub fn Step.is_press_loss(self) -> Bool { self is :setup | :stops | :slow | :spo
 
 // A step's activities are kept together, so that rounding them in order rounds the step well too.
 pub table Activity | step: Step | label: Str {
+  pages_not_due    | :waiting   | "Pages not yet due"
   late_pages       | :waiting   | "Late pages"
   wash_up          | :setup     | "Wash-ups"
   plate_change     | :setup     | "Plate changes"
@@ -32,11 +33,20 @@ pub table Activity | step: Step | label: Str {
   good_copies      | :good      | "Good copies"
 }
 
-// Something that loses time, and that a replay can remove.
-pub type Cause = Activity where it != :good_copies
+// Something that loses time.
+pub type Loss = Activity where it != :good_copies
+
+pub const all_losses: List<Loss> = Activity.all.filter_map(activity => Loss.of(activity))
+
+// A loss that a replay can remove. Nobody is at fault for pages that aren't due yet, so that wait
+// stays.
+pub type Cause = Activity where it != :good_copies and it != :pages_not_due
 
 pub const causes: List<Cause> = Activity.all.filter_map(activity => Cause.of(activity))
 
-// The waiting step holds late pages and nothing else, and isn't the press's loss.
-claim every activity: Activity { (activity.step == :waiting) == (activity == :late_pages) }
-claim not Activity.late_pages.step.is_press_loss()
+// The waiting step holds the waits for pages and nothing else, and isn't the press's loss.
+claim every activity: Activity {
+  (activity.step == :waiting) == (activity is :pages_not_due | :late_pages)
+}
+
+claim not Step.waiting.is_press_loss()

@@ -1,9 +1,9 @@
 // The part of the waterfall that the other charts are about.
-import ./activities { Activity, Cause, Step, causes }
+import ./activities { Activity, Loss, Step, all_losses }
 import ./tally { Tally }
 import ./waterfall
 
-pub type Focus = everything | press_losses | step(Step) | cause(Cause)
+pub type Focus = everything | press_losses | step(Step) | cause(Loss)
 
 pub fn Focus.includes(self, activity: Activity) -> Bool {
   match self {
@@ -14,7 +14,9 @@ pub fn Focus.includes(self, activity: Activity) -> Bool {
   }
 }
 
-claim not Focus.press_losses.includes(:late_pages)
+pub fn Focus.includes_waiting(self) -> Bool { @includes(:pages_not_due) or @includes(:late_pages) }
+
+claim not Focus.press_losses.includes_waiting()
 
 // A cause's whole step. Any other focus stays as it is.
 pub fn Focus.widened(self) -> Focus {
@@ -38,12 +40,12 @@ pub fn Focus.narrow(self, tally: Tally) -> Tally {
 // What a percentage is taken of. Waiting is left out unless it's in focus, so that late pages make
 // a press look neither better nor worse.
 pub fn Focus.whole(self, tally: Tally) -> Int {
-  if @includes(:late_pages) { tally.total() } else { waterfall.press_time(tally) }
+  if @includes_waiting() { tally.total() } else { waterfall.press_time(tally) }
 }
 
 // The causes in focus that lost any time, with the worst first.
-pub fn Focus.ranked_causes(self, tally: Tally) -> List<Cause> {
-  causes
+pub fn Focus.ranked_causes(self, tally: Tally) -> List<Loss> {
+  all_losses
     .filter(cause => @includes(cause) and tally.of(cause) > 0)
     .sorted_by(cause => -tally.of(cause))
 }
@@ -60,4 +62,14 @@ test "a focus keeps its own minutes, and measures them against the right whole" 
   expect focuses.map(focus => focus.narrow(tally).total()) == [100, 20, 20, 14, 5]
   expect focuses.map(focus => focus.whole(tally)) == [100, 80, 100, 80, 80]
   expect Focus.press_losses.ranked_causes(tally) == [:folder_jam, :creases, :web_break]
+}
+
+test "a wait for pages that aren't due yet is listed as waiting, and isn't held against the press" {
+  var tally = Tally.only(:pages_not_due, 30)
+  tally.add(:late_pages, 20)
+  tally.add(:web_break, 5)
+  tally.add(:good_copies, 45)
+  expect Focus.step(:waiting).ranked_causes(tally) == [:pages_not_due, :late_pages]
+  expect (Focus.press_losses.narrow(tally).total(), Focus.press_losses.whole(tally)) == (5, 50)
+  expect Focus.cause(:pages_not_due).whole(tally) == 100
 }

@@ -23,7 +23,10 @@ pub fn Account.new(run: Run) -> Account {
   claim (result.crew, result.supplier) == (run.crew, run.supplier)
 
   // Rounding never moves a minute of waiting to the press, or one of the press's to waiting.
-  claim result.minutes.of(:late_pages) == max(0, run.pages_in - run.start)
+  claim result.minutes.waiting() == max(0, run.pages_in - run.start)
+
+  // Pages that met their deadline are never called late.
+  claim result.minutes.of(:late_pages) == max(0, run.pages_in - max(run.start, run.pages_due))
 
   // The productive minutes are what the good copies take at top speed, to within a minute.
   spec good_ms = run.readings.sum(reading => reading.good * run.press.copy_ms)
@@ -42,12 +45,15 @@ pub fn Account.new(run: Run) -> Account {
 // Where a run's milliseconds went.
 fn tally_of(run: Run) -> Tally {
   claim result.total() == run.readings.size * minute_ms
-  claim result.of(:late_pages) == max(0, run.pages_in - run.start) * minute_ms
+  claim result.waiting() == max(0, run.pages_in - run.start) * minute_ms
+  claim result.of(:late_pages) == max(0, run.pages_in - max(run.start, run.pages_due)) * minute_ms
   claim result.of(:good_copies) == run.readings.sum(reading => reading.good * run.press.copy_ms)
 
   var tally = Tally()
   for minute in run.start..run.end() {
-    invariant tally.of(:late_pages) == max(0, min(minute, run.pages_in) - run.start) * minute_ms
+    invariant tally.waiting() == max(0, min(minute, run.pages_in) - run.start) * minute_ms
+    invariant tally.of(:late_pages)
+      == max(0, min(minute, run.pages_in) - max(run.start, run.pages_due)) * minute_ms
 
     tally = tally.plus(divide(run, minute))
   }

@@ -64,3 +64,10 @@ test "choosing a group replaces the other in its dimension, and choosing it agai
   expect chosen == [:crew(:marsh), :press(:comet)]
   expect toggled(chosen, :crew(:marsh)) == [:press(:comet)]
 }
+
+test "pages that beat their deadline cost waiting time, but aren't late" {
+  run = run_of(standing(4) + flat_out(2), start: 10, pages_due: 20, pages_in: 14)
+  minutes = Account(run).minutes
+  expect (minutes.of_step(:waiting), minutes.of(:late_pages)) == (4, 0)
+  expect (waterfall.press_time(minutes), waterfall.press_losses(minutes)) == (2, 0)
+}

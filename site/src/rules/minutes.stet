@@ -13,15 +13,21 @@ pub fn divide(run: Run, minute: Int) -> Tally {
   claim if holder(run, minute) is some(index) { result.of(run.notices[index].cause) == minute_ms }
 
   // Until the pages are in, the whole minute is theirs, whatever else was wrong with the press.
-  claim result.of(:late_pages) == if minute < run.pages_in { minute_ms } else { 0 }
+  claim result.waiting() == if minute < run.pages_in { minute_ms } else { 0 }
   claim if minute < run.pages_in {
-    every activity: Activity { activity == :late_pages or result.of(activity) == 0 }
+    every activity: Activity { activity.step == :waiting or result.of(activity) == 0 }
   }
+
+  // Pages are only late from their deadline on.
+  claim result.of(:late_pages) == if run.pages_due <= minute < run.pages_in { minute_ms } else { 0 }
 
   // No notice can take away the time that good copies took, and nothing else is called productive.
   claim result.of(:good_copies) == run.reading(minute).good * run.press.copy_ms
 
-  if minute < run.pages_in { return Tally.only(:late_pages, minute_ms) }
+  if minute < run.pages_in {
+    return Tally.only(if minute < run.pages_due { :pages_not_due } else { :late_pages }, minute_ms)
+  }
+
   if holder(run, minute) is some(index) { return Tally.only(run.notices[index].cause, minute_ms) }
   divide_reading(run.reading(minute), run.press)
 }
@@ -67,7 +73,7 @@ fn divide_reading(reading: Reading, press: Press) -> Tally {
   require reading.speed <= press.top_speed
   claim result.total() == minute_ms
   claim result.of(:good_copies) == reading.good * press.copy_ms
-  claim result.of(:late_pages) == 0
+  claim result.waiting() == 0
 
   if reading.speed == 0 { return Tally.only(:unlogged, minute_ms) }
 

@@ -43,3 +43,10 @@ test "copies that are spoiled during setup are part of the setup" {
   run = run_of([Reading { speed: 200, spoiled: 200 }], notices: [notice(:plate_change, 0, 1)])
   expect owners(run) == [:plate_change]
 }
+
+test "a wait is only for late pages once their deadline has passed" {
+  expect owners(run_of(standing(3) + flat_out(1), pages_due: 1, pages_in: 3))
+    == [:pages_not_due, :late_pages, :late_pages, :good_copies]
+  expect owners(run_of(standing(2) + flat_out(1), pages_due: 2, pages_in: 2))
+    == [:pages_not_due, :pages_not_due, :good_copies]
+}

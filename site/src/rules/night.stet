@@ -1,6 +1,6 @@
 // A whole night: every press's runs, and how its trucks fare as recorded or in a replay.
 import time
-import ./activities { Activity, Cause, causes }
+import ./activities { Cause, causes }
 import ./ledger { Account }
 import ./plant { Press }
 import ./records { Minute, Run }
@@ -31,15 +31,17 @@ pub fn Night.accounts(self) -> List<Account> { @runs().map(run => Account(run)) 
 
 pub data Lane { key press: Press, timelines: List<Timeline> }
 
-// What's costing the press most at the start of a minute, or good copies if nothing is. It's none
-// once the press has finished.
-pub fn Lane.activity_at(self, minute: Int) -> Activity? {
+// A press that's `losing` has the cause that's costing it most.
+pub type Doing = waiting | losing(Cause) | printing
+
+// What the press is doing at the start of a minute. It's none once the press has finished.
+pub fn Lane.doing_at(self, minute: Int) -> Doing? {
   now = minute * minute_ms
   timeline = try @timelines.first_where(it => now < it.to)
-  if now < timeline.pages_at { return some(:late_pages) }
+  if now < timeline.pages_at { return some(:waiting) }
   stretch = try timeline.stretches.first_where(it => now < it.to)
   worst = try causes.max_by(cause => stretch.spent.of(cause))
-  if stretch.spent.of(worst) > 0 { some(worst) } else { some(:good_copies) }
+  if stretch.spent.of(worst) > 0 { some(:losing(worst)) } else { some(:printing) }
 }
 
 // `ready` and `verdicts` have an item for each of the night's trucks.

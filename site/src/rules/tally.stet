@@ -3,7 +3,7 @@ import ./activities { Activity, Cause, Step }
 // Time is divided in milliseconds, since a copy takes a whole number of them on every press.
 pub const minute_ms = 60_000
 
-const activity_count = 15
+const activity_count = 16
 
 // An amount of time for each activity. It's in milliseconds until `in_minutes` rounds it.
 pub type Tally { amounts: List<Size> } where amounts.size == activity_count
@@ -32,6 +32,9 @@ pub fn Tally.of(self, activity: Activity) -> Size { @amounts[Int(activity)] }
 pub fn Tally.of_step(self, step: Step) -> Int {
   Activity.all.sum(activity => if activity.step == step { @of(activity) } else { 0 })
 }
+
+// The whole wait for pages, whether or not they were late.
+pub fn Tally.waiting(self) -> Int { @of(:pages_not_due) + @of(:late_pages) }
 
 pub fn Tally.total(self) -> Int { @amounts.sum() }
 

@@ -27,7 +27,7 @@ pub fn bars(tally: Tally) -> List<Bar> {
 }
 
 // The time that a press answers for, which is all the time that it had its pages.
-pub fn press_time(tally: Tally) -> Int { tally.total() - tally.of(:late_pages) }
+pub fn press_time(tally: Tally) -> Int { tally.total() - tally.waiting() }
 
 pub fn press_losses(tally: Tally) -> Int {
   claim result == press_time(tally) - tally.of(:good_copies)
@@ -39,7 +39,7 @@ pub fn press_losses(tally: Tally) -> Int {
 // However much longer a press waits for pages, the figures that it's judged by stay the same.
 pub proof fn waiting_is_not_blamed(prompt: Tally, kept_waiting: Tally) {
   require every activity: Activity {
-    activity == :late_pages or prompt.of(activity) == kept_waiting.of(activity)
+    activity.step == :waiting or prompt.of(activity) == kept_waiting.of(activity)
   }
 
   claim press_losses(kept_waiting) == press_losses(prompt)

@@ -10,7 +10,6 @@ import ../words
 pub view Headline() {
   live late_count = nights.recorded.late_count()
   live minutes = ledger.add_up(nights.accounts)
-  live waited = @minutes.of(:late_pages)
 
   <section class="lead">
     <div>
@@ -25,11 +24,7 @@ pub view Headline() {
       <p class="deck">
         "The presses were scheduled for {@minutes.total().with_commas()} minutes between them, and "
         "{@minutes.of(:good_copies)} of those made good copies. They lost {waterfall.press_losses(@minutes)} themselves, and "
-        if @waited == 0 {
-          "never waited for pages."
-        } else {
-          "waited {@waited} more for late pages."
-        }
+        "{words.waited(@minutes.of(:late_pages), @minutes.of(:pages_not_due))}."
       </p>
     </div>
     if @late_count > 0 { <Suggestion late_count={@late_count}/> }

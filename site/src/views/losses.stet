@@ -37,7 +37,7 @@ pub view Losses() {
       for dimension in Dimension.all { <Breakdown dimension={dimension}/> }
     </div>
     <p class="footnote">
-      if filters.focus.includes(:late_pages) {
+      if filters.focus.includes_waiting() {
         "These four charts' percentages are of each one's scheduled time. Waiting is shown where it happened, and isn't held against the press, its crew or its paper."
       } else {
         "These four charts' percentages are of the time that each one had its pages, so waiting counts neither for nor against it."

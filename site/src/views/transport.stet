@@ -40,10 +40,10 @@ pub view Transport() {
 }
 
 fn doing(lane: Lane, minute: Int) -> Text {
-  match lane.activity_at(minute) {
+  match lane.doing_at(minute) {
     none => "finished"
-    some(:good_copies) => "printing"
-    some(:late_pages) => "waiting for pages"
-    some(cause) => cause.label.lower_ascii()
+    some(:printing) => "printing"
+    some(:waiting) => "waiting for pages"
+    some(:losing(cause)) => cause.label.lower_ascii()
   }
 }
