@@ -33,8 +33,8 @@ The brief leaves these open, so they're this page's own choices.
   which are unlogged stops.
 - Each run is rounded to whole minutes once, so every chart adds up to the same totals. A run's
   figure can be out by less than a minute. Percentages are rounded separately.
-- Trucks are loaded in the order in which they're due, and loading takes no time. A truck that's full
-  in the minute when it's due is on time.
+- Trucks are loaded in the order in which they're due, or as they're listed if that's the same
+  minute. Loading takes no time, and a truck that's full in the minute when it's due is on time.
 - A replay drops the removed causes' time and keeps the rest in order. A stop that was hidden behind
   a removed one still costs its minutes, and nothing that followed the pages can come before them.
   Knock-on effects stay too: removing a web break doesn't remove the slow run-up after it.

@@ -23,7 +23,23 @@ fn are_back_to_back(runs: [Run]) -> Bool {
 }
 
 // `date` is that of the evening on which the shift began.
-pub data Night { date: time.Date, shifts: List<Shift>, trucks: List<Truck> }
+pub type Night {
+  pub readonly date: time.Date,
+  pub readonly shifts: List<Shift>,
+  pub readonly trucks: List<Truck>,
+}
+  // Trucks are loaded as they're listed here, so none is loaded ahead of one that's due sooner.
+  claim every later in 0..@trucks.size {
+    every earlier in 0..later { @trucks[earlier].due <= @trucks[later].due }
+  }
+
+// Trucks that are due in the same minute keep the order that they have in `fleet`.
+pub fn Night.new(date: time.Date, take shifts: List<Shift>, fleet: [Truck]) -> Night {
+  claim result.date == date and result.shifts == shifts
+  claim is_permutation(result.trucks, fleet)
+
+  Night { date, shifts, trucks: fleet.sorted_by(truck => truck.due) }
+}
 
 pub fn Night.runs(self) -> List<Run> { @shifts.flat_map(shift => shift.runs) }
 

@@ -5,13 +5,11 @@ import ./records { Copies, Reading }
 import ./trucks { Load }
 
 fn night_of(runs: List<Run>, loads: List<(Minute, Edition, Copies)>) -> Night {
-  Night {
-    date: time.Date.parse("2027-01-08") else panic("That's a date."),
-    shifts: [Shift { press: :comet, runs }],
-    trucks: loads.map(((due, edition, copies)) => {
-      Truck { route: "{due}", due, loads: [Load { edition, copies }] }
-    }),
-  }
+  fleet = loads.map(((due, edition, copies)) => {
+    Truck { route: "{due}", due, loads: [Load { edition, copies }] }
+  })
+
+  Night(time.Date { year: 2027, month: 1, day: 8 }, [Shift { press: :comet, runs }], fleet)
 }
 
 // City loses six minutes to a web break, so Sport begins at minute 10. Its pages came at minute 7.
@@ -34,6 +32,17 @@ test "the best cause to remove depends on what's been removed already" {
   expect advice.best_trial(advice.try_each(night, []), 2)?.cause == some(:web_break)
   expect advice.best_trial(advice.try_each(night, [:web_break]), 1)?.cause == some(:late_pages)
   expect advice.best_trial(advice.try_each(night, [:web_break, :late_pages]), 0) is none
+}
+
+test "the truck that's due first is loaded first, wherever it's listed" {
+  night = night_of([run_of(flat_out(9))], [(9, :city, 6000), (3, :city, 3000)])
+  expect night.trucks.map(truck => truck.due) == [3, 9]
+  expect night.as_recorded().verdicts == [:on_time(0), :on_time(0)]
+}
+
+test "trucks that are due together are loaded as they're listed" {
+  night = night_of([run_of(flat_out(9))], [(8, :city, 5000), (8, :city, 1000), (8, :city, 3000)])
+  expect night.as_recorded().ready == [some(5), some(6), some(9)]
 }
 
 test "spoiled copies fill no truck" {

@@ -1,5 +1,6 @@
 // When each truck has its copies. Trucks are loaded in the order in which they're listed, so a
-// truck gets an edition's copies only after every earlier truck has had its own.
+// truck gets an edition's copies only after every earlier truck has had its own. A Night lists them
+// in the order in which they're due.
 import ./plant { Edition }
 import ./records { Copies, Minute, last_minute }
 

@@ -15,11 +15,8 @@ pub fn make_up_week() -> List<Night> {
 }
 
 pub fn make_up_night(day: Int, seed: Int) -> Night {
-  Night {
-    date: time.Date { year: 2027, month: 1, day: 2 + day },
-    shifts: Press.all.map(press => make_up_shift(press, day, seed)),
-    trucks: plan.fleet,
-  }
+  date = time.Date { year: 2027, month: 1, day: 2 + day }
+  Night(date, Press.all.map(press => make_up_shift(press, day, seed)), plan.fleet)
 }
 
 // The crews move round from night to night, and each run's paper is whatever came to hand.
