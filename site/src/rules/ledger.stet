@@ -1,7 +1,7 @@
 // Adds up each run's minutes. A run is rounded to whole minutes just once, here, so every chart is
 // a sum of the same whole numbers and agrees with every other.
-import ./activities { Activity }
-import ./minutes { divide }
+import ./activities { Activity, Step }
+import ./minutes { divide, share }
 import ./plant { Crew, Edition, Press, Supplier }
 import ./records { Run }
 import ./tally { Tally, minute_ms }
@@ -32,6 +32,16 @@ pub fn Account.new(run: Run) -> Account {
   spec good_ms = run.readings.sum(reading => reading.good * run.press.copy_ms)
   claim (result.minutes.of(:good_copies) * minute_ms - good_ms).abs() < minute_ms
 
+  // Every activity and every step has its own shares of the run's minutes, to within a minute.
+  claim every activity: Activity {
+    (result.minutes.of(activity) * minute_ms - shares_until(run, run.end(), activity)).abs()
+      < minute_ms
+  }
+
+  claim every step: Step {
+    (result.minutes.of_step(step) * minute_ms - step_shares(run, step)).abs() < minute_ms
+  }
+
   Account {
     press: run.press,
     edition: run.edition,
@@ -42,8 +52,21 @@ pub fn Account.new(run: Run) -> Account {
   }
 }
 
+spec fn shares_until(run: Run, until: Int, activity: Activity) -> Int {
+  range_list(run.start, until).sum(minute => share(run, minute, activity))
+}
+
+spec fn step_shares(run: Run, step: Step) -> Int {
+  Activity.all.sum(it => if it.step == step { shares_until(run, run.end(), it) } else { 0 })
+}
+
 // Where a run's milliseconds went.
 fn tally_of(run: Run) -> Tally {
+  claim every activity: Activity {
+    result.of(activity) == shares_until(run, run.end(), activity)
+  }
+
+  claim every step: Step { result.of_step(step) == step_shares(run, step) }
   claim result.total() == run.readings.size * minute_ms
   claim result.waiting() == max(0, run.pages_in - run.start) * minute_ms
   claim result.of(:late_pages) == max(0, run.pages_in - max(run.start, run.pages_due)) * minute_ms

@@ -4,9 +4,57 @@ import ./records { Notice, Reading, Run }
 import ./plant { Press }
 import ./tally { Tally, minute_ms }
 
+// The rule itself: how many of a minute's milliseconds are an activity's.
+pub spec fn share(run: Run, minute: Int, activity: Activity) -> Int {
+  if not run.covers(minute) { return 0 }
+  if is_running(run, minute) {
+    return running_share(run.readings[minute - run.start], run.press, activity)
+  }
+
+  has_it_all = if minute >= run.pages_in {
+    any index, notice in run.notices {
+      is_first_open(run.notices, index, minute) and notice.cause == activity
+    }
+  } else if minute >= run.pages_due {
+    activity == :late_pages
+  } else {
+    activity == :pages_not_due
+  }
+
+  if has_it_all { minute_ms } else { 0 }
+}
+
+// The pages are in, and either good copies are coming or nobody has reported a stop.
+pub spec fn is_running(run: Run, minute: Int) -> Bool {
+  require run.covers(minute)
+
+  minute >= run.pages_in
+    and (run.readings[minute - run.start].good > 0
+      or every notice in run.notices { not notice.is_open(minute) })
+}
+
+// An activity has the time that its own copies take at top speed. A press that's standing isn't
+// running slowly, so that whole minute is an unlogged stop.
+pub spec fn running_share(reading: Reading, press: Press, activity: Activity) -> Int {
+  copies = if activity == :good_copies {
+    reading.good
+  } else if activity == reading.spoiled_by {
+    reading.spoiled
+  } else if activity == reading.slowed_by and reading.speed > 0 {
+    press.top_speed - reading.speed
+  } else if activity == :unlogged {
+    if reading.speed > 0 { reading.speed - reading.good - reading.spoiled } else { press.top_speed }
+  } else {
+    0
+  }
+
+  copies * press.copy_ms
+}
+
 // Where this minute's milliseconds went.
 pub fn divide(run: Run, minute: Int) -> Tally {
   require run.covers(minute)
+  claim every activity: Activity { result.of(activity) == share(run, minute, activity) }
 
   // However many notices are open, a minute is counted once, and all of it is counted.
   claim result.total() == minute_ms
@@ -46,13 +94,15 @@ pub fn holder(run: Run, minute: Int) -> Int? {
   first_open(run.notices, minute)
 }
 
+// Of the notices that opened at the same time, the one that's listed first counts as first.
 spec fn is_first_open(notices: [Notice], index: Int, minute: Int) -> Bool {
-  0 <= index < notices.size and notices[index].is_open(minute) and every other in notices {
-    not other.is_open(minute) or notices[index].from <= other.from
+  0 <= index < notices.size and notices[index].is_open(minute) and every at, other in notices {
+    not other.is_open(minute)
+      or notices[index].from < other.from
+      or (notices[index].from == other.from and index <= at)
   }
 }
 
-// Of the notices that opened at the same time, this gives the one that's listed first.
 pub fn first_open(notices: [Notice], minute: Int) -> Int? {
   claim (result is none) == not notices.any(notice => notice.is_open(minute))
   claim if result is some(index) { is_first_open(notices, index, minute) }
@@ -74,6 +124,9 @@ fn divide_reading(reading: Reading, press: Press) -> Tally {
   claim result.total() == minute_ms
   claim result.of(:good_copies) == reading.good * press.copy_ms
   claim result.waiting() == 0
+  claim every activity: Activity {
+    result.of(activity) == running_share(reading, press, activity)
+  }
 
   if reading.speed == 0 { return Tally.only(:unlogged, minute_ms) }
 

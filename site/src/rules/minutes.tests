@@ -29,6 +29,11 @@ test "where notices overlap, the one that opened first has the minute" {
   expect owners(run) == [:web_break, :web_break, :folder_jam, :folder_jam, :unlogged]
 }
 
+test "of two notices that opened together, the one that's listed first has the minute" {
+  notices = [notice(:mailroom_jam, 0, 1), notice(:web_break, 0, 2)]
+  expect owners(run_of(standing(2), notices: notices)) == [:mailroom_jam, :web_break]
+}
+
 test "a fault that's logged while the pages are late isn't charged until they're in" {
   run = run_of(standing(4), notices: [notice(:folder_jam, 10, 14)], start: 10, pages_in: 12)
   expect owners(run) == [:late_pages, :late_pages, :folder_jam, :folder_jam]

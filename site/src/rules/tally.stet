@@ -76,16 +76,47 @@ pub fn Tally.in_minutes(self) -> Tally {
     (result.of(activity) * minute_ms - @of(activity)).abs() < minute_ms
   }
 
+  claim every step: Step {
+    (result.of_step(step) * minute_ms - @of_step(step)).abs() < minute_ms
+  }
+
   var minutes = List<Size>(), carried = minute_ms / 2
   for index, amount in @amounts {
     invariant 0 <= carried < minute_ms
     invariant minutes.sum() * minute_ms + carried == @amounts[..index].sum() + minute_ms / 2
+    invariant every count in 0..=index {
+      0 <= @amounts[..count].sum() + minute_ms / 2 - minutes[..count].sum() * minute_ms < minute_ms
+    }
 
     minutes.push((amount + carried) / minute_ms)
     carried = (amount + carried) % minute_ms
   }
 
-  Tally { amounts: minutes }
+  rounded = Tally { amounts: minutes }
+  prove every step: Step {
+    (rounded.of_step(step) * minute_ms - @of_step(step)).abs() < minute_ms
+  } by {
+    step_is_together(self, step)
+    step_is_together(rounded, step)
+  }
+
+  rounded
+}
+
+// How many activities come before the step with this number.
+spec fn before_step(number: Int) -> Int {
+  claim 0 <= result <= activity_count
+
+  Activity.all.count(activity => Int(activity.step) < number)
+}
+
+// A step's activities are next to each other, so only what's carried in and out can move it.
+proof fn step_is_together(tally: Tally, step: Step) {
+  claim tally.of_step(step)
+      == tally.amounts[..before_step(Int(step) + 1)].sum()
+        - tally.amounts[..before_step(Int(step))].sum() by {
+    cases step
+  }
 }
 
 // Every activity is in just one step, so the steps hold the whole tally.
