@@ -119,14 +119,20 @@ proof fn step_is_together(tally: Tally, step: Step) {
   }
 }
 
-// Every activity is in just one step, so the steps hold the whole tally.
-pub proof fn steps_add_up(tally: Tally) {
-  claim Step.all.sum(step => tally.of_step(step)) == tally.total()
+// A tally has no time that isn't some activity's.
+pub proof fn activities_add_up(tally: Tally) {
+  claim Activity.all.sum(activity => tally.of(activity)) == tally.total()
 
   prove every count in 0..=activity_count {
     tally.amounts[..count].sum() == Activity.all[..count].sum(activity => tally.of(activity))
   }
+}
 
+// Every activity is in just one step, so the steps hold the whole tally.
+pub proof fn steps_add_up(tally: Tally) {
+  claim Step.all.sum(step => tally.of_step(step)) == tally.total()
+
+  activities_add_up(tally)
   sum_by_rows_or_columns(
     Step.all,
     Activity.all,
