@@ -4,6 +4,8 @@
 import ./plant { Edition }
 import ./records { Copies, Minute, last_minute }
 
+part proofs/trucks
+
 pub data Load { key edition: Edition, copies: Copies }
 pub data Truck { key route: Text, due: Minute, loads: List<Load> }
 
@@ -17,8 +19,9 @@ pub data Output { edition: Edition, batches: List<Batch> }
 // good copies enough for it and for all the trucks ahead of it.
 spec fn has_whole_load(outputs: [Output], trucks: [Truck], index: Int, minute: Int) -> Bool {
   every load in trucks[index].loads {
-    existing(outputs, load.edition, minute)
-      >= trucks[..index + 1].sum(it => carried(it, load.edition))
+    load.copies == 0
+      or existing(outputs, load.edition, minute)
+        >= trucks[..index + 1].sum(it => carried(it, load.edition))
   }
 }
 
@@ -72,6 +75,7 @@ fn is_ready(outputs: [Output], trucks: [Truck], index: Int, minute: Int) -> Bool
   claim result == has_whole_load(outputs, trucks, index, minute)
 
   for load in trucks[index].loads {
+    if load.copies == 0 { continue }
     if made_by(outputs, load.edition, minute) < needed(trucks, index, load.edition) { return false }
   }
 
@@ -142,12 +146,31 @@ pub proof fn no_copy_is_loaded_twice(
 
 // How many of a truck's own copies are aboard by this minute.
 fn aboard(outputs: [Output], trucks: [Truck], index: Int, minute: Int) -> Int {
-  Edition.all.sum(edition => {
+  require 0 <= index < trucks.size
+
+  // A truck is drawn full just when it's ready.
+  spec whole_load = trucks[index].loads.sum(load => load.copies)
+  claim 0 <= result <= whole_load
+  claim (result == whole_load) == has_whole_load(outputs, trucks, index, minute)
+
+  proof editions_add_up(trucks[index])
+  var copies = 0
+  for at, edition in Edition.all {
+    spec done = Edition.all[..at]
+
+    invariant 0 <= copies <= done.sum(it => carried(trucks[index], it))
+    invariant (copies == done.sum(it => carried(trucks[index], it))) == every it in done {
+      carried(trucks[index], it) == 0
+        or existing(outputs, it, minute) >= trucks[..index + 1].sum(truck => carried(truck, it))
+    }
+
     own = trucks[index].copies_of(edition)
-    if own == 0 { return 0 }
+    if own == 0 { continue }
     short = needed(trucks, index, edition) - made_by(outputs, edition, minute)
-    own - short.clamp(0, own)
-  })
+    copies += own - short.clamp(0, own)
+  }
+
+  copies
 }
 
 pub fn percent_full(outputs: [Output], trucks: [Truck], index: Int, minute: Int) -> F64 {
@@ -158,7 +181,17 @@ pub fn percent_full(outputs: [Output], trucks: [Truck], index: Int, minute: Int)
 
 pub type Verdict = on_time(spare: Int) | late(minutes: Int) | never_filled
 
+// `verdict` says truly how far from its due time a truck was ready, and on which side.
+pub spec fn is_verdict_on(verdict: Verdict, truck: Truck, ready: Minute?) -> Bool {
+  match verdict {
+    :on_time(spare) => spare >= 0 and ready is some(minute) and minute + spare == truck.due
+    :late(delay) => delay > 0 and ready is some(minute) and minute == truck.due + delay
+    :never_filled => ready is none
+  }
+}
+
 pub fn Truck.verdict(self, ready: Minute?) -> Verdict {
+  claim is_verdict_on(result, self, ready)
   claim (result is :on_time(_)) == (ready is some(minute) and minute <= @due)
 
   minute = ready else return :never_filled

@@ -30,6 +30,13 @@ test "copies that went on an earlier truck aren't there for a later one" {
   expect [0, 1, 2].map(index => aboard(outputs, trucks, index, 6)) == [500, 100, 0]
 }
 
+test "a truck doesn't wait for an edition that it carries none of" {
+  outputs = [steady(:city, 1, 9), steady(:sport, 30, 5)]
+  trucks = [truck([(:sport, 500)]), truck([(:city, 200), (:sport, 0)])]
+  expect percent_full(outputs, trucks, 1, 2) == 100.0
+  expect ready_at(outputs, trucks, 1) == some(2)
+}
+
 test "a truck that's ready in the minute that it's due is on time" {
   due_at_ten = truck([(:city, 1)])
   expect due_at_ten.verdict(some(10)) == :on_time(0)
@@ -38,10 +45,9 @@ test "a truck that's ready in the minute that it's due is on time" {
 }
 
 type Small = Int where 0 <= it <= 20
-type Wanted = Int where 1 <= it <= 20
 
 // Hands out copies one minute at a time, as a loader would, and notes when each truck is full.
-fn load_by_hand(made: [(Bool, Small, Small)], wanted: [(Wanted, Wanted)]) -> List<Minute?> {
+fn load_by_hand(made: [(Bool, Small, Small)], wanted: [(Small, Small)]) -> List<Minute?> {
   var room = wanted.map(((city, sport)) => [Int(city), Int(sport)])
   var full_at: List<Minute?> = List.filled(wanted.size, none)
   for minute in 0..=20 {
@@ -64,7 +70,7 @@ fn load_by_hand(made: [(Bool, Small, Small)], wanted: [(Wanted, Wanted)]) -> Lis
 
 test "trucks are ready just when a loader would have filled them" (
   made: List<(Bool, Small, Small)>,
-  wanted: List<(Wanted, Wanted)>,
+  wanted: List<(Small, Small)>,
 ) {
   outputs = made.map(((is_sport, minute, copies)) => {
     Output { edition: if is_sport { :sport } else { :city }, batches: [Batch { minute, copies }] }

@@ -26,7 +26,9 @@ view TruckCard(index: Int, truck: Truck, ...button) {
     100.0
   }
 
-  live has_left = playback.minute is some(now) and now >= truck.due and @percent_full == 100.0
+  live has_left = playback.minute is some(now)
+    and what_if.replayed.ready[index] is some(ready)
+    and now >= max(truck.due, ready)
 
   <button class="plain truck fate-{what_if.fates[index].name}" aria-haspopup="dialog" ...>
     <span class="bay"><TruckPicture percent_full={@percent_full} class.gone={@has_left}/></span>
