@@ -2,17 +2,25 @@
 import time
 import ./activities { Cause, causes }
 import ./ledger { Account }
-import ./plant { Press }
-import ./records { Minute, Run }
-import ./replay { Timeline }
+import ./plant { Edition, Press }
+import ./records { Minute, Run, last_minute }
+import ./replay { Timeline, is_in_step_with, is_record_of, is_replay_of, keeps_up_with }
 import ./tally { minute_ms }
-import ./trucks { Batch, Output, Truck, Verdict }
+import ./trucks {
+  Batch, Output, Truck, Verdict, carried, existing, has_whole_load, is_verdict_on, printed,
+}
+
+part proofs/night
 
 // A press is scheduled from the start of the shift until its last copy, with no gap between runs.
 pub data Shift { press: Press, runs: List<Run> }
   where runs.all(run => run.press == press) and are_back_to_back(runs)
 
 fn are_back_to_back(runs: [Run]) -> Bool {
+  claim result == every i, run in runs {
+    run.start == if i == 0 { 0 } else { runs[i - 1].end() }
+  }
+
   var free_at = 0
   for run in runs {
     if run.start != free_at { return false }
@@ -70,20 +78,154 @@ pub data Outcome {
 
 pub fn Outcome.late_count(self) -> Int { @verdicts.count(verdict => verdict is not :on_time(_)) }
 
+spec fn Outcome.is_ready_by(self, index: Int, minute: Int) -> Bool {
+  @ready.get(index) is some(some(first)) and first <= minute
+}
+
+// The good copies of an edition that the counters show when a minute begins.
+spec fn on_counters(shifts: [Shift], edition: Edition, minute: Int) -> Int {
+  shifts.sum(shift => shift.runs.sum(run => on_counter(run, edition, minute)))
+}
+
+spec fn on_counter(run: Run, edition: Edition, minute: Int) -> Int {
+  if run.edition != edition { return 0 }
+  run.readings[..max(0, min(minute, run.end()) - run.start)].sum(reading => reading.good)
+}
+
+// By this minute, the counters show good copies enough for a truck and all those ahead of it.
+spec fn Night.counters_fill(self, index: Int, minute: Int) -> Bool {
+  require 0 <= index < @trucks.size
+
+  every load in @trucks[index].loads {
+    load.copies == 0
+      or on_counters(@shifts, load.edition, minute)
+        >= @trucks[..index + 1].sum(it => carried(it, load.edition))
+  }
+}
+
+// The good copies of an edition whose stretches have ended when a minute begins.
+spec fn on_lanes(lanes: [Lane], edition: Edition, minute: Int) -> Int {
+  lanes.sum(lane => lane.timelines.sum(timeline => on_timeline(timeline, edition, minute)))
+}
+
+spec fn on_timeline(timeline: Timeline, edition: Edition, minute: Int) -> Int {
+  if timeline.edition != edition { return 0 }
+  timeline.stretches.sum(it => if it.to <= minute * minute_ms { it.good } else { 0 })
+}
+
+spec fn are_made_on(outputs: [Output], lanes: [Lane]) -> Bool {
+  every edition: Edition {
+    every minute in 0..=last_minute {
+      existing(outputs, edition, minute) == on_lanes(lanes, edition, minute)
+    }
+  }
+}
+
+// The trucks are loaded with just the good copies on the lanes, and each is ready, and judged, at
+// the first minute when it has its whole load.
+spec fn Outcome.loads_truly(self, fleet: [Truck]) -> Bool {
+  @ready.size == fleet.size
+    and @verdicts.size == fleet.size
+    and are_made_on(@outputs, @lanes)
+    and every index, truck in fleet {
+      is_verdict_on(@verdicts[index], truck, @ready[index]) and every minute in 0..=last_minute {
+        @is_ready_by(index, minute) == has_whole_load(@outputs, fleet, index, minute)
+      }
+    }
+}
+
 pub fn Night.as_recorded(self) -> Outcome {
-  lanes =
-    @shifts.map(shift => Lane { press: shift.press, timelines: shift.runs.map(replay.as_recorded) })
-  outcome_of(lanes, @trucks)
+  claim result.loads_truly(@trucks)
+
+  // A truck is ready at the first minute when the counters show good copies for its whole load.
+  claim every index in 0..@trucks.size {
+    every minute in 0..=last_minute {
+      result.is_ready_by(index, minute) == @counters_fill(index, minute)
+    }
+  }
+
+  outcome = outcome_of(@shifts.map(record_shift), @trucks)
+  proof compare_trucks(self, outcome, true)
+  outcome
+}
+
+spec fn Lane.records(self, shift: Shift) -> Bool {
+  @press == shift.press
+    and @timelines.size == shift.runs.size
+    and every i, run in shift.runs { is_record_of(@timelines[i], run) }
+}
+
+fn record_shift(shift: Shift) -> Lane {
+  claim result.records(shift)
+
+  Lane { press: shift.press, timelines: shift.runs.map(replay.as_recorded) }
 }
 
 pub fn Night.without(self, removed: [Cause]) -> Outcome {
-  outcome_of(@shifts.map(shift => replay_shift(shift, removed)), @trucks)
+  claim are_replays_of(result.lanes, @shifts, removed) and result.loads_truly(@trucks)
+
+  // No truck is ready later than it really was.
+  claim every index in 0..@trucks.size {
+    every minute in 0..=last_minute {
+      if @counters_fill(index, minute) { result.is_ready_by(index, minute) }
+    }
+  }
+
+  // With nothing removed, none is ready sooner either.
+  claim if removed.is_empty() {
+    every index in 0..@trucks.size {
+      every minute in 0..=last_minute {
+        result.is_ready_by(index, minute) == @counters_fill(index, minute)
+      }
+    }
+  }
+
+  // No replay fills a truck whose copies were never printed.
+  claim every index in 0..@trucks.size {
+    result.ready[index] is none or @counters_fill(index, last_minute)
+  }
+
+  outcome = outcome_of(@shifts.map(shift => replay_shift(shift, removed)), @trucks)
+  proof compare_trucks(self, outcome, removed.is_empty())
+  outcome
+}
+
+spec fn are_replays_of(lanes: [Lane], shifts: [Shift], removed: [Cause]) -> Bool {
+  lanes.size == shifts.size and every i, shift in shifts { lanes[i].replays(shift, removed) }
+}
+
+// A press's first run is replayed from the start of the shift, and each other from when the replay
+// of the one before it ends.
+spec fn Lane.replays(self, shift: Shift, removed: [Cause]) -> Bool {
+  @press == shift.press and @timelines.size == shift.runs.size and every i, run in shift.runs {
+    is_replay_of(@timelines[i], run, if i == 0 { 0 } else { @timelines[i - 1].to }, removed)
+  }
+}
+
+spec fn Lane.keeps_up_with(self, shift: Shift) -> Bool {
+  @timelines.size == shift.runs.size
+    and every i, run in shift.runs { keeps_up_with(@timelines[i], run) }
+}
+
+spec fn Lane.is_in_step_with(self, shift: Shift) -> Bool {
+  @timelines.size == shift.runs.size
+    and every i, run in shift.runs { is_in_step_with(@timelines[i], run) }
 }
 
 // Time that's won on one edition lets the next one on that press begin sooner.
 fn replay_shift(shift: Shift, removed: [Cause]) -> Lane {
+  claim result.replays(shift, removed) and result.keeps_up_with(shift)
+  claim if removed.is_empty() { result.is_in_step_with(shift) }
+
   var timelines = List<Timeline>()
-  for run in shift.runs {
+  for at, run in shift.runs {
+    invariant if removed.is_empty() {
+      every i in 0..at {
+        timelines[i].to == shift.runs[i].end() * minute_ms
+          and is_in_step_with(timelines[i], shift.runs[i])
+      }
+    }
+
     free_at = timelines.last()?.to else 0
     timelines.push(replay.replay(run, free_at, removed))
   }
@@ -92,10 +234,35 @@ fn replay_shift(shift: Shift, removed: [Cause]) -> Lane {
 }
 
 fn outcome_of(take lanes: List<Lane>, fleet: [Truck]) -> Outcome {
-  outputs = lanes.flat_map(lane => lane.timelines.map(output_of))
+  claim result.lanes == lanes and result.loads_truly(fleet)
+
+  outputs = outputs_of(lanes)
   ready = List.filled_by(fleet.size, index => trucks.ready_at(outputs, fleet, index))
   verdicts = List.filled_by(fleet.size, index => fleet[index].verdict(ready[index]))
   Outcome { lanes, outputs, ready, verdicts }
+}
+
+fn outputs_of(lanes: [Lane]) -> List<Output> {
+  claim are_made_on(result, lanes)
+
+  var outputs = List<Output>()
+  for at, lane in lanes {
+    invariant are_made_on(outputs, lanes[..at])
+
+    for done, timeline in lane.timelines {
+      invariant every edition: Edition {
+        every minute in 0..=last_minute {
+          existing(outputs, edition, minute)
+            == on_lanes(lanes[..at], edition, minute)
+              + lane.timelines[..done].sum(it => on_timeline(it, edition, minute))
+        }
+      }
+
+      outputs.push(output_of(timeline))
+    }
+  }
+
+  outputs
 }
 
 // Only good copies go to the dock, and they're counted there at the next whole minute.
@@ -106,11 +273,43 @@ fn output_of(timeline: Timeline) -> Output {
       and 0 <= batch.minute * minute_ms - timeline.stretches[i].to < minute_ms
   }
 
+  claim every edition: Edition {
+    every minute in 0..=last_minute {
+      existing([result], edition, minute) == on_timeline(timeline, edition, minute)
+    }
+  }
+
   batches = timeline.stretches.map(stretch => {
     Batch { minute: stretch.to.ceil_div(minute_ms), copies: stretch.good }
   })
 
   Output { edition: timeline.edition, batches }
+}
+
+// Removing more causes never makes a truck later.
+pub proof fn removing_more_delays_no_truck(night: Night, fewer: [Cause], more: [Cause]) {
+  require every cause in fewer { more.has(cause) }
+
+  spec slower = night.without(fewer)
+  spec faster = night.without(more)
+  claim every index, ready in slower.ready {
+    if ready is some(minute) { faster.is_ready_by(index, minute) }
+  }
+
+  prove every edition: Edition {
+    every minute in 0..=last_minute {
+      on_lanes(slower.lanes, edition, minute) <= on_lanes(faster.lanes, edition, minute)
+    }
+  } by {
+    compare_replays(night.shifts, fewer, slower.lanes, more, faster.lanes, edition, minute)
+  }
+
+  prove every index in 0..night.trucks.size {
+    every minute in 0..=last_minute {
+      not has_whole_load(slower.outputs, night.trucks, index, minute)
+        or has_whole_load(faster.outputs, night.trucks, index, minute)
+    }
+  }
 }
 
 // How a truck fares in a replay, compared with the real night.

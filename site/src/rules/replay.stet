@@ -79,6 +79,22 @@ spec fn kept_share(run: Run, minute: Int, activity: Activity, removed: [Cause]) 
   if any cause in removed { cause == activity } { 0 } else { share(run, minute, activity) }
 }
 
+// The same good copies are made, and none of them later than it really was.
+pub spec fn keeps_up_with(timeline: Timeline, run: Run) -> Bool {
+  timeline.edition == run.edition
+    and timeline.stretches.size == run.readings.size
+    and every i, stretch in timeline.stretches {
+      stretch.good == run.readings[i].good and stretch.to <= (run.start + i + 1) * minute_ms
+    }
+}
+
+// Every good copy comes just when it really did.
+pub spec fn is_in_step_with(timeline: Timeline, run: Run) -> Bool {
+  every i, stretch in timeline.stretches {
+    stretch.good == 0 or stretch.to == (run.start + i + 1) * minute_ms
+  }
+}
+
 pub fn as_recorded(run: Run) -> Timeline {
   claim is_record_of(result, run)
   claim (result.from, result.to) == (run.start * minute_ms, run.end() * minute_ms)
@@ -108,13 +124,7 @@ pub fn as_recorded(run: Run) -> Timeline {
 pub fn replay(run: Run, from: Int, removed: [Cause]) -> Timeline {
   require 0 <= from <= run.start * minute_ms
   claim is_replay_of(result, run, from, removed)
-  claim result.edition == run.edition and result.stretches.size == run.readings.size
-  claim from <= result.to <= run.end() * minute_ms
-
-  // The same good copies are made, and none of them later than it really was.
-  claim every i, stretch in result.stretches {
-    stretch.good == run.readings[i].good and stretch.to <= (run.start + i + 1) * minute_ms
-  }
+  claim keeps_up_with(result, run) and from <= result.to <= run.end() * minute_ms
 
   // A stretch is spent on something for its whole length, and never on a removed cause.
   claim every stretch in result.stretches {
@@ -134,11 +144,9 @@ pub fn replay(run: Run, from: Int, removed: [Cause]) -> Timeline {
       and stretch.to <= result.to
   }
 
-  // With nothing removed, every good copy comes just when it did.
+  // With nothing removed, a replay matches the record.
   claim if removed.is_empty() and from == run.start * minute_ms {
-    result.to == run.end() * minute_ms and every i, stretch in result.stretches {
-      stretch.good == 0 or stretch.to == (run.start + i + 1) * minute_ms
-    }
+    result.to == run.end() * minute_ms and is_in_step_with(result, run)
   }
 
   pages_at = pages_minute(run, removed) * minute_ms

@@ -17,7 +17,7 @@ pub data Output { edition: Edition, batches: List<Batch> }
 
 // The rule itself: a truck has its whole load once, for each edition that it carries, there are
 // good copies enough for it and for all the trucks ahead of it.
-spec fn has_whole_load(outputs: [Output], trucks: [Truck], index: Int, minute: Int) -> Bool {
+pub spec fn has_whole_load(outputs: [Output], trucks: [Truck], index: Int, minute: Int) -> Bool {
   every load in trucks[index].loads {
     load.copies == 0
       or existing(outputs, load.edition, minute)
@@ -25,15 +25,15 @@ spec fn has_whole_load(outputs: [Output], trucks: [Truck], index: Int, minute: I
   }
 }
 
-spec fn existing(outputs: [Output], edition: Edition, minute: Int) -> Int {
+pub spec fn existing(outputs: [Output], edition: Edition, minute: Int) -> Int {
   outputs.sum(output => if output.edition == edition { printed(output, minute) } else { 0 })
 }
 
-spec fn printed(output: Output, minute: Int) -> Int {
+pub spec fn printed(output: Output, minute: Int) -> Int {
   output.batches.sum(batch => if batch.minute <= minute { batch.copies } else { 0 })
 }
 
-spec fn carried(truck: Truck, edition: Edition) -> Int {
+pub spec fn carried(truck: Truck, edition: Edition) -> Int {
   claim result >= 0
 
   truck.loads.sum(load => if load.edition == edition { load.copies } else { 0 })
