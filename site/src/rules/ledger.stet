@@ -6,6 +6,8 @@ import ./plant { Crew, Edition, Press, Supplier }
 import ./records { Run }
 import ./tally { Tally, minute_ms }
 
+part proofs/ledger
+
 // Where one run's scheduled minutes went.
 pub type Account {
   pub readonly press: Press,
@@ -96,6 +98,12 @@ pub table Dimension | label: Str {
 pub type Group = press(Press) | edition(Edition) | crew(Crew) | supplier(Supplier)
 
 pub fn Dimension.groups(self) -> List<Group> {
+  claim every group: Group {
+    result.count(it => it == group) == if group.dimension() == self { 1 } else { 0 }
+  }
+
+  claim every group in result { group.dimension() == self }
+
   match self {
     :press => Press.all.map(press => Group.press(press))
     :edition => Edition.all.map(edition => Group.edition(edition))
@@ -131,8 +139,24 @@ fn Account.is_in(self, group: Group) -> Bool {
   }
 }
 
+// The one group that an account is in, in a dimension.
+spec fn Account.group_in(self, dimension: Dimension) -> Group {
+  match dimension {
+    :press => :press(@press)
+    :edition => :edition(@edition)
+    :crew => :crew(@crew)
+    :supplier => :supplier(@supplier)
+  }
+}
+
+spec fn Account.matches(self, groups: [Group]) -> Bool {
+  every group in groups { @group_in(group.dimension()) == group }
+}
+
 // The accounts that are in every one of the groups.
 pub fn within(accounts: [Account], groups: [Group]) -> List<Account> {
+  claim result == accounts.filter(account => account.matches(groups))
+
   accounts.filter(account => groups.all(group => account.is_in(group)))
 }
 
@@ -153,8 +177,54 @@ pub data GroupTotal { key group: Group, minutes: Tally }
 // A total for each of a dimension's groups, among the accounts that `chosen` lets through. A group
 // that's chosen in this same dimension doesn't hide the others, so that they can be compared.
 pub fn break_down(accounts: [Account], dimension: Dimension, chosen: [Group]) -> List<GroupTotal> {
+  spec elsewhere = chosen.filter(group => group.dimension() != dimension)
+  spec matching = accounts.filter(account => account.matches(elsewhere))
+
+  // Each bar has just its own group's runs, and between them the bars have every run once.
+  claim every row in result {
+    every activity: Activity {
+      row.minutes.of(activity) == matching.sum(it => it.minutes_for(row.group, activity))
+    }
+  }
+
+  claim every activity: Activity {
+    result.sum(row => row.minutes.of(activity)) == matching.sum(it => it.minutes.of(activity))
+  }
+
   shown = within(accounts, chosen.filter(group => group.dimension() != dimension))
-  dimension.groups().map(group => GroupTotal { group, minutes: add_up(within(shown, [group])) })
+  groups = dimension.groups()
+  rows = groups.map(group => total_of(shown, group))
+  prove shown == matching
+  prove every account in shown { account.group_in(dimension).dimension() == dimension }
+  prove every account in shown { groups.count(it => it == account.group_in(dimension)) == 1 }
+  prove rows.size == groups.size and every i, group in groups { rows[i].group == group }
+  prove every activity: Activity {
+    every i, group in groups {
+      rows[i].minutes.of(activity) == shown.sum(it => it.minutes_for(group, activity))
+    }
+  }
+
+  prove every activity: Activity {
+    rows.sum(row => row.minutes.of(activity)) == shown.sum(it => it.minutes.of(activity))
+  } by {
+    bars_add_up(shown, dimension, groups, rows, activity)
+  }
+
+  rows
+}
+
+fn total_of(accounts: [Account], group: Group) -> GroupTotal {
+  claim result.group == group
+  claim every activity: Activity {
+    result.minutes.of(activity) == accounts.sum(it => it.minutes_for(group, activity))
+  }
+
+  GroupTotal { group, minutes: add_up(within(accounts, [group])) }
+}
+
+// What an account adds to a group's bar.
+spec fn Account.minutes_for(self, group: Group, activity: Activity) -> Int {
+  if @matches([group]) { @minutes.of(activity) } else { 0 }
 }
 
 // Chooses a group in place of any other in its dimension, or drops it if it's chosen already.
