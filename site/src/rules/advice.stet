@@ -17,6 +17,11 @@ pub fn try_each(night: Night, removed: [Cause]) -> List<Trial> {
 // The trial that leaves the fewest trucks late, if it beats `late_count`, which is how many are
 // late without it. A tie goes to the cause that's listed first.
 pub fn best_trial(trials: [Trial], late_count: Int) -> Trial? {
+  claim (result is none) == every trial in trials { trial.late_count >= late_count }
+  claim if result is some(best) {
+    trials.has(best) and every trial in trials { best.late_count <= trial.late_count }
+  }
+
   trials.filter(trial => trial.late_count < late_count).min_by(trial => trial.late_count)
 }
 

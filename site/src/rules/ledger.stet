@@ -19,10 +19,18 @@ pub type Account {
 }
   claim @minutes.total() == @scheduled
 
+// An account has its run's labels and length, and each activity has its own shares of the run's
+// minutes, to within a minute.
+pub spec fn Account.is_for(self, run: Run) -> Bool {
+  @scheduled == run.end() - run.start
+    and (@press, @edition, @crew, @supplier) == (run.press, run.edition, run.crew, run.supplier)
+    and every activity: Activity {
+      (@minutes.of(activity) * minute_ms - shares_until(run, run.end(), activity)).abs() < minute_ms
+    }
+}
+
 pub fn Account.new(run: Run) -> Account {
-  claim result.scheduled == run.end() - run.start
-  claim (result.press, result.edition) == (run.press, run.edition)
-  claim (result.crew, result.supplier) == (run.crew, run.supplier)
+  claim result.is_for(run)
 
   // Rounding never moves a minute of waiting to the press, or one of the press's to waiting.
   claim result.minutes.waiting() == max(0, run.pages_in - run.start)
@@ -34,12 +42,7 @@ pub fn Account.new(run: Run) -> Account {
   spec good_ms = run.readings.sum(reading => reading.good * run.press.copy_ms)
   claim (result.minutes.of(:good_copies) * minute_ms - good_ms).abs() < minute_ms
 
-  // Every activity and every step has its own shares of the run's minutes, to within a minute.
-  claim every activity: Activity {
-    (result.minutes.of(activity) * minute_ms - shares_until(run, run.end(), activity)).abs()
-      < minute_ms
-  }
-
+  // A whole step is out by less than a minute too, however many activities it has.
   claim every step: Step {
     (result.minutes.of_step(step) * minute_ms - step_shares(run, step)).abs() < minute_ms
   }

@@ -35,11 +35,16 @@ pub type Night {
   pub readonly date: time.Date,
   pub readonly shifts: List<Shift>,
   pub readonly trucks: List<Truck>,
-}
+} where have_own_presses(shifts)
   // Trucks are loaded as they're listed here, so none is loaded ahead of one that's due sooner.
   claim every later in 0..@trucks.size {
     every earlier in 0..later { @trucks[earlier].due <= @trucks[later].due }
   }
+
+// If a press had two shifts, its minutes would be counted twice.
+fn have_own_presses(shifts: [Shift]) -> Bool {
+  shifts.all(shift => shifts.count(other => other.press == shift.press) == 1)
+}
 
 // Trucks that are due in the same minute keep the order that they have in `fleet`.
 pub fn Night.new(date: time.Date, take shifts: List<Shift>, fleet: [Truck]) -> Night {
@@ -51,7 +56,23 @@ pub fn Night.new(date: time.Date, take shifts: List<Shift>, fleet: [Truck]) -> N
 
 pub fn Night.runs(self) -> List<Run> { @shifts.flat_map(shift => shift.runs) }
 
-pub fn Night.accounts(self) -> List<Account> { @runs().map(run => Account(run)) }
+pub fn Night.accounts(self) -> List<Account> {
+  // Every run has its own account.
+  spec runs = @shifts.flat_map(shift => shift.runs)
+  claim result.size == runs.size and every i, run in runs { result[i].is_for(run) }
+
+  // Between them they cover each press from the start of the shift until its last run ends.
+  claim result.sum(account => account.scheduled) == @shifts.sum(shift => shift.end())
+
+  accounts = @runs().map(run => Account(run))
+  prove accounts.sum(account => account.scheduled) == runs.sum(run => run.readings.size)
+  proof shifts_add_up(@shifts)
+  accounts
+}
+
+spec fn Shift.end(self) -> Int {
+  if @runs.is_empty() { 0 } else { @runs[@runs.size - 1].end() }
+}
 
 pub data Lane { key press: Press, timelines: List<Timeline> }
 
@@ -76,7 +97,11 @@ pub data Outcome {
   verdicts: List<Verdict>,
 }
 
-pub fn Outcome.late_count(self) -> Int { @verdicts.count(verdict => verdict is not :on_time(_)) }
+pub fn Outcome.late_count(self) -> Int {
+  claim result == @verdicts.count(verdict => verdict is :late(_) | :never_filled)
+
+  @verdicts.count(verdict => verdict is not :on_time(_))
+}
 
 spec fn Outcome.is_ready_by(self, index: Int, minute: Int) -> Bool {
   @ready.get(index) is some(some(first)) and first <= minute
@@ -316,6 +341,17 @@ pub proof fn removing_more_delays_no_truck(night: Night, fewer: [Cause], more: [
 pub type Fate = on_time | saved | late
 
 pub fn fates(recorded: Outcome, replayed: Outcome) -> List<Fate> {
+  require replayed.verdicts.size == recorded.verdicts.size
+  claim result.size == recorded.verdicts.size
+
+  // A truck is only saved if it was late, and is late just if the replay has it late.
+  claim every i, its_fate in result {
+    (was_on_time, is_on_time) =
+      (recorded.verdicts[i] is :on_time(_), replayed.verdicts[i] is :on_time(_))
+    (its_fate == :saved) == (is_on_time and not was_on_time)
+      and (its_fate == :late) == not is_on_time
+  }
+
   List.filled_by(
     recorded.verdicts.size,
     index => fate(recorded.verdicts[index], replayed.verdicts[index]),

@@ -45,6 +45,15 @@ test "trucks that are due together are loaded as they're listed" {
   expect night.as_recorded().ready == [some(5), some(6), some(9)]
 }
 
+test "a press has one shift, whose runs neither overlap nor leave a gap" {
+  (atlas, comet) = (Shift { press: :atlas, runs: [] }, Shift { press: :comet, runs: [] })
+  expect have_own_presses([atlas, comet]) and not have_own_presses([atlas, comet, atlas])
+
+  first = run_of(flat_out(5))
+  expect [4, 5, 6].map(start => are_back_to_back([first, run_of(flat_out(1), start: start)]))
+    == [false, true, false]
+}
+
 test "spoiled copies fill no truck" {
   half_spoiled = Reading { speed: 1000, good: 500, spoiled: 500, spoiled_by: :creases }
   night = night_of([run_of(List.filled(6, half_spoiled))], [(4, :city, 2500), (9, :city, 1000)])

@@ -152,3 +152,17 @@ proof fn compare_lanes(
     prove on_timeline(slow, edition, minute) <= on_timeline(fast, edition, minute)
   }
 }
+
+proof fn shifts_add_up(shifts: [Shift]) {
+  claim shifts.flat_map(shift => shift.runs).sum(run => run.readings.size)
+    == shifts.sum(shift => shift.end())
+
+  if shifts.size > 0 {
+    shifts_add_up(shifts[..shifts.size - 1])
+    runs = shifts[shifts.size - 1].runs
+    prove are_back_to_back(runs)
+    prove every count in 1..=runs.size {
+      runs[..count].sum(run => run.readings.size) == runs[count - 1].end()
+    }
+  }
+}
