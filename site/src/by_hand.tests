@@ -1,6 +1,8 @@
 // Works figures out from the raw records in a plain way, sharing no code with the rules, so that
 // the page tests have something to hold the page to.
-import ./rules/activities { Step }
+import ./rules/activities { Cause, Step }
+import ./rules/night { Night }
+import ./rules/plant { Edition }
 import ./rules/records { Run }
 import ./sample/week { make_up_week }
 
@@ -34,6 +36,69 @@ fn share_of_minute(run: Run, i: Int, step: Step) -> F64 {
   }
 
   F64(copies) / F64(run.press.top_speed)
+}
+
+// Some good copies, and the millisecond at which they're finished.
+data Bundle { edition: Edition, copies: Int, done_at: Int }
+
+// Runs each press again, with a stopwatch.
+fn bundles_without(night: Night, removed: [Cause]) -> List<Bundle> {
+  var bundles = List<Bundle>()
+  for shift in night.shifts {
+    var clock = 0
+    for run in shift.runs {
+      pages = if removed.has(:late_pages) { min(run.pages_in, run.pages_due) } else { run.pages_in }
+      for i, reading in run.readings {
+        if run.start + i >= run.pages_in { clock = max(clock, pages * 60_000) }
+        clock += copies_of_time_left(run, i, removed) * 60_000 / run.press.top_speed
+        bundles.push(Bundle { edition: run.edition, copies: reading.good, done_at: clock })
+      }
+    }
+  }
+
+  bundles.sorted_by(bundle => bundle.done_at)
+}
+
+// What's left of a minute, as the copies that the press could make in that time.
+fn copies_of_time_left(run: Run, i: Int, removed: [Cause]) -> Int {
+  (now, reading, top) = (run.start + i, run.readings[i], run.press.top_speed)
+  open = run.notices.filter(notice => notice.from <= now < notice.to)
+  if now < run.pages_in or (reading.good == 0 and not open.is_empty()) {
+    return if open.all(notice => removed.has(notice.cause)) { 0 } else { top }
+  }
+
+  if reading.speed == 0 {
+    return if removed.has(:unlogged) { 0 } else { top }
+  }
+
+  var left = top
+  if removed.has(reading.slowed_by) { left -= top - reading.speed }
+  if removed.has(reading.spoiled_by) { left -= reading.spoiled }
+  if removed.has(:unlogged) { left -= reading.speed - reading.good - reading.spoiled }
+  left
+}
+
+// Each truck's route and the minutes by which it's late, which are negative if it's early.
+pub fn delays(night: Night, removed: [Cause]) -> List<(Text, Int)> {
+  var stack = bundles_without(night, removed), found = List<(Text, Int)>()
+  for truck in night.trucks.sorted_by(it => it.due) {
+    var full_at = 0
+    for load in truck.loads {
+      var room: Int = load.copies
+      for edit bundle in stack {
+        taken = if bundle.edition == load.edition { min(room, bundle.copies) } else { 0 }
+        if taken > 0 { full_at = max(full_at, bundle.done_at) }
+        bundle.copies -= taken
+        room -= taken
+      }
+
+      expect room == 0
+    }
+
+    found.push((truck.route, full_at.ceil_div(60_000) - truck.due))
+  }
+
+  found
 }
 
 // The page rounds each run's step to a whole minute, so it may be out by less than that for each.

@@ -59,6 +59,56 @@ test "a press's losses and its percentage leave out its wait for pages" {
   expect tab.count(css(".by-press .step-waiting")) == 1
 }
 
+// The bar's own figure, as a percentage of its runs' minutes.
+fn check_shares(tab: BrowserTab, chart: Str, groups: List<List<Run>>, counts_waiting: Bool) {
+  (figures, shares) = (tab.texts(css(".by-{chart} b")), tab.texts(css(".by-{chart} .share")))
+  expect shares.size == groups.size
+  for i, runs in groups {
+    whole = runs.sum(run => {
+      run.start
+        + run.readings.size
+        - if counts_waiting { run.start } else { max(run.start, run.pages_in) }
+    })
+
+    expect shares[i] == "{(100.0 * F64(by_hand.number(figures[i])) / F64(whole)).to_fixed(0)}%"
+  }
+}
+
+test "every chart's percentages leave out the wait for pages, unless that's in focus" {
+  tab = open_tab("/")
+  tab.click("Whole week")
+  runs = make_up_week().flat_map(night => night.runs())
+  for label in Step.all.map(step => "{step.label}") + ["Scheduled"] {
+    click_step(tab, label)
+    counts_waiting = label is "Waiting for pages" | "Scheduled"
+    expect tab.texts(css(".footnote"))[0].contains("scheduled time") == counts_waiting
+    check_shares(
+      tab,
+      "press",
+      Press.all.map(it => runs.filter(run => run.press == it)),
+      counts_waiting,
+    )
+    check_shares(
+      tab,
+      "edition",
+      Edition.all.map(it => runs.filter(run => run.edition == it)),
+      counts_waiting,
+    )
+    check_shares(
+      tab,
+      "crew",
+      Crew.all.map(it => runs.filter(run => run.crew == it)),
+      counts_waiting,
+    )
+    check_shares(
+      tab,
+      "supplier",
+      Supplier.all.map(it => runs.filter(run => run.supplier == it)),
+      counts_waiting,
+    )
+  }
+}
+
 test "a cause narrows its step, and clicking again goes back up a level at a time" {
   tab = open_tab("/")
   click_bar(tab, "Web breaks")

@@ -1,5 +1,8 @@
 import test_tabs { BrowserTab, css, open_tab }
-import ./rules/activities { causes }
+import ./by_hand
+import ./rules/activities { Cause, causes }
+import ./rules/night { Night }
+import ./sample/week { make_up_week }
 
 with test_tabs
 
@@ -34,12 +37,45 @@ test "pages that come on time still leave the wash-up to do" {
   expect tab.texts(css(".fate-saved .result")) == ["23 min to spare"]
 }
 
+fn check_dock(tab: BrowserTab, night: Night, removed: [Cause]) {
+  (recorded, replayed) = (by_hand.delays(night, []), by_hand.delays(night, removed))
+  expect tab.texts(css(".truck .route")) == replayed.map(truck => truck.0)
+  expect tab.texts(css(".truck .result")) == replayed.map(((_, delay)) => {
+    if delay > 0 {
+      "{delay} min late"
+    } else if delay < 0 {
+      "{-delay} min to spare"
+    } else {
+      "just in time"
+    }
+  })
+
+  was_late = recorded.filter(truck => truck.1 > 0).map(truck => truck.0)
+  still_late = replayed.filter(truck => truck.1 > 0).map(truck => truck.0)
+  expect tab.texts(css(".truck.fate-late .route")) == still_late
+  expect tab.texts(css(".truck.fate-saved .route")) == was_late.filter(it => not still_late.has(it))
+}
+
+test "on every night, the dock agrees with a replay by hand, as more and more is removed" {
+  set_time_limit(120s)
+  (tab, week) = (open_tab("/"), make_up_week())
+  for count in 0..=causes.size {
+    if count > 0 { tab.click("Remove {causes[count - 1].label.lower_ascii()}") }
+    for day, night in week {
+      tab.click(css(".night:nth-child({day + 1})"))
+      check_dock(tab, night, causes[..count])
+    }
+  }
+}
+
 test "each cause saves just as many trucks as it says" {
   tab = open_tab("/")
   tab.click("Wednesday, seven trucks late")
+  wednesday = make_up_week()[4]
   for i, cause in causes {
     promised = tab.texts(css(".switch:nth-of-type({i + 1}) .saves"))
     tab.click("Remove {cause.label.lower_ascii()}")
+    check_dock(tab, wednesday, [cause])
     saved = tab.count(css(".truck.fate-saved"))
     expect promised == if saved == 0 { [] } else { ["saves {saved}"] }
     tab.click("Remove {cause.label.lower_ascii()}")

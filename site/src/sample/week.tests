@@ -33,6 +33,12 @@ test "a press only waits for pages that really are late" {
   for run in make_up_week().flat_map(night => night.runs()) { expect run.pages_due <= run.start }
 }
 
+test "a run ends with its last good copy, so a press is never scheduled to stand idle" {
+  for run in make_up_week().flat_map(night => night.runs()) {
+    expect run.readings.last() is some(last) and last.good > 0
+  }
+}
+
 test "each truck is ready when the raw counters say so" {
   for night in make_up_week() {
     var promised = Map<Edition, Int>()
