@@ -36,6 +36,7 @@ test "a truck drives off only when it's both due and full" {
   tab.click("Remove web breaks")
   tab.type("Time of night", "105")
   expect gone(tab) == ["Highmoor"]
+  expect tab.attribute(css(".dock li:nth-child(1) .cargo"), "width")?.to_float() == some(48.0)
 }
 
 test "removing a cause plays the night through, and it can be paused and resumed" {

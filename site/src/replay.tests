@@ -132,4 +132,8 @@ test "each switch gives its cause's minutes, and a night's tooltip counts what's
   tab.click("Remove web breaks")
   expect tab.attribute("Friday, three trucks late", "data-tip")
     == some("Three trucks late, and the replay saves 2")
+
+  // The switches follow the night that's open, and no pages were late on Thursday.
+  tab.click("Thursday, three trucks late")
+  expect tab.texts(css(".switch small"))[0] == "0 min"
 }

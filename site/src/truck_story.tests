@@ -1,4 +1,7 @@
 import test_tabs { BrowserTab, css, open_tab }
+import ./by_hand
+import ./rules/activities { causes }
+import ./sample/week { make_up_week }
 
 with test_tabs
 
@@ -40,6 +43,18 @@ test "a cause can be removed and put back from the story, and the dock follows" 
   expect full_at(tab, "recorded") == some(217) and tab.count(css("polyline")) == 1
   tab.press("escape")
   expect tab.count(css(".story")) == 0
+}
+
+test "in a replay, a story lists just what each further cause would win" {
+  tab = open_truck("Airport")
+  tab.click(css(".gain .cause", text: "Remove web breaks"))
+
+  // Airport is the sixth truck.
+  friday = make_up_week()[6]
+  delay = by_hand.delays(friday, [:web_break])[5].1
+  won = causes.map(cause => delay - by_hand.delays(friday, [:web_break, cause])[5].1)
+  expect tab.texts(css(".gain .won"))
+    == won.filter(it => it > 0).sorted().reversed().map(it => "{it} min sooner")
 }
 
 test "the chart marks the minute when the truck was due" {

@@ -1,5 +1,6 @@
 // How times, counts and lists are written on the page.
 import time
+import ./rules/tally { Tally }
 import ./rules/trucks { Verdict }
 
 const shift_start = 22 * 60
@@ -35,8 +36,9 @@ pub table verdict(outcome: Verdict) -> Text {
   :never_filled   => "never filled"
 }
 
-// The minutes spent waiting for late pages, and for pages that weren't due yet.
-pub table waited(late: Int, not_due: Int) -> Text {
+pub fn waited(spent: Tally) -> Text { wait_words(spent.of(:late_pages), spent.of(:pages_not_due)) }
+
+table wait_words(late: Int, not_due: Int) -> Text {
   0 | 0 => "never waited for pages"
   _ | 0 => "waited {late} more for late pages"
   0 | _ => "waited {not_due} more for pages that weren't due yet"
@@ -61,8 +63,11 @@ pub fn percent(part: Int, whole: Int) -> F64 {
 
 expect [0, 119, 120, 385].map(clock) == ["22:00", "23:59", "00:00", "04:25"]
 expect [0, 1, 3, 12].map(trucks) == ["no trucks", "one truck", "three trucks", "12 trucks"]
-expect waited(0, 4) == "waited 4 more for pages that weren't due yet"
-expect waited(9, 4) == "waited 9 more for late pages and 4 for pages that weren't due yet"
+expect waited(Tally.only(:pages_not_due, 4)) == "waited 4 more for pages that weren't due yet"
+
+expect waited(Tally.only(:pages_not_due, 4).plus(Tally.only(:late_pages, 9)))
+  == "waited 9 more for late pages and 4 for pages that weren't due yet"
+
 expect capitalized("no trucks") == "No trucks"
 expect listed(["a", "b", "c"], joiner: "or") == "a, b or c" and listed(["a"]) == "a"
 expect percent(1, 8) == 12.5 and percent(0, 0) == 0.0

@@ -35,7 +35,12 @@ pub table Reporter | label: Str {
 pub data Notice { cause: StopCause, from: Minute, to: Minute, reporter: Reporter = :crew }
   where from < to
 
-pub fn Notice.is_open(self, minute: Int) -> Bool { @from <= minute < @to }
+pub fn Notice.is_open(self, minute: Int) -> Bool {
+  // The claims about stops all call this, so it's held to the notice's logged length.
+  claim result == (0 <= minute - @from < @to - @from)
+
+  @from <= minute < @to
+}
 
 // One edition's turn on a press. There's a reading for each minute, beginning at `start`.
 pub data Run {

@@ -24,7 +24,7 @@ pub view Headline() {
       <p class="deck">
         "The presses were scheduled for {@minutes.total().with_commas()} minutes between them, and "
         "{@minutes.of(:good_copies)} of those made good copies. They lost {waterfall.press_losses(@minutes)} themselves, and "
-        "{words.waited(@minutes.of(:late_pages), @minutes.of(:pages_not_due))}."
+        "{words.waited(@minutes)}."
       </p>
     </div>
     if @late_count > 0 { <Suggestion late_count={@late_count}/> }
