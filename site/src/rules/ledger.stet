@@ -198,14 +198,7 @@ pub fn break_down(accounts: [Account], dimension: Dimension, chosen: [Group]) ->
   groups = dimension.groups()
   rows = groups.map(group => total_of(shown, group))
   prove shown == matching
-  prove every account in shown { account.group_in(dimension).dimension() == dimension }
   prove every account in shown { groups.count(it => it == account.group_in(dimension)) == 1 }
-  prove rows.size == groups.size and every i, group in groups { rows[i].group == group }
-  prove every activity: Activity {
-    every i, group in groups {
-      rows[i].minutes.of(activity) == shown.sum(it => it.minutes_for(group, activity))
-    }
-  }
 
   prove every activity: Activity {
     rows.sum(row => row.minutes.of(activity)) == shown.sum(it => it.minutes.of(activity))

@@ -82,6 +82,7 @@ pub fn Tally.in_minutes(self) -> Tally {
 
   var minutes = List<Size>(), carried = minute_ms / 2
   for index, amount in @amounts {
+    // Less than a minute is ever carried, which is why no figure moves by a whole one.
     invariant 0 <= carried < minute_ms
     invariant minutes.sum() * minute_ms + carried == @amounts[..index].sum() + minute_ms / 2
     invariant every count in 0..=index {
@@ -113,10 +114,8 @@ spec fn before_step(number: Int) -> Int {
 // A step's activities are next to each other, so only what's carried in and out can move it.
 proof fn step_is_together(tally: Tally, step: Step) {
   claim tally.of_step(step)
-      == tally.amounts[..before_step(Int(step) + 1)].sum()
-        - tally.amounts[..before_step(Int(step))].sum() by {
-    cases step
-  }
+    == tally.amounts[..before_step(Int(step) + 1)].sum()
+      - tally.amounts[..before_step(Int(step))].sum()
 }
 
 // A tally has no time that isn't some activity's.

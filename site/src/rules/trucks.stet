@@ -159,6 +159,8 @@ fn aboard(outputs: [Output], trucks: [Truck], index: Int, minute: Int) -> Int {
     spec done = Edition.all[..at]
 
     invariant 0 <= copies <= done.sum(it => carried(trucks[index], it))
+
+    // A surplus of one edition can't make up for a shortage of another.
     invariant (copies == done.sum(it => carried(trucks[index], it))) == every it in done {
       carried(trucks[index], it) == 0
         or existing(outputs, it, minute) >= trucks[..index + 1].sum(truck => carried(truck, it))

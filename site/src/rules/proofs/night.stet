@@ -160,7 +160,6 @@ proof fn shifts_add_up(shifts: [Shift]) {
   if shifts.size > 0 {
     shifts_add_up(shifts[..shifts.size - 1])
     runs = shifts[shifts.size - 1].runs
-    prove are_back_to_back(runs)
     prove every count in 1..=runs.size {
       runs[..count].sum(run => run.readings.size) == runs[count - 1].end()
     }

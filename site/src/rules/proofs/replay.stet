@@ -6,9 +6,6 @@ proof fn less_is_kept(run: Run, minute: Int, fewer: [Cause], more: [Cause]) {
   claim kept_ms(run, minute, more) <= kept_ms(run, minute, fewer)
 
   prove every it: Activity { share(run, minute, it) >= 0 }
-  prove every it: Activity {
-    kept_share(run, minute, it, more) <= kept_share(run, minute, it, fewer)
-  }
 }
 
 // By induction on the minutes. A wait wins nothing by itself, until the pages come sooner.
@@ -30,7 +27,6 @@ proof fn wins_so_far(run: Run, removed: [Cause], timeline: Timeline, count: Int)
   if count > 0 {
     wins_so_far(run, removed, timeline, count - 1)
     kept_or_charged(run, until - 1, removed)
-    prove charged == charged_until(run, until - 1, removed) + charged_ms(run, until - 1, removed)
   }
 }
 

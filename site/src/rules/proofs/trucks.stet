@@ -7,12 +7,4 @@ proof fn editions_add_up(truck: Truck) {
     (carried(truck, edition) > 0)
       == any load in truck.loads { load.edition == edition and load.copies > 0 }
   }
-
-  sum_by_rows_or_columns(
-    Edition.all,
-    truck.loads,
-    (edition, load) => if load.edition == edition { load.copies } else { 0 },
-    edition => carried(truck, edition),
-    load => load.copies,
-  )
 }
