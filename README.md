@@ -42,37 +42,74 @@ The brief leaves these open, so they're this page's own choices.
 ## The rules, and what's proved
 
 **Productive time and losses add up exactly to the scheduled time, with overlapping stops counted
-once.** It's proved that every minute is divided into exactly one minute, however many notices are
-open, and that a stopped minute goes whole to a notice that opened first. It's proved that a run's
-rounded minutes, any sum of runs, and the waterfall's bars add up to the scheduled time, and that a
-run's productive time is what its good copies take at top speed, to within a minute. How the rest of
-a running minute is shared out, and which runs a filter picks, are only tested. That one press's runs
-neither overlap nor leave a gap is checked whenever a night is made.
+once.** It's proved that:
 
-**Waiting for late pages is never blamed on the press.** It's proved that a run's waiting is exactly
-the minutes before its pages came in, even after rounding, and that no other activity gets any of
-those minutes. It's proved that a press's losses, and the time that they're measured against, stay
-the same however much waiting is added. That the charts use those figures is only tested.
+- Every minute is divided into exactly one minute, however many notices are open. A stopped minute
+  goes whole to the notice that opened first. In a running minute, good copies, spoilage, slow
+  running and unlogged stops each get just their own share.
+- Rounding a run moves no cause or step by a whole minute, and the run still adds up to its
+  scheduled time. So do any sum of runs, and the waterfall's bars.
+- A night's runs add up to each press's time from 22:00 until its last run ends.
+- A filter picks just the runs that match it. Each bar of the four charts has its own group's runs,
+  and between them a chart's bars have each of those runs once.
 
-**A truck is ready only when enough good copies exist for its whole load.** Given the copies and when
-they were made, it's proved that a truck is ready at the first minute when every edition that it
-carries has enough for it and for the trucks ahead of it. It's also proved that the ready trucks never
-hold more copies than exist. Gathering each run's good copies for that is only tested.
+That a run ends with its last good copy is only tested, on the made-up week.
 
-**A replay doesn't cheat.** For one run, it's proved that a replay makes the same good copies, none of
-them later than before, before its pages, or faster than top speed. With nothing removed, each comes
-just when it did. How many minutes a removal wins, and how they carry on to the next run, are only
-tested.
+**Waiting for late pages is never blamed on the press.** It's proved that:
 
-The proofs say nothing about a call that panics, as one would on absurdly large numbers, or about what
-is drawn. Page tests read back the figures, lists and drawings, and compare them with answers worked
-out by hand or by a plain second version.
+- A run's waiting is exactly the minutes before its pages came in, even after rounding, and nothing
+  else gets any of them. Only those from the deadline on are called late.
+- A press's losses, and the time that they're measured against, stay the same however much waiting
+  is added.
+- So do the minutes behind each bar of the four charts, and the whole that its percentage is of,
+  unless you've clicked the waiting or the scheduled time.
+
+Dividing one by the other is only tested. The waterfall's own percentages are always of the scheduled
+time, waiting included.
+
+**A truck is ready only when enough good copies exist for its whole load.** It's proved that:
+
+- A truck is ready at the first minute when the counters show enough good copies, of every edition
+  that it carries, for it and for the trucks ahead of it. Its load is all aboard just then, and its
+  verdict gives the right minutes late or to spare.
+- No truck is loaded ahead of one that's due sooner, however they're listed.
+- The ready trucks never hold more copies than exist.
+
+The order of trucks that are due together, and how full a truck is on the way, are only tested.
+
+**A replay doesn't cheat.** It's proved that:
+
+- A running minute loses exactly the removed causes' shares. A stopped minute goes only if every
+  notice that's open in it was removed. What's left is done as soon as the press and the pages
+  allow, and each run begins when the replay of the one before it ends.
+- The same good copies are made, none before its pages or faster than top speed. A truck is ready at
+  the first minute when the replay has made enough of them.
+- Beyond its head start, a run never wins more time than the removed causes were charged with before
+  rounding.
+- With nothing removed, every truck is ready just when it really was. No removal makes a truck later,
+  even on top of others, or fills one whose copies were never printed.
+- A truck counts as saved just if it was late and the replay has it on time.
+
+Trying each cause in turn, for the headline's suggestion and a truck's story, is only tested. So is
+which of the remaining causes a replayed minute is drawn as.
+
+**Checked as the page runs.** The proofs rest on the records making sense, and a night that breaks one
+of these is refused as it's made. A minute's copies are within its speed, and that's within the
+press's top speed. No good copy comes before its pages. A press has one shift, of a day at most,
+whose runs neither overlap nor leave a gap.
+
+**Where the proofs stop.** They cover site/src/rules, apart from the record tables' rows. They say
+nothing about a call that panics, as one would on absurdly large numbers, about which night and
+filters the page passes in, or about what is drawn. Page tests read back the figures, lists and
+drawings, and compare them with answers worked out by hand or by a plain second version. That
+version replays every night, and each truck on the dock has to agree with it.
 
 ## The code
 
 | In site/src | |
 |-|-|
 | rules/ | The records, the division of a minute, the ledger, the trucks and the replay, with their claims |
+| rules/proofs/ | The longer proofs' steps |
 | sample/ | Makes up the week from fixed seeds |
 | state/ | The open night, the filters, the removed causes and the clock |
 | views/ | The page's parts, each with its style sheet |
