@@ -98,11 +98,12 @@ of these is refused as it's made. A minute's copies are within its speed, and th
 press's top speed. No good copy comes before its pages. A press has one shift, of a day at most,
 whose runs neither overlap nor leave a gap.
 
-**Where the proofs stop.** They cover site/src/rules, apart from the record tables' rows. They say
-nothing about a call that panics, as one would on absurdly large numbers, about which night and
-filters the page passes in, or about what is drawn. Page tests read back the figures, lists and
-drawings, and compare them with answers worked out by hand or by a plain second version. That
-version replays every night, and each truck on the dock has to agree with it.
+**Where the proofs stop.** They say nothing about a call that panics, as one would on absurdly large
+numbers, about which night and filters the page passes in, or about what is drawn. The record tables,
+the lists of trucks' names and what a press is doing at a given minute are only tested. Page tests
+read back the figures, lists and drawings, and compare them with answers worked out by hand or by a
+plain second version. That version replays every night, and each truck on the dock has to agree with
+it.
 
 ## The code
 
