@@ -37,6 +37,15 @@ test "pages that come on time still leave the wash-up to do" {
   expect tab.texts(css(".fate-saved .result")) == ["23 min to spare"]
 }
 
+// Bertha's crew closed its folder jam a minute after the press had begun to run up again.
+test "a notice that was closed late doesn't save a truck" {
+  tab = open_tab("/")
+  tab.click("Thursday, three trucks late")
+  tab.click("Remove folder jams")
+  tab.click("Remove unlogged stops")
+  expect tab.texts(css(".dock li:nth-child(2) :is(.route, .result)")) == ["Saltmarsh", "1 min late"]
+}
+
 fn check_dock(tab: BrowserTab, night: Night, removed: [Cause]) {
   (recorded, replayed) = (by_hand.delays(night, []), by_hand.delays(night, removed))
   expect tab.texts(css(".truck .route")) == replayed.map(truck => truck.0)

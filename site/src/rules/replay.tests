@@ -13,6 +13,20 @@ test "removing a stop wins only the minutes that no other notice covers" {
   expect seconds_taken(run, [:web_break, :folder_jam]) == 2 * 60
 }
 
+test "removing a stop leaves the run-up after it, even if its notice was closed late" {
+  run_up = Reading { speed: 250, spoiled: 250 }
+  run = run_of(standing(5) + [run_up] + flat_out(2), notices: [notice(:web_break, 0, 7)])
+  expect seconds_taken(run, [:web_break]) == 3 * 60
+  expect seconds_taken(run, [:web_break, :run_up]) == 15 + 2 * 60
+  expect seconds_taken(run, [:web_break, :run_up, :startup_waste]) == 2 * 60
+  expect seconds_taken(run, [:run_up, :startup_waste]) == 8 * 60
+}
+
+test "a press that stood for a notice wins the whole minute, whatever speed it was set to" {
+  run = run_of([Reading { speed: 250 }] + flat_out(1), notices: [notice(:web_break, 0, 1)])
+  expect seconds_taken(run, [:web_break]) == 60
+}
+
 test "a quicker wash-up wins nothing if the press then waits for pages" {
   run = run_of(
     standing(9) + flat_out(1),
