@@ -237,3 +237,23 @@ pub proof fn wins_no_more_than_was_lost(run: Run, removed: [Cause], timeline: Ti
 
   wins_so_far(run, removed, timeline, run.readings.size)
 }
+
+// Removing one cause takes no other's loss with it. Once the pages are in, a minute in which the
+// counters moved keeps the time of its good copies, and of any spoilage or slow running that wasn't
+// removed, whatever notices were open.
+pub proof fn keeps_what_was_not_removed(run: Run, removed: [Cause], timeline: Timeline, i: Int) {
+  require is_replay_of(timeline, run, timeline.from, removed)
+  require 0 <= i < run.readings.size, run.start + i >= run.pages_in
+  require run.readings[i].good + run.readings[i].spoiled > 0
+
+  spec reading = run.readings[i]
+  spec spoiled = if removed.has(reading.spoiled_by) { 0 } else { reading.spoiled }
+  spec given_up = if removed.has(reading.slowed_by) {
+    0
+  } else {
+    run.press.top_speed - reading.speed
+  }
+
+  claim timeline.stretches[i].to - timeline.stretches[i].from
+    >= (reading.good + spoiled + given_up) * run.press.copy_ms
+}
