@@ -37,7 +37,8 @@ The brief leaves these open, so they're this page's own choices.
   minute. Loading takes no time, and a truck that's full in the minute when it's due is on time.
 - A replay drops the removed causes' time and keeps the rest in order. A stop that was hidden behind
   a removed one still costs its minutes, and nothing that followed the pages can come before them.
-  Knock-on effects stay too: removing a web break doesn't remove the slow run-up after it.
+  Knock-on effects stay too: removing a web break doesn't remove the slow run-up after it, even
+  where the notice was still open as the run-up began.
 
 ## The rules, and what's proved
 
@@ -82,6 +83,8 @@ The order of trucks that are due together, and how full a truck is on the way, a
 - A running minute loses exactly the removed causes' shares. A stopped minute goes only if every
   notice that's open in it was removed. What's left is done as soon as the press and the pages
   allow, and each run begins when the replay of the one before it ends.
+- Once the pages are in, any minute in which the counters moved keeps its spoilage and slow running,
+  unless their own causes were removed.
 - The same good copies are made, none before its pages or faster than top speed. A truck is ready at
   the first minute when the replay has made enough of them.
 - Beyond its head start, a run never wins more time than the removed causes were charged with before

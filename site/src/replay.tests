@@ -17,14 +17,14 @@ test "the dock shows each truck as it really left" {
   expect tab.is_disabled("Put everything back")
 }
 
-// Before Highmoor's load was done, Atlas stood for web breaks for 12 and 20 minutes, but a folder
-// jam was open for 2 of those, so it gains 30. Airport gains those and another 16.
+// Before Highmoor's load was done, Atlas stood for web breaks for 12 and 19 minutes, but a folder
+// jam was open for 2 of those, so it gains 29. Airport gains those and another 16.
 test "removing web breaks saves two trucks, by the minutes that no other notice covers" {
   tab = open_tab("/")
   tab.click("Remove web breaks")
   expect verdict(tab)
     == "Without web breaks, Highmoor and Airport would have been on time. Elm Park would still have been late."
-  expect tab.texts(css(".fate-saved .result")) == ["13 min to spare", "27 min to spare"]
+  expect tab.texts(css(".fate-saved .result")) == ["12 min to spare", "26 min to spare"]
   expect tab.texts(css(".fate-saved .was")) == ["was 17 min late", "was 19 min late"]
   expect tab.texts(css(".lead h2")) == ["Three trucks left late on Friday night"]
 }

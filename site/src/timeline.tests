@@ -18,7 +18,7 @@ test "a replayed press finishes sooner by the minutes that it wins" {
   expect tab.texts(css(".recorded .end")) == ["04:03", "02:57", "03:50"]
   expect tab.count(css(".replayed")) == 0
   tab.click("Remove web breaks")
-  expect tab.texts(css(".replayed .end")) == ["03:17", "02:46", "03:50"]
+  expect tab.texts(css(".replayed .end")) == ["03:18", "02:46", "03:50"]
   expect tab.texts(css(".press-comet .replayed .edition")) == ["Business", "Suburbs", "Sport"]
 }
 
@@ -27,7 +27,7 @@ test "waits, stops, notices and late trucks are drawn at their own minutes" {
   tab.click("Remove web breaks")
   expect span_of(tab, ".press-comet .recorded .wait") == (0, 53)
   expect span_of(tab, ".press-atlas .recorded path.step-setup") == (0, 197)
-  expect span_of(tab, ".press-atlas .replayed path.step-setup") == (0, 167)
+  expect span_of(tab, ".press-atlas .replayed path.step-setup") == (0, 168)
   expect span_of(tab, ".press-atlas .notices i:nth-child(3)") == (49, 61)
   expect span_of(tab, ".late-truck.fate-late .delay") == (195, 217)
   expect tab.texts(css(".late-truck")) == ["Highmoor", "Elm Park", "Airport"]
@@ -41,7 +41,7 @@ test "the replay's dots and the playhead stand at their own minutes" {
   tab.type("Time of night", "300")
   expect span_of(tab, ".playhead").0 == 300
 
-  // Highmoor is the first late truck, and the replay has it ready at minute 92.
+  // Highmoor is the first late truck, and the replay has it ready at minute 93.
   (from, to) = span_of(tab, ".press + .late-truck .dot")
-  expect from < 92 < to and to - from < 10
+  expect from < 93 < to and to - from < 10
 }

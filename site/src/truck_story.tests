@@ -24,7 +24,7 @@ test "a truck's story gives its load, its times and what would have helped most"
   ]
   expect full_at(tab, "recorded") == some(259)
   expect tab.texts(css(".gain:first-of-type > *"))
-    == ["Remove web breaks", "", "46 min sooner", "27 min to spare"]
+    == ["Remove web breaks", "", "45 min sooner", "26 min to spare"]
 
   // Business waited for its pages, but Airport was held up by City, which is on another press.
   expect tab.count(css(".gain .cause", text: "Remove late pages")) == 0
