@@ -1,4 +1,5 @@
 // The night's trucks, in the order in which they're due.
+import ../rules/night { Outcome }
 import ../rules/trucks { Truck }
 import ../state/nights
 import ../state/playback
@@ -20,12 +21,7 @@ pub view Dock() {
 view TruckCard(index: Int, truck: Truck, ...button) {
   live recorded = nights.recorded.verdicts[index]
   live replayed = what_if.replayed.verdicts[index]
-  live percent_full = if playback.minute is some(now) {
-    trucks.percent_full(what_if.replayed.outputs, nights.night.trucks, index, now)
-  } else {
-    100.0
-  }
-
+  live percent_full = cargo_percent(what_if.replayed, nights.night.trucks, index, playback.minute)
   live has_left = playback.minute is some(now)
     and what_if.replayed.ready[index] is some(ready)
     and now >= max(truck.due, ready)
@@ -39,6 +35,12 @@ view TruckCard(index: Int, truck: Truck, ...button) {
       if @recorded != @replayed { "was {words.verdict(@recorded)}" }
     </small>
   </button>
+}
+
+// How full a truck is drawn. `minute` is none while the whole night is showing.
+fn cargo_percent(outcome: Outcome, fleet: [Truck], index: Int, minute: Int?) -> F64 {
+  now = minute else return 100.0
+  trucks.percent_full(outcome.outputs, fleet, index, now)
 }
 
 view TruckPicture(percent_full: F64, ...svg) {

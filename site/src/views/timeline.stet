@@ -1,6 +1,7 @@
 // The presses and the late trucks, on one clock.
 import ../rules/activities { Step }
 import ../rules/night { Lane, Shift }
+import ../rules/records { Minute }
 import ../rules/tally { minute_ms }
 import ../state/nights
 import ../state/playback
@@ -112,7 +113,7 @@ view LateTruck(index: Int) {
     <small class="caption">{@truck.route}</small>
     <i
       class="delay"
-      data-tip="Due at {words.clock(@truck.due)}, and ready at {words.clock(@ready)}"
+      data-tip={delay_tip(@truck.due, nights.recorded.ready[index], nights.length)}
       style.left="{across(@truck.due)}%"
       style.width="{across(@ready - @truck.due)}%"
     ></i>
@@ -125,3 +126,10 @@ view LateTruck(index: Int) {
     }
   </div>
 }
+
+fn delay_tip(due: Minute, ready: Minute?, night_ends: Int) -> Text {
+  "Due at {words.clock(due)}, and ready at {words.clock(ready else night_ends)}"
+}
+
+expect delay_tip(105, some(122), 375) == "Due at 23:45, and ready at 00:02"
+expect delay_tip(105, none, 375) == "Due at 23:45, and never filled"
