@@ -30,6 +30,8 @@ test "waits, stops, notices and late trucks are drawn at their own minutes" {
   expect span_of(tab, ".press-atlas .replayed path.step-setup") == (0, 168)
   expect span_of(tab, ".press-atlas .notices i:nth-child(3)") == (49, 61)
   expect span_of(tab, ".late-truck.fate-late .delay") == (195, 217)
+  expect tab.attribute(css(".late-truck.fate-late .delay"), "data-tip")
+    == some("Due at 01:15, and ready at 01:37")
   expect tab.texts(css(".late-truck")) == ["Highmoor", "Elm Park", "Airport"]
   expect tab.attribute(css(".press-atlas .notices i:nth-child(3)"), "data-tip")
     == some("Web breaks, 22:49 to 23:01 (Press sensor)")

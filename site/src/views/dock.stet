@@ -1,5 +1,6 @@
 // The night's trucks, in the order in which they're due.
 import ../rules/night { Outcome }
+import ../rules/records { last_minute }
 import ../rules/trucks { Truck }
 import ../state/nights
 import ../state/playback
@@ -39,8 +40,7 @@ view TruckCard(index: Int, truck: Truck, ...button) {
 
 // How full a truck is drawn. `minute` is none while the whole night is showing.
 fn cargo_percent(outcome: Outcome, fleet: [Truck], index: Int, minute: Int?) -> F64 {
-  now = minute else return 100.0
-  trucks.percent_full(outcome.outputs, fleet, index, now)
+  trucks.percent_full(outcome.outputs, fleet, index, minute else last_minute)
 }
 
 view TruckPicture(percent_full: F64, ...svg) {

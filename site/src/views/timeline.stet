@@ -107,15 +107,15 @@ view Notices(shift: Shift) {
 // A bar from when a truck was due until it was ready, and a dot where the replay has it ready.
 view LateTruck(index: Int) {
   live truck = nights.night.trucks[index]
-  live ready = nights.recorded.ready[index] else nights.length
+  live overdue_until = nights.recorded.ready[index] else nights.length
 
   <div class="late-truck fate-{what_if.fates[index].name}">
     <small class="caption">{@truck.route}</small>
     <i
       class="delay"
-      data-tip={delay_tip(@truck.due, nights.recorded.ready[index], nights.length)}
+      data-tip={delay_tip(@truck.due, nights.recorded.ready[index])}
       style.left="{across(@truck.due)}%"
-      style.width="{across(@ready - @truck.due)}%"
+      style.width="{across(@overdue_until - @truck.due)}%"
     ></i>
     if what_if.is_replaying and what_if.replayed.ready[index] is some(minute) {
       <i
@@ -127,9 +127,10 @@ view LateTruck(index: Int) {
   </div>
 }
 
-fn delay_tip(due: Minute, ready: Minute?, night_ends: Int) -> Text {
-  "Due at {words.clock(due)}, and ready at {words.clock(ready else night_ends)}"
+fn delay_tip(due: Minute, ready: Minute?) -> Text {
+  ending = if ready is some(minute) { "ready at {words.clock(minute)}" } else { "never filled" }
+  "Due at {words.clock(due)}, and {ending}"
 }
 
-expect delay_tip(105, some(122), 375) == "Due at 23:45, and ready at 00:02"
-expect delay_tip(105, none, 375) == "Due at 23:45, and never filled"
+expect delay_tip(105, some(122)) == "Due at 23:45, and ready at 00:02"
+expect delay_tip(105, none) == "Due at 23:45, and never filled"
