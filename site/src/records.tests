@@ -1,4 +1,4 @@
-import test_tabs { BrowserTab, css, open_tab }
+import test_tabs { BrowserTab, css, open_tab, wait }
 import ./by_hand
 
 with test_tabs
@@ -42,4 +42,18 @@ test "runs are in order across midnight, and follow the night that's open" {
   expect row(tab, 7).starts_with("Comet|Sport|")
   tab.click("Thursday, three trucks late")
   expect row(tab, 1).starts_with("Atlas|Country|Lindqvist|")
+}
+
+fn search(tab: BrowserTab, words: Str) -> List<Text> {
+  tab.type("Search", words)
+  wait(1s)
+  tab.texts(css(".records tbody tr"))
+}
+
+test "a search for a time finds the records that show it" {
+  tab = open_tab("/")
+  expect search(tab, "22:49") == ["Atlas Country Web breaks Press sensor 22:49 23:01 12 12"]
+
+  // That notice opened 49 minutes into the shift and closed at 61, which the table doesn't show.
+  expect search(tab, "61").is_empty()
 }
