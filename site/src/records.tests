@@ -57,3 +57,13 @@ test "a search for a time finds the records that show it" {
   // That notice opened 49 minutes into the shift and closed at 61, which the table doesn't show.
   expect search(tab, "61").is_empty()
 }
+
+test "every table's search finds a row by whatever its cells show" {
+  tab = open_tab("/")
+  tab.click(each("Stop notices", "Copy counters", "Speed records", "Runs and pages"))
+  for number in [1, 4, 7] {
+    _ = search(tab, "")
+    shown = row(tab, number).replace("|", " ")
+    expect search(tab, shown).has(shown)
+  }
+}
