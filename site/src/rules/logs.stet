@@ -1,5 +1,7 @@
-// A night's records as rows to read through. Times are minutes since the shift began.
+// A night's records as rows to read through. Times are minutes since the shift began, so that they
+// sort across midnight. A row's `times` has them all as the clock shows them, for a search to find.
 import fields
+import ../words { clock }
 import ./minutes { holder }
 import ./records { Run }
 
@@ -14,6 +16,7 @@ pub data NoticeRow {
   to: Int,
   logged: Int,
   counted: Int,
+  times: Text,
 }
 
 pub NoticeRow is fields.Fields
@@ -32,12 +35,13 @@ pub fn notice_rows(run: Run) -> List<NoticeRow> {
       to: notice.to,
       logged: notice.to - notice.from,
       counted: holders.count(it => it == some(index)),
+      times: on_clock([notice.from, notice.to]),
     }
   })
 }
 
 // What the counters showed at the end of a minute. They start from zero with each run.
-pub data CounterRow { press: Text, edition: Text, at: Int, printed: Int, good: Int, spoiled: Int }
+pub data CounterRow { press: Text, edition: Text, at: Int, printed: Int, good: Int, spoiled: Int, times: Text }
 pub CounterRow is fields.Fields
 
 pub fn counter_rows(run: Run) -> List<CounterRow> {
@@ -53,6 +57,7 @@ pub fn counter_rows(run: Run) -> List<CounterRow> {
       printed: good + spoiled,
       good,
       spoiled,
+      times: on_clock([run.start + i + 1]),
     })
   }
 
@@ -60,7 +65,7 @@ pub fn counter_rows(run: Run) -> List<CounterRow> {
 }
 
 // A spell at one speed, in copies an hour.
-pub data SpeedRow { press: Text, edition: Text, from: Int, to: Int, speed: Int, reason: Text }
+pub data SpeedRow { press: Text, edition: Text, from: Int, to: Int, speed: Int, reason: Text, times: Text = "" }
 pub SpeedRow is fields.Fields
 
 pub fn speed_rows(run: Run) -> List<SpeedRow> {
@@ -89,6 +94,7 @@ pub fn speed_rows(run: Run) -> List<SpeedRow> {
     }
   }
 
+  for edit row in rows { row.times = on_clock([row.from, row.to]) }
   rows
 }
 
@@ -101,6 +107,7 @@ pub data RunRow {
   to: Int,
   pages_due: Int,
   pages_in: Int,
+  times: Text,
 }
 
 pub RunRow is fields.Fields
@@ -115,5 +122,8 @@ pub fn run_row(run: Run) -> RunRow {
     to: run.end(),
     pages_due: run.pages_due,
     pages_in: run.pages_in,
+    times: on_clock([run.start, run.end(), run.pages_due, run.pages_in]),
   }
 }
+
+fn on_clock(minutes: [Int]) -> Text { minutes.map(clock).join(" ") }

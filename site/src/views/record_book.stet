@@ -116,9 +116,9 @@ view Runs() {
   />
 }
 
-// A time is kept as minutes into the shift, so that it sorts properly across midnight.
+// A time is kept as minutes into the shift, so the search looks in the row's `times` instead.
 fn time_column(field: Str, label: Str) -> Column {
-  column(field, label, cell_class: "time", searchable: false)
+  column(field, label, cell_class: "time", searchable: false, also_shows: ["times"])
 }
 
 // A table whose rows begin with their press and edition.
