@@ -32,7 +32,8 @@ The brief leaves these open, so they're this page's own choices.
   copies, the spoiled ones, those given up by running slowly, and any that the counters missed,
   which are unlogged stops.
 - Each run is rounded to whole minutes once, so every chart adds up to the same totals. A run's
-  figure can be out by less than a minute. Percentages are rounded separately.
+  figure is out by less than a minute, so a week's can be out by several. Percentages are rounded
+  separately.
 - Trucks are loaded in the order in which they're due, or as they're listed if that's the same
   minute. Loading takes no time, and a truck that's full in the minute when it's due is on time.
 - A replay drops the removed causes' time and keeps the rest in order. A stop that was hidden behind
@@ -46,8 +47,8 @@ The brief leaves these open, so they're this page's own choices.
 once.** It's proved that:
 
 - Every minute is divided into exactly one minute, however many notices are open. A stopped minute
-  goes whole to the notice that opened first. In a running minute, good copies, spoilage, slow
-  running and unlogged stops each get just their own share.
+  goes whole to the first of its run's open notices. In a running minute, good copies, spoilage,
+  slow running and unlogged stops each get just their own share.
 - Rounding a run moves no cause or step by a whole minute, and the run still adds up to its
   scheduled time. So do any sum of runs, and the waterfall's bars.
 - A night's runs add up to each press's time from 22:00 until its last run ends.
@@ -60,13 +61,13 @@ That a run ends with its last good copy is only tested, on the made-up week.
 
 - A run's waiting is exactly the minutes before its pages came in, even after rounding, and nothing
   else gets any of them. Only those from the deadline on are called late.
-- A press's losses, and the time that they're measured against, stay the same however much waiting
-  is added.
-- So do the minutes behind each bar of the four charts, and the whole that its percentage is of,
-  unless you've clicked the waiting or the scheduled time.
+- No minute of waiting is in a press's losses, or in the time that they're measured against.
+- Nor is any in a bar of the four charts, or in the whole that its percentage is of, unless you've
+  clicked the waiting or the scheduled time.
 
-Dividing one by the other is only tested. The waterfall's own percentages are always of the scheduled
-time, waiting included.
+Dividing one by the other is only tested. Late pages can still lower a press's losses, since a
+wash-up that's done during the wait isn't charged. The waterfall's own percentages are always of the
+scheduled time, waiting included.
 
 **A truck is ready only when enough good copies exist for its whole load.** It's proved that:
 
@@ -83,8 +84,8 @@ The order of trucks that are due together, and how full a truck is on the way, a
 - A running minute loses exactly the removed causes' shares. A stopped minute goes only if every
   notice that's open in it was removed. What's left is done as soon as the press and the pages
   allow, and each run begins when the replay of the one before it ends.
-- Once the pages are in, any minute in which the counters moved keeps its spoilage and slow running,
-  unless their own causes were removed.
+- Once the pages are in, any minute in which the counters moved keeps the time that its spoilage and
+  slow running took, unless their own causes were removed.
 - The same good copies are made, none before its pages or faster than top speed. A truck is ready at
   the first minute when the replay has made enough of them.
 - Beyond its head start, a run never wins more time than the removed causes were charged with before

@@ -61,8 +61,8 @@ pub fn Focus.narrow(self, tally: Tally) -> Tally {
   kept
 }
 
-// What a percentage is taken of. Waiting is left out unless it's in focus, so that late pages make
-// a press look neither better nor worse.
+// What a percentage is taken of. Waiting is left out unless it's in focus, so that a press is only
+// measured on the time when it had its pages.
 pub fn Focus.whole(self, tally: Tally) -> Int {
   claim result == Activity.all.sum(it => if it.step != :waiting or @includes_waiting() {
     tally.of(it)
@@ -79,7 +79,7 @@ pub proof fn part_is_within_whole(focus: Focus, tally: Tally) {
   claim 0 <= focus.part(tally) <= focus.whole(tally)
 }
 
-// Unless waiting is in focus, no amount of it moves a chart's bar or its percentage.
+// Unless waiting is in focus, its minutes are in neither a chart's bar nor its percentage.
 pub proof fn waiting_moves_no_chart(focus: Focus, prompt: Tally, kept_waiting: Tally) {
   require not focus.includes_waiting()
   require every activity: Activity {

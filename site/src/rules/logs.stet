@@ -41,7 +41,16 @@ pub fn notice_rows(run: Run) -> List<NoticeRow> {
 }
 
 // What the counters showed at the end of a minute. They start from zero with each run.
-pub data CounterRow { press: Text, edition: Text, at: Int, printed: Int, good: Int, spoiled: Int, times: Text }
+pub data CounterRow {
+  press: Text,
+  edition: Text,
+  at: Int,
+  printed: Int,
+  good: Int,
+  spoiled: Int,
+  times: Text,
+}
+
 pub CounterRow is fields.Fields
 
 pub fn counter_rows(run: Run) -> List<CounterRow> {
@@ -65,7 +74,16 @@ pub fn counter_rows(run: Run) -> List<CounterRow> {
 }
 
 // A spell at one speed, in copies an hour.
-pub data SpeedRow { press: Text, edition: Text, from: Int, to: Int, speed: Int, reason: Text, times: Text = "" }
+pub data SpeedRow {
+  press: Text,
+  edition: Text,
+  from: Int,
+  to: Int,
+  speed: Int,
+  reason: Text,
+  times: Text = "",
+}
+
 pub SpeedRow is fields.Fields
 
 pub fn speed_rows(run: Run) -> List<SpeedRow> {

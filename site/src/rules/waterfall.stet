@@ -36,7 +36,7 @@ pub fn press_losses(tally: Tally) -> Int {
   Step.all.sum(step => if step.is_press_loss() { tally.of_step(step) } else { 0 })
 }
 
-// However much longer a press waits for pages, the figures that it's judged by stay the same.
+// The figures that a press is judged by don't depend on the minutes that were counted as waiting.
 pub proof fn waiting_is_not_blamed(prompt: Tally, kept_waiting: Tally) {
   require every activity: Activity {
     activity.step == :waiting or prompt.of(activity) == kept_waiting.of(activity)

@@ -40,7 +40,7 @@ pub view Losses() {
       if filters.focus.includes_waiting() {
         "These four charts' percentages are of each one's scheduled time. Waiting is shown where it happened, and isn't held against the press, its crew or its paper."
       } else {
-        "These four charts' percentages are of the time that each one had its pages, so waiting counts neither for nor against it."
+        "These four charts' percentages are of the time that each one had its pages, so they leave out waiting, and any wash-up that was done during it."
       }
     </p>
   </section>
