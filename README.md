@@ -19,6 +19,26 @@ It's written in Stet, whose pages are experimental. It has been tried only in Ch
     stet prove          # proves the claims
     stet release        # writes the site to site/dist
 
+## Questions for the owner
+
+The brief doesn't settle these. Each says what the page does today.
+
+1. **Is a minute a stop if the press was turning, but a notice was still open?** It is, unless good
+   copies came. That puts 21 of the week's run-up minutes under Stops, and leaves their spoiled
+   copies out of Spoilage. They could go to slow running and spoilage instead.
+2. **Should a press be charged for a wash-up that it did while it waited for pages?** It isn't, so
+   late pages flatter it. Comet lost 29% on Friday, which would be 31% with that wash-up.
+3. **Should the waterfall's percentages leave out waiting, as the four charts' do?** They're of the
+   scheduled time. Comet's good copies are 60% of that on Friday, and 71% of its time with pages.
+4. **May a replay wash up before the pages come?** Only if the crew really did. Letting it would have
+   some trucks ready up to 8 minutes sooner, though with one or two causes removed it saves no more.
+5. **Will it ever be given real records?** The made-up week has none of these cases, which would
+   need deciding first:
+   - A notice that nobody closed takes every later stop in its run, even one with its own notice.
+   - A notice doesn't carry over to the next run, where the same stop would count as unlogged.
+   - Idle minutes after a run's last good copy are accepted, and charged as unlogged stops.
+   - A truck that's never filled says so, but the headline counts it as having left late.
+
 ## How minutes are counted
 
 The brief leaves these open, so they're this page's own choices.
