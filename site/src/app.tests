@@ -17,6 +17,20 @@ test "the page opens on Friday, with its late trucks and its minutes" {
     == ["100.0%", "5.2%", "11.1%", "10.4%", "5.7%", "3.5%", "64.1%"]
 }
 
+test "Thursday's and the week's run-ups aren't stops, though some notices were closed late" {
+  tab = open_tab("/")
+  tab.click("Thursday, three trucks late")
+  expect tab.texts(css(".waterfall .bar")) == ["1,041", "0", "120", "130", "101", "40", "650"]
+  tab.click("Whole week")
+  expect tab.texts(css(".waterfall .bar")) == ["7,094", "297", "763", "767", "460", "269", "4,538"]
+
+  tab.click("Stops, 767 min")
+  stops = tab.texts(css(".by-cause .bar-row"))
+  for row in ["Web breaks 337", "Folder jams 274", "Missed splices 50", "Mailroom jams 61"] {
+    expect stops.has(row)
+  }
+}
+
 test "every night's waterfall matches its records, and adds up to its scheduled time" {
   tab = open_tab("/")
   for day, night in make_up_week() {

@@ -50,6 +50,13 @@ fn search(tab: BrowserTab, words: Str) -> List<Text> {
   tab.texts(css(".records tbody tr"))
 }
 
+test "a notice that's closed late isn't counted once copies are coming off the press" {
+  tab = open_tab("/")
+  tab.click("Thursday, three trucks late")
+  expect tab.texts(css(".note b")) == ["324 min", "244 min"]
+  expect search(tab, "22:51") == ["Bertha Coast Folder jams Crew 22:51 23:01 10 0"]
+}
+
 test "a search for a time finds the records that show it" {
   tab = open_tab("/")
   expect search(tab, "22:49") == ["Atlas Country Web breaks Press sensor 22:49 23:01 12 12"]

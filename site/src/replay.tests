@@ -37,13 +37,41 @@ test "pages that come on time still leave the wash-up to do" {
   expect tab.texts(css(".fate-saved .result")) == ["23 min to spare"]
 }
 
+// What the dock says of each of these trucks.
+fn results(tab: BrowserTab, wanted: [Text]) -> List<Text> {
+  (routes, shown) = (tab.texts(css(".truck .route")), tab.texts(css(".truck .result")))
+  wanted.map(route => shown[routes.find(route) else panic("There's no such truck.")])
+}
+
 // Bertha's crew closed its folder jam a minute after the press had begun to run up again.
 test "a notice that was closed late doesn't save a truck" {
   tab = open_tab("/")
   tab.click("Thursday, three trucks late")
   tab.click("Remove folder jams")
   tab.click("Remove unlogged stops")
-  expect tab.texts(css(".dock li:nth-child(2) :is(.route, .result)")) == ["Saltmarsh", "1 min late"]
+  expect results(tab, ["Saltmarsh", "Port Ellery"]) == ["1 min late", "2 min late"]
+  tab.click("Remove unlogged stops")
+  tab.click("Remove start-up waste")
+  expect results(tab, ["Saltmarsh", "Port Ellery"]) == ["just in time", "just in time"]
+}
+
+test "removing slow run-ups also wins those that began under an open notice" {
+  tab = open_tab("/")
+  tab.click("Thursday, three trucks late")
+  routes: List<Text> = ["Saltmarsh", "Port Ellery", "Millbrook"]
+  expect results(tab, routes) == ["14 min late", "15 min late", "11 min late"]
+  tab.click("Remove slow run-ups")
+  expect results(tab, routes) == ["7 min late", "6 min late", "1 min to spare"]
+  expect tab.texts(css(".week"))
+    == ["Over the whole week, 20 trucks left late. This would have saved 4 of them."]
+}
+
+test "removing plate changes and slow run-ups saves all of Friday's trucks" {
+  tab = open_tab("/")
+  tab.click("Remove plate changes")
+  tab.click("Remove slow run-ups")
+  expect results(tab, ["Highmoor", "Elm Park", "Airport"])
+    == ["just in time", "1 min to spare", "14 min to spare"]
 }
 
 fn check_dock(tab: BrowserTab, night: Night, removed: [Cause]) {

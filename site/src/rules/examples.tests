@@ -32,6 +32,18 @@ pub fn run_of(
   }
 }
 
+// A folder jam's notice is open throughout. The press spoils copies before its late pages are in,
+// stands for a minute, runs up for a minute, and then prints.
+pub fn jam_left_open() -> Run {
+  readings = [
+    Reading { speed: 250, spoiled: 250 },
+    Reading { speed: 500 },
+    Reading { speed: 500, spoiled: 400 },
+    Reading { speed: 1000, good: 1000 },
+  ]
+  run_of(readings, notices: [notice(:folder_jam, 0, 4)], pages_in: 1)
+}
+
 type Few = Int where 0 <= it <= 12
 type Share = Int where 0 <= it <= 300
 

@@ -1,4 +1,4 @@
-import ./examples { flat_out, notice, run_of, standing }
+import ./examples { flat_out, jam_left_open, notice, run_of, standing }
 
 // The activity that has all of each minute.
 fn owners(run: Run) -> List<Activity> {
@@ -44,9 +44,23 @@ test "a notice that's left open doesn't count once good copies are coming" {
   expect owners(run) == [:web_break, :good_copies, :good_copies]
 }
 
-test "copies that are spoiled during setup are part of the setup" {
-  run = run_of([Reading { speed: 200, spoiled: 200 }], notices: [notice(:plate_change, 0, 1)])
-  expect owners(run) == [:plate_change]
+// The milliseconds of each activity that has some of a minute.
+fn parts(run: Run, minute: Int) -> List<(Activity, Int)> {
+  tally = divide(run, minute)
+  Activity.all.filter(it => tally.of(it) > 0).map(it => (it, Int(tally.of(it))))
+}
+
+test "once the pages are in, an open notice has only the minutes with no copies at all" {
+  run = jam_left_open()
+  expect parts(run, 0) == [(:late_pages, 60_000)]
+  expect parts(run, 1) == [(:folder_jam, 60_000)]
+  expect parts(run, 2) == [(:unlogged, 6000), (:run_up, 30_000), (:startup_waste, 24_000)]
+  expect parts(run, 3) == [(:good_copies, 60_000)]
+}
+
+test "a single spoiled copy ends a setup, even if its notice is still open" {
+  run = run_of([Reading { speed: 200, spoiled: 1 }], notices: [notice(:plate_change, 0, 1)])
+  expect parts(run, 0) == [(:unlogged, 11_940), (:run_up, 48_000), (:startup_waste, 60)]
 }
 
 test "a wait is only for late pages once their deadline has passed" {

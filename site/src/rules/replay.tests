@@ -1,5 +1,5 @@
 import ./activities { causes }
-import ./examples { Sketch, flat_out, notice, run_of, standing }
+import ./examples { Sketch, flat_out, jam_left_open, notice, run_of, standing }
 import ./records { Reading }
 
 fn seconds_taken(run: Run, removed: [Cause]) -> Int { replay(run, 0, removed).to / 1000 }
@@ -19,7 +19,13 @@ test "removing a stop leaves the run-up after it, even if its notice was closed 
   expect seconds_taken(run, [:web_break]) == 3 * 60
   expect seconds_taken(run, [:web_break, :run_up]) == 15 + 2 * 60
   expect seconds_taken(run, [:web_break, :run_up, :startup_waste]) == 2 * 60
-  expect seconds_taken(run, [:run_up, :startup_waste]) == 8 * 60
+  expect seconds_taken(run, [:run_up, :startup_waste]) == 7 * 60
+}
+
+test "a run-up under an open notice goes with its own causes, and not with the notice's" {
+  run = jam_left_open()
+  expect seconds_taken(run, [:run_up]) == 3 * 60 + 30
+  expect seconds_taken(run, [:late_pages, :folder_jam]) == 2 * 60
 }
 
 test "a press that stood for a notice wins the whole minute, whatever speed it was set to" {
