@@ -21,6 +21,21 @@ test "the speed records give back each minute's speed, and why it was slow" (ske
   expect minute == run.end()
 }
 
+test "no notice is counted for a minute in which a copy came off the press" (sketch: Sketch) {
+  run = sketch.run(start: 5)
+  for index, row in notice_rows(run) {
+    notice = run.notices[index]
+    var standing = 0
+    for i, reading in run.readings {
+      if notice.from <= run.start + i < notice.to and reading.good + reading.spoiled == 0 {
+        standing += 1
+      }
+    }
+
+    expect row.counted <= standing
+  }
+}
+
 test "the minutes counted for each cause's notices are the ledger's" (sketch: Sketch) {
   run = sketch.run(start: 5)
   (rows, minutes) = (notice_rows(run), Account(run).minutes)

@@ -72,6 +72,18 @@ pub fn divide(run: Run, minute: Int) -> Tally {
   // No notice can take away the time that good copies took, and nothing else is called productive.
   claim result.of(:good_copies) == run.reading(minute).good * run.press.copy_ms
 
+  // Nor can one hide a spoiled copy, once the pages are in.
+  spec reading = run.readings[minute - run.start]
+  claim result.of_step(:spoilage)
+    == if minute < run.pages_in { 0 } else { reading.spoiled * run.press.copy_ms }
+
+  // From then on, a minute in which any copy came off the press counts the same under any notices.
+  claim if minute >= run.pages_in and reading.good + reading.spoiled > 0 {
+    every activity: Activity {
+      result.of(activity) == running_share(reading, run.press, activity)
+    }
+  }
+
   if minute < run.pages_in {
     return Tally.only(if minute < run.pages_due { :pages_not_due } else { :late_pages }, minute_ms)
   }

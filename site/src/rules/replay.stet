@@ -149,6 +149,18 @@ pub fn replay(run: Run, from: Int, removed: [Cause]) -> Timeline {
       and every cause in removed { stretch.spent.of(cause) == 0 }
   }
 
+  // Once the pages are in, a minute in which any copy came off the press loses the removed causes'
+  // shares and keeps every other, under any notices.
+  claim every i, reading in run.readings {
+    if run.start + i >= run.pages_in and reading.good + reading.spoiled > 0 {
+      every activity: Activity {
+        is_removed = removed.any(cause => cause == activity)
+        result.stretches[i].spent.of(activity)
+          == if is_removed { 0 } else { running_share(reading, run.press, activity) }
+      }
+    }
+  }
+
   // No good copy is made before its pages are in, or faster than the press can go.
   claim every stretch in result.stretches { stretch.good == 0 or stretch.from >= result.pages_at }
   claim every stretch in result.stretches {
