@@ -23,16 +23,13 @@ It's written in Stet, whose pages are experimental. It has been tried only in Ch
 
 The brief doesn't settle these. Each says what the page does today.
 
-1. **Is a minute a stop if the press was turning, but a notice was still open?** It is, unless good
-   copies came. That puts 21 of the week's run-up minutes under Stops, and leaves their spoiled
-   copies out of Spoilage. They could go to slow running and spoilage instead.
-2. **Should a press be charged for a wash-up that it did while it waited for pages?** It isn't, so
+1. **Should a press be charged for a wash-up that it did while it waited for pages?** It isn't, so
    late pages flatter it. Comet lost 29% on Friday, which would be 31% with that wash-up.
-3. **Should the waterfall's percentages leave out waiting, as the four charts' do?** They're of the
+2. **Should the waterfall's percentages leave out waiting, as the four charts' do?** They're of the
    scheduled time. Comet's good copies are 60% of that on Friday, and 71% of its time with pages.
-4. **May a replay wash up before the pages come?** Only if the crew really did. Letting it would have
+3. **May a replay wash up before the pages come?** Only if the crew really did. Letting it would have
    some trucks ready up to 8 minutes sooner, though with one or two causes removed it saves no more.
-5. **Will it ever be given real records?** The made-up week has none of these cases, which would
+4. **Will it ever be given real records?** The made-up week has none of these cases, which would
    need deciding first:
    - A notice that nobody closed takes every later stop in its run, even one with its own notice.
    - A notice doesn't carry over to the next run, where the same stop would count as unlogged.
@@ -44,8 +41,11 @@ The brief doesn't settle these. Each says what the page does today.
 The brief leaves these open, so they're this page's own choices.
 
 - A press is scheduled from 22:00 until its last copy, so there's no idle time to explain.
-- A minute before an edition's pages are in is waiting, whatever else was going on. Otherwise, if no
-  good copies came, it goes to the open notice that opened first. Otherwise it's running time.
+- A minute before an edition's pages are in is waiting, even if copies were spoiled in it.
+- Once the pages are in, the counters are believed over the notices. A minute in which any copy came
+  off the press, good or spoiled, is running time, whatever stop or setup notices were open.
+- A minute with no copies at all goes to the open notice that opened first, whatever the speed
+  record says. If none is open, it's running time too.
 - A wait counts as "Late pages" from the pages' deadline on. Before that it's "Pages not yet due",
   which a replay can't remove. The made-up week has none of those.
 - In running time, a copy is worth what it takes at the press's top speed. That prices the good
@@ -69,6 +69,8 @@ once.** It's proved that:
 - Every minute is divided into exactly one minute, however many notices are open. A stopped minute
   goes whole to the first of its run's open notices. In a running minute, good copies, spoilage,
   slow running and unlogged stops each get just their own share.
+- Once the pages are in, no notice changes how a minute with any copies is divided, and every
+  spoiled copy is in Spoilage.
 - Rounding a run moves no cause or step by a whole minute, and the run still adds up to its
   scheduled time. So do any sum of runs, and the waterfall's bars.
 - A night's runs add up to each press's time from 22:00 until its last run ends.
@@ -104,8 +106,8 @@ The order of trucks that are due together, and how full a truck is on the way, a
 - A running minute loses exactly the removed causes' shares. A stopped minute goes only if every
   notice that's open in it was removed. What's left is done as soon as the press and the pages
   allow, and each run begins when the replay of the one before it ends.
-- Once the pages are in, any minute in which the counters moved keeps the time that its spoilage and
-  slow running took, unless their own causes were removed.
+- Once the pages are in, a minute with any copies keeps every share whose own cause wasn't removed,
+  such as its spoilage and slow running, whatever notices were open.
 - The same good copies are made, none before its pages or faster than top speed. A truck is ready at
   the first minute when the replay has made enough of them.
 - Beyond its head start, a run never wins more time than the removed causes were charged with before

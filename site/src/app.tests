@@ -12,9 +12,9 @@ test "the page opens on Friday, with its late trucks and its minutes" {
     "The presses were scheduled for 1,010 minutes between them, and 647 of those made good copies. "
       + "They lost 310 themselves, and waited 53 more for late pages.",
   ]
-  expect tab.texts(css(".waterfall .bar")) == ["1,010", "53", "112", "105", "58", "35", "647"]
+  expect tab.texts(css(".waterfall .bar")) == ["1,010", "53", "112", "103", "58", "37", "647"]
   expect tab.texts(css(".waterfall .column small"))
-    == ["100.0%", "5.2%", "11.1%", "10.4%", "5.7%", "3.5%", "64.1%"]
+    == ["100.0%", "5.2%", "11.1%", "10.2%", "5.7%", "3.7%", "64.1%"]
 }
 
 test "Thursday's and the week's run-ups aren't stops, though some notices were closed late" {
@@ -49,7 +49,7 @@ test "the waterfall's bars are drawn to scale, each hanging from the one before"
   tab = open_tab("/")
   whole = tab.bounding_box(css(".step-scheduled .bar"))
   stops = tab.bounding_box(css(".waterfall .step-stops .bar"))
-  expect (stops.height - whole.height * 105.0 / 1010.0).abs() < 1.0
+  expect (stops.height - whole.height * 103.0 / 1010.0).abs() < 1.0
   expect (stops.y - whole.y - whole.height * (53.0 + 112.0) / 1010.0).abs() < 1.0
 }
 

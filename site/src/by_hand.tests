@@ -21,7 +21,7 @@ fn share_of_minute(run: Run, i: Int, step: Step) -> F64 {
   (now, reading) = (run.start + i, run.readings[i])
   if now < run.pages_in { return F64(Int(step == :waiting)) }
   open = run.notices.filter(notice => notice.from <= now < notice.to)
-  if reading.good == 0 and open.min_by(notice => notice.from) is some(first) {
+  if reading.good + reading.spoiled == 0 and open.min_by(notice => notice.from) is some(first) {
     return F64(Int(first.cause.step == step))
   }
 
@@ -63,9 +63,10 @@ fn bundles_without(night: Night, removed: [Cause]) -> List<Bundle> {
 fn copies_of_time_left(run: Run, i: Int, removed: [Cause]) -> Int {
   (now, reading, top) = (run.start + i, run.readings[i], run.press.top_speed)
   open = run.notices.filter(notice => notice.from <= now < notice.to)
-  is_stopped = reading.good == 0 and not open.is_empty()
-  if is_stopped and not open.all(notice => removed.has(notice.cause)) { return top }
-  if now < run.pages_in or (is_stopped and reading.spoiled == 0) { return 0 }
+  is_stopped = reading.good + reading.spoiled == 0 and not open.is_empty()
+  if now < run.pages_in or is_stopped {
+    return if open.all(notice => removed.has(notice.cause)) { 0 } else { top }
+  }
 
   if reading.speed == 0 {
     return if removed.has(:unlogged) { 0 } else { top }
@@ -74,7 +75,7 @@ fn copies_of_time_left(run: Run, i: Int, removed: [Cause]) -> Int {
   var left = top
   if removed.has(reading.slowed_by) { left -= top - reading.speed }
   if removed.has(reading.spoiled_by) { left -= reading.spoiled }
-  if is_stopped or removed.has(:unlogged) { left -= reading.speed - reading.good - reading.spoiled }
+  if removed.has(:unlogged) { left -= reading.speed - reading.good - reading.spoiled }
   left
 }
 

@@ -112,12 +112,12 @@ test "every chart's percentages leave out the wait for pages, unless that's in f
 test "a cause narrows its step, and clicking again goes back up a level at a time" {
   tab = open_tab("/")
   click_bar(tab, "Web breaks")
-  expect tab.texts(css(".subject")) == ["Web breaks: 64 min"]
+  expect tab.texts(css(".subject")) == ["Web breaks: 63 min"]
   expect tab.texts(css(".by-cause .label")) == ["Web breaks", "Folder jams", "Unlogged stops"]
-  expect tab.texts(css(".by-cause b")) == ["64", "37", "4"]
-  expect tab.texts(css(".by-supplier b")).sum(figure => by_hand.number(figure)) == 64
+  expect tab.texts(css(".by-cause b")) == ["63", "36", "4"]
+  expect tab.texts(css(".by-supplier b")).sum(figure => by_hand.number(figure)) == 63
   click_bar(tab, "Web breaks")
-  expect tab.texts(css(".subject")) == ["Stops: 105 min"]
+  expect tab.texts(css(".subject")) == ["Stops: 103 min"]
   click_step(tab, "Stops")
   expect tab.texts(css(".subject")) == ["Lost on the press: 310 min"]
 }
@@ -152,7 +152,7 @@ test "a filter that matches nothing on another night says so, and can be taken a
 test "a chart's bars are drawn to one scale" {
   tab = open_tab("/")
   widths = [1, 4].map(row => tab.bounding_box(css(".by-cause .bar-row:nth-child({row}) i")).width)
-  expect (widths[1] - widths[0] * 37.0 / 64.0).abs() < 1.0
+  expect (widths[1] - widths[0] * 36.0 / 63.0).abs() < 1.0
 }
 
 test "a stacked bar gives each step its own share" {

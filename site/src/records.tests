@@ -15,7 +15,7 @@ test "a notice that overlaps another, or the wait for pages, is counted only for
 
   // What's counted is the waterfall's setup, web breaks and folder jams.
   logged = by_hand.friday_runs().sum(run => run.notices.sum(notice => notice.to - notice.from))
-  expect tab.texts(css(".note b")) == ["{logged} min", "{112 + 64 + 37} min"]
+  expect tab.texts(css(".note b")) == ["{logged} min", "{112 + 63 + 36} min"]
 }
 
 test "the counters end at their edition's totals" {

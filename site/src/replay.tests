@@ -164,7 +164,7 @@ test "a removal carries over to other nights, and the week's count is theirs add
 test "each switch gives its cause's minutes, and a night's tooltip counts what's saved" {
   tab = open_tab("/")
   minutes = tab.texts(css(".switch small"))
-  expect minutes[..5] == ["53 min", "51 min", "61 min", "64 min", "37 min"]
+  expect minutes[..5] == ["53 min", "51 min", "61 min", "63 min", "36 min"]
   expect minutes.sum(text => text.strip_suffix(" min")?.to_int() else 0) == 1010 - 647
   tab.click("Remove web breaks")
   expect tab.attribute("Friday, three trucks late", "data-tip")

@@ -24,12 +24,13 @@ pub spec fn share(run: Run, minute: Int, activity: Activity) -> Int {
   if has_it_all { minute_ms } else { 0 }
 }
 
-// The pages are in, and either good copies are coming or nobody has reported a stop.
+// The pages are in, and either copies are coming off the press or nobody has reported a stop.
 pub spec fn is_running(run: Run, minute: Int) -> Bool {
   require run.covers(minute)
 
+  reading = run.readings[minute - run.start]
   minute >= run.pages_in
-    and (run.readings[minute - run.start].good > 0
+    and (reading.good + reading.spoiled > 0
       or every notice in run.notices { not notice.is_open(minute) })
 }
 
@@ -93,16 +94,16 @@ pub fn divide(run: Run, minute: Int) -> Tally {
 }
 
 // The index of the notice that a minute is charged to, which is the open one that opened first. The
-// counters are trusted over the notices, so there's none if good copies were coming off the press.
+// counters are trusted over the notices, so there's none if any copy came off the press.
 pub fn holder(run: Run, minute: Int) -> Int? {
   require run.covers(minute)
   claim (result is none)
     == (minute < run.pages_in
-      or run.reading(minute).good > 0
+      or run.reading(minute).good + run.reading(minute).spoiled > 0
       or not run.notices.any(notice => notice.is_open(minute)))
   claim if result is some(index) { is_first_open(run.notices, index, minute) }
 
-  if minute < run.pages_in or run.reading(minute).good > 0 { return none }
+  if minute < run.pages_in or run.reading(minute).has_copies() { return none }
   first_open(run.notices, minute)
 }
 

@@ -24,6 +24,9 @@ pub data Reading {
   spoiled_by: WasteCause = :startup_waste,
 } where good + spoiled <= speed
 
+// Whether any copy came off the press, good or spoiled.
+pub fn Reading.has_copies(self) -> Bool { @good > 0 or @spoiled > 0 }
+
 pub table Reporter | label: Str {
   sensor           | "Press sensor"
   crew             | "Crew"

@@ -2,8 +2,8 @@
 // order, as soon as it can be, but nothing that followed the pages can come before them.
 import ./activities { Activity, Cause }
 import ./minutes { divide, first_open, holder, is_running, running_share, share }
-import ./plant { Edition, Press }
-import ./records { Copies, Reading, Run }
+import ./plant { Edition }
+import ./records { Copies, Run }
 import ./tally { Tally, activities_add_up, minute_ms }
 
 part proofs/replay
@@ -63,8 +63,7 @@ spec fn pages_come(run: Run, removed: [Cause]) -> Int {
 }
 
 // How much of a recorded minute is left. A running minute loses just the removed causes' shares.
-// Any other is left whole if a notice that wasn't removed is open. If none is, a wait goes, and a
-// stop leaves only what the press was seen to lose behind it.
+// A wait or a stop is left whole if a notice that wasn't removed is open, and otherwise it goes.
 spec fn kept_ms(run: Run, minute: Int, removed: [Cause]) -> Int {
   require run.covers(minute)
 
@@ -73,23 +72,7 @@ spec fn kept_ms(run: Run, minute: Int, removed: [Cause]) -> Int {
   }
 
   is_held = any notice in run.notices { notice.is_open(minute) and not removed.has(notice.cause) }
-  if is_held { return minute_ms }
-  if minute < run.pages_in { return 0 }
-  Activity.all.sum(it => kept_behind_stop(run.readings[minute - run.start], run.press, it, removed))
-}
-
-// Spoiled copies show that the press was turning, so its spoilage and slow running were real. Any
-// copies that the counters missed are the stop's.
-spec fn kept_behind_stop(
-  reading: Reading,
-  press: Press,
-  activity: Activity,
-  removed: [Cause],
-) -> Int {
-  is_kept = reading.spoiled > 0
-    and activity.step is :slow | :spoilage
-    and every cause in removed { cause != activity }
-  if is_kept { running_share(reading, press, activity) } else { 0 }
+  if is_held { minute_ms } else { 0 }
 }
 
 spec fn kept_share(run: Run, minute: Int, activity: Activity, removed: [Cause]) -> Int {
@@ -207,7 +190,7 @@ fn what_remains(run: Run, minute: Int, removed: [Cause]) -> Tally {
   claim result.total() <= minute_ms
   claim if removed.is_empty() and minute >= run.pages_in { result.total() == minute_ms }
   claim result.total() >= run.reading(minute).good * run.press.copy_ms
-  claim if run.reading(minute).good == 0 {
+  claim if minute < run.pages_in or run.reading(minute).good + run.reading(minute).spoiled == 0 {
     every notice in run.notices {
       not notice.is_open(minute) or removed.has(notice.cause) or result.total() == minute_ms
     }
@@ -220,24 +203,8 @@ fn what_remains(run: Run, minute: Int, removed: [Cause]) -> Tally {
   }
 
   standing = run.notices.filter(notice => not removed.has(notice.cause))
-  if first_open(standing, minute) is some(index) {
-    return Tally.only(standing[index].cause, minute_ms)
-  }
-
-  if minute < run.pages_in { return Tally() }
-  kept = lost_behind_stop(run.reading(minute), run.press).without(removed)
-  proof activities_add_up(kept)
-  kept
-}
-
-// A notice that's closed late covers the start of the run-up, when every copy is spoiled.
-fn lost_behind_stop(reading: Reading, press: Press) -> Tally {
-  require reading.speed <= press.top_speed
-
-  if reading.spoiled == 0 { return Tally() }
-  var lost = Tally.only(reading.spoiled_by, reading.spoiled * press.copy_ms)
-  lost.add(reading.slowed_by, (press.top_speed - reading.speed) * press.copy_ms)
-  lost
+  index = first_open(standing, minute) else return Tally()
+  Tally.only(standing[index].cause, minute_ms)
 }
 
 // Removing more causes, on a press that's free no later, makes nothing in the run later.

@@ -57,7 +57,7 @@ view Notices() {
   <p class="note">
     "The notices add up to " <b>{words.minutes(@rows.sum(row => row.logged))}</b> ", of which "
     <b>{words.minutes(@rows.sum(row => row.counted))}</b>
-    " are counted. The rest overlap an earlier notice, fall in a wait for pages, or run on after good copies were coming again."
+    " are counted. The rest overlap an earlier notice, fall in a wait for pages, or run on after copies, good or spoiled, were coming off the press."
   </p>
   <Log rows={@rows} id_of={row => row.id} columns={@columns} label="Stop notices" sort="from"/>
 }
