@@ -1,4 +1,4 @@
-import test_tabs { css, open_tab }
+import test_tabs { BrowserTab, css, open_tab }
 
 with test_tabs
 
@@ -14,14 +14,74 @@ test "putting everything back leaves the focus in the replay, just before the fi
 }
 
 // Lindqvist's crew had Friday off, so its bar is disabled as soon as it's no longer chosen.
-test "dropping a filter whose bar has no runs leaves the focus in that chart" {
-  tab = open_tab("/")
+fn choose_crew_without_runs(tab: BrowserTab) {
   tab.click("Thursday, three trucks late")
   tab.click(css(".bar-row .label", text: "Lindqvist"))
   tab.click("Friday, three trucks late")
+}
+
+test "dropping a filter whose bar has no runs leaves the focus in that chart" {
+  tab = open_tab("/")
+  choose_crew_without_runs(tab)
   tab.press_in(css(".by-crew [aria-pressed=true]"), "enter")
   expect tab.texts(css(".waterfall .bar"))[0] == "1,010"
   expect tab.is_focused(css(".by-crew"))
   tab.press("tab")
   expect tab.is_focused(css(".by-crew .bar-row:first-of-type"))
+}
+
+// Each has a cause removed, so that there's something to put back.
+type Scene = replaying | filter_without_runs | truck_story
+
+fn open_scene(scene: Scene) -> BrowserTab {
+  tab = open_tab("/")
+  tab.click("Replay without web breaks")
+  match scene {
+    :replaying => tab.focus(css(".night:first-child"))
+    :filter_without_runs => choose_crew_without_runs(tab)
+    :truck_story => tab.click(css(".route", text: "Airport"))
+  }
+
+  tab
+}
+
+// The members of a row of like controls, apart from its first and any that's chosen.
+const repeats = ":is([aria-pressed], .gain) + :not([aria-pressed=true]), li + li *, label + label *"
+
+// The controls that Tab reaches before it comes round again, or gets to the records, whose controls
+// are Stet's own.
+fn controls_in(scene: Scene) -> List<Text> {
+  tab = open_scene(scene)
+  var names = List<Text>()
+  while tab.count(css(":focus:not(.records *)")) == 1 {
+    if tab.count(css(":focus:not({repeats})")) == 1 {
+      name = tab.name_of(css(":focus"))
+      if names.has(name) { break }
+      names.push(name)
+    }
+
+    tab.press("tab")
+  }
+
+  tab.close()
+  names
+}
+
+test "whatever is pressed by keyboard, the focus stays on something that's enabled" {
+  set_time_limit(180s)
+  var pressed = List<Text>(), lost_by = List<Text>()
+  for scene in Scene.all {
+    names = controls_in(scene).filter(name => not pressed.has(name))
+    expect not names.is_empty()
+    for name in names {
+      tab = open_scene(scene)
+      tab.press_in(name, "space")
+      if tab.count(css(":focus:not(:disabled)")) == 0 { lost_by.push(name) }
+      tab.close()
+    }
+
+    pressed += names
+  }
+
+  expect lost_by.is_empty()
 }
