@@ -12,6 +12,9 @@ and shows which losses the late trucks came from. It runs in the browser, with n
   been on time turn green. Click a truck to see how it filled and what would have helped it most.
 - **Check the figures** against the records at the foot of the page.
 
+A button that's disabled by its own press leaves the keyboard's focus close by. After "Put
+everything back", Tab goes to the first cause.
+
 It's written in Stet, whose pages are experimental. It has been tried only in Chromium.
 
     stet run --watch    # serves it at http://127.0.0.1:8080, and needs Node 22.15 or later

@@ -8,9 +8,19 @@ test "putting everything back leaves the focus in the replay, just before the fi
   tab.press_in("Put everything back", "enter")
   expect tab.count(css(".switch input:checked")) == 0
   expect tab.texts(css(".dock li:first-child :is(.route, .result)")) == ["Highmoor", "17 min late"]
-  expect tab.is_focused(css("#replay"))
+  expect tab.is_focused(css("#replay h2"))
   tab.press("tab")
   expect tab.is_focused("Remove late pages")
+}
+
+test "putting everything back doesn't scroll the page" {
+  tab = open_tab("/")
+  tab.resize(each(390, 1280), 800)
+  tab.click("Remove web breaks")
+  tab.focus("Put everything back")
+  top = tab.bounding_box(css("#replay")).y
+  tab.press("enter")
+  expect tab.is_disabled("Put everything back") and tab.bounding_box(css("#replay")).y == top
 }
 
 // Lindqvist's crew had Friday off, so its bar is disabled as soon as it's no longer chosen.

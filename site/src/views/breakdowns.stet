@@ -1,6 +1,6 @@
 // Bar charts of the minutes that are in focus.
 import ../rules/activities { Step }
-import ../rules/ledger { Dimension }
+import ../rules/ledger { Dimension, GroupTotal }
 import ../rules/tally { Tally }
 import ../state/filters
 import ../words { percent }
@@ -27,8 +27,16 @@ pub view Breakdown(dimension: Dimension) {
   live totals = ledger.break_down(filters.accounts, dimension, filters.groups)
   live longest = @totals.map(total => filters.focus.narrow(total.minutes).total()).max() else 0
 
+  // A bar with no runs is disabled once it's no longer chosen, so its chart takes the focus.
+  fn toggle(total: GroupTotal) {
+    filters.toggle_group(total.group)
+    if total.minutes.total() == 0 { Window.focus("by-{dimension.name}") }
+  }
+
   <div
+    id="by-{dimension.name}"
     class="chart by-{dimension.name}"
+    tabindex="-1"
     role="group"
     aria-label="By {dimension.label.lower_ascii()}"
   >
@@ -42,7 +50,7 @@ pub view Breakdown(dimension: Dimension) {
         whole={filters.focus.whole(total.minutes)}
         aria-pressed={is_chosen}
         disabled={total.minutes.total() == 0 and not is_chosen}
-        on.click={filters.toggle_group(total.group)}
+        on.click={toggle(total)}
       />
     }
   </div>

@@ -15,12 +15,12 @@ pub view ReplayPanel() {
   <section class="part" id="replay" tabindex="-1" aria-labelledby="replay-title">
     <header>
       <hgroup>
-        <h2 id="replay-title">"Replay {words.weekday(nights.night.date)} night"</h2>
+        <h2 id="replay-title" tabindex="-1">"Replay {words.weekday(nights.night.date)} night"</h2>
         <p>
           "Remove a cause, and see which trucks would have had their copies on time. Click a truck for its story."
         </p>
       </hgroup>
-      <button disabled={not what_if.is_replaying} on.click={what_if.replay_without([])}>
+      <button disabled={not what_if.is_replaying} on.click={put_everything_back()}>
         <Icon name={icons.undo_2}/>
         "Put everything back"
       </button>
@@ -39,6 +39,13 @@ pub view ReplayPanel() {
       </div>
     </div>
   </section>
+}
+
+// That disables the button, so the heading beside it takes the focus, and Tab goes on to the first
+// cause. Focusing the whole section would scroll the page.
+fn put_everything_back() {
+  what_if.replay_without([])
+  Window.focus("replay-title")
 }
 
 view Switch(trial: Trial, minutes: Int) {
