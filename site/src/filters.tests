@@ -46,6 +46,15 @@ test "clicking a step filters all four charts, and each adds up to that step" {
   }
 }
 
+test "the steps that notices feed say which minutes a notice gets" {
+  tab = open_tab("/")
+  click_step(tab, "Setup")
+  expect tab.has_text(css(".method"), "any copy came off the press, good or spoiled, is running")
+  click_step(tab, "Stops")
+  expect tab.has_text(css(".method"), "A minute with no copies at all counts once")
+  expect tab.has_text(css(".method"), "stood with no notice")
+}
+
 test "a press's losses and its percentage leave out its wait for pages" {
   tab = open_tab("/")
   expect tab.texts(css(".by-press .label")) == ["Atlas", "Bertha", "Comet"]

@@ -18,6 +18,15 @@ test "the slider shows what each press was doing, as recorded or in the replay" 
   expect now(tab)[..2] == ["22:50 in the replay", "Atlas: folder jams"]
 }
 
+test "a press that's running up isn't shown as stopped, though its notice is still open" {
+  tab = open_tab("/")
+  tab.click("Thursday, three trucks late")
+  tab.type("Time of night", "59")
+  expect now(tab)[2] == "Bertha: folder jams"
+  tab.type("Time of night", "60")
+  expect (now(tab)[0], now(tab)[2]) == ("23:00", "Bertha: slow run-ups")
+}
+
 test "a truck drives off only when it's both due and full" {
   tab = open_tab("/")
 

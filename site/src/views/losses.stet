@@ -88,7 +88,7 @@ fn method(focus: Focus) -> Text {
     :everything => "From the start of the shift until each press's last copy."
     :step(:waiting) => "Every minute before an edition's pages came in. A wash-up or a fault during the wait isn't charged to the press. The charts below show who was kept waiting, and not who's to blame."
     :step(:setup) => "Washing up and hanging plates, once the pages are in. A minute in which any copy came off the press, good or spoiled, is running time instead."
-    :step(:stops) => "A minute with no copies at all counts once, for the open notice that opened first. In any other minute, the copies that the counters missed are unlogged stops."
+    :step(:stops) => "A minute with no copies at all counts once, for the open notice that opened first. Unlogged stops are the time that the press stood with no notice, and the copies that the counters missed while it ran."
     :step(:slow) =>
       "The copies given up by running below top speed, as the time that they'd take at top speed."
     :step(:spoilage) => "The copies that were thrown away once the pages were in, as the time that they'd take at top speed."
