@@ -22,29 +22,13 @@ It's written in Stet, whose pages are experimental. It has been tried only in Ch
     stet prove          # proves the claims
     stet release        # writes the site to site/dist
 
-## Questions for the owner
-
-The brief doesn't settle these. Each says what the page does today.
-
-1. **Should a press be charged for a wash-up that it did while it waited for pages?** It isn't, so
-   late pages flatter it. Comet lost 29% on Friday, which would be 31% with that wash-up.
-2. **Should the waterfall's percentages leave out waiting, as the four charts' do?** They're of the
-   scheduled time. Comet's good copies are 60% of that on Friday, and 71% of its time with pages.
-3. **May a replay wash up before the pages come?** Only if the crew really did. Letting it would have
-   some trucks ready up to 8 minutes sooner, though with one or two causes removed it saves no more.
-4. **Will it ever be given real records?** The made-up week has none of these cases, which would
-   need deciding first:
-   - A notice that nobody closed takes every later stop in its run, even one with its own notice.
-   - A notice doesn't carry over to the next run, where the same stop would count as unlogged.
-   - Idle minutes after a run's last good copy are accepted, and charged as unlogged stops.
-   - A truck that's never filled says so, but the headline counts it as having left late.
-
 ## How minutes are counted
 
-The brief leaves these open, so they're this page's own choices.
+The brief leaves these open, so they're settled here.
 
 - A press is scheduled from 22:00 until its last copy, so there's no idle time to explain.
-- A minute before an edition's pages are in is waiting, even if copies were spoiled in it.
+- A minute before an edition's pages are in is waiting, even if copies were spoiled in it. A
+  wash-up that's done during the wait isn't charged, so late pages can lower a press's losses.
 - Once the pages are in, the counters are believed over the notices. A minute in which any copy came
   off the press, good or spoiled, is running time, whatever stop or setup notices were open.
 - A minute with no copies at all goes to the open notice that opened first, whatever the speed
@@ -55,14 +39,25 @@ The brief leaves these open, so they're this page's own choices.
   copies, the spoiled ones, those given up by running slowly, and any that the counters missed,
   which are unlogged stops.
 - Each run is rounded to whole minutes once, so every chart adds up to the same totals. A run's
-  figure is out by less than a minute, so a week's can be out by several. Percentages are rounded
-  separately.
+  figure is out by less than a minute, so a night's or a week's can be out by several. Percentages
+  are rounded separately.
+- The waterfall's percentages are of the scheduled time, waiting included, so that its steps make up
+  the whole.
 - Trucks are loaded in the order in which they're due, or as they're listed if that's the same
   minute. Loading takes no time, and a truck that's full in the minute when it's due is on time.
 - A replay drops the removed causes' time and keeps the rest in order. A stop that was hidden behind
   a removed one still costs its minutes, and nothing that followed the pages can come before them.
-  Knock-on effects stay too: removing a web break doesn't remove the slow run-up after it, even
-  where the notice was still open as the run-up began.
+  Knock-on effects stay too: removing a web break doesn't remove the slow run-up after it.
+- A replay washes up before the pages come only if the crew really did, so it may promise too little.
+
+## Limits
+
+The page is for its made-up week, which has none of these cases.
+
+- A notice that nobody closed takes every later stop in its run, even one with its own notice.
+- A notice doesn't carry over to the next run, where the same stop would count as unlogged.
+- Idle minutes after a run's last good copy are accepted, and charged as unlogged stops.
+- A truck that's never filled says so, but the headline counts it as having left late.
 
 ## The rules, and what's proved
 
@@ -90,9 +85,7 @@ That a run ends with its last good copy is only tested, on the made-up week.
 - Nor is any in a bar of the four charts, or in the whole that its percentage is of, unless you've
   clicked the waiting or the scheduled time.
 
-Dividing one by the other is only tested. Late pages can still lower a press's losses, since a
-wash-up that's done during the wait isn't charged. The waterfall's own percentages are always of the
-scheduled time, waiting included.
+Dividing one by the other is only tested.
 
 **A truck is ready only when enough good copies exist for its whole load.** It's proved that:
 
@@ -120,7 +113,7 @@ The order of trucks that are due together, and how full a truck is on the way, a
 - A truck counts as saved just if it was late and the replay has it on time.
 
 Trying each cause in turn, for the headline's suggestion and a truck's story, is only tested. So is
-which of the remaining causes a replayed minute is drawn as.
+which of the remaining causes a replayed stop or wait is drawn as.
 
 **Checked as the page runs.** The proofs rest on the records making sense, and a night that breaks one
 of these is refused as it's made. A minute's copies are within its speed, and that's within the
@@ -129,10 +122,10 @@ whose runs neither overlap nor leave a gap.
 
 **Where the proofs stop.** They say nothing about a call that panics, as one would on absurdly large
 numbers, about which night and filters the page passes in, or about what is drawn. The record tables,
-the lists of trucks' names and what a press is doing at a given minute are only tested. Page tests
-read back the figures, lists and drawings, and compare them with answers worked out by hand or by a
-plain second version. That version replays every night, and each truck on the dock has to agree with
-it.
+the lists of trucks' names, what a press is doing at a given minute and where the keyboard's focus
+goes are only tested. Page tests read back the figures, lists and drawings, and compare them with
+answers worked out by hand or by a plain second version. That version replays every night, and each
+truck on the dock has to agree with it.
 
 ## The code
 
