@@ -8,8 +8,9 @@ and shows which losses the late trucks came from. It runs in the browser, with n
 - **Click a step of the waterfall,** or one of its causes, to filter the charts by press, edition,
   crew and paper supplier. Click a bar in those to filter the waterfall in turn. "Whole week" shows
   the patterns that one night hides.
-- **Tick a cause to remove it,** or several. The night plays again, and the trucks that would have
-  been on time turn green. Click a truck to see how it filled and what would have helped it most.
+- **Choose fixes.** Press a row of the shortlist, make up a fix of your own, or tick a cause to fix
+  all of it for the whole plant. The night plays again, and the trucks that would have been on time
+  turn green. Click a truck to see how it filled and what would have helped it most.
 - **Check the figures** against the records at the foot of the page.
 
 A button that's disabled by its own press leaves the keyboard's focus close by. After "Put
@@ -45,10 +46,32 @@ The brief leaves these open, so they're settled here.
   the whole.
 - Trucks are loaded in the order in which they're due, or as they're listed if that's the same
   minute. Loading takes no time, and a truck that's full in the minute when it's due is on time.
-- A replay drops the removed causes' time and keeps the rest in order. A stop that was hidden behind
-  a removed one still costs its minutes, and nothing that followed the pages can come before them.
-  Knock-on effects stay too: removing a web break doesn't remove the slow run-up after it.
+
+## Fixes and the shortlist
+
+- A fix has a cause, a place and a size. The place is the whole plant, or one press, edition, crew or
+  paper supplier, and the size is all or half. Late pages can be fixed only for the whole plant or an
+  edition.
+- Chosen fixes stay from night to night. Choosing a cause and place again replaces its size, even
+  with a smaller one. Where several fixes of one cause cover a run, only the largest counts there.
+- A cause's box is ticked just when all of it is fixed for the whole plant, and unticking it leaves
+  that cause's other fixes. Its "saves" figure, and its row in a truck's story, are for ticking it on
+  top of the chosen fixes.
+- A replay drops the time that the fixes win and keeps the rest in order. A running minute keeps half
+  of a halved cause's share, rounded up to a millisecond. A stopped or waiting minute keeps the most
+  that any of its open notices keeps, so a stop that was hidden behind a fixed one still costs its time.
+- Halved late pages come halfway between their deadline and when they really came. Nothing that
+  followed the pages can come before them.
+- Knock-on effects stay: fixing a web break doesn't remove the slow run-up after it.
 - A replay washes up before the pages come only if the crew really did, so it may promise too little.
+- The shortlist tries all of each edition's late pages, half of each crew's wash-ups and plate
+  changes, all of each supplier's web breaks, weak paper and creases, and all of every other cause on
+  each press. Each is tried on top of the chosen fixes, over the whole week.
+- It shows the first five that save a truck. They're ranked by trucks saved, then by minutes off the
+  total lateness, then as the causes are listed, and then as the charts' bars are. A truck that's on
+  time is 0 minutes late.
+- The headline suggests the best of those same fixes for the open night alone, with nothing else
+  chosen, and its button replays just that fix. A night with no late truck has no suggestion.
 
 ## Limits
 
