@@ -53,6 +53,16 @@ test "the waterfall's bars are drawn to scale, each hanging from the one before"
   expect (stops.y - whole.y - whole.height * (53.0 + 112.0) / 1010.0).abs() < 1.0
 }
 
+test "a chosen step's name stays clear of its outline" {
+  tab = open_tab("/")
+  tab.resize(each(360, 768, 1024, 1280), 800)
+  tab.click("Waiting for pages, 53 min")
+  outline = tab.bounding_box(css(".column.step-waiting"))
+  name = tab.bounding_box(css(".column.step-waiting .name"))
+  expect name.x >= outline.x + 4.0 and name.x + name.width <= outline.x + outline.width - 4.0
+  expect not tab.overflows_horizontally(css(".column.step-waiting .name"))
+}
+
 test "a night on which nothing was late says so" {
   tab = open_tab("/")
   expect tab.count(css(".night .late")) == 20

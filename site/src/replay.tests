@@ -114,7 +114,7 @@ test "each cause saves just as many trucks as it says" {
     tab.click("Remove {cause.label.lower_ascii()}")
     check_dock(tab, wednesday, [cause])
     saved = tab.count(css(".truck.fate-saved"))
-    expect promised == if saved == 0 { [] } else { ["saves {saved}"] }
+    expect promised == if saved == 0 { [] } else { ["saves {saved.with_noun("truck", "trucks")}"] }
     tab.click("Remove {cause.label.lower_ascii()}")
   }
 }
@@ -125,7 +125,7 @@ test "causes combine, and can all be put back" {
   expect verdict(tab)
     == "Without creases, Highmoor, Elm Park and Airport would still have been late."
   tab.click("Remove web breaks")
-  expect tab.texts(css(".switch:first-of-type .saves")) == ["saves 1 more"]
+  expect tab.texts(css(".switch:first-of-type .saves")) == ["saves 1 more truck"]
   tab.click("Remove late pages")
   expect verdict(tab)
     == "Without late pages, web breaks and creases, Highmoor, Elm Park and Airport would have been on time."

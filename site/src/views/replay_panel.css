@@ -2,7 +2,7 @@ section:focus { outline: none; }
 
 .bench {
   display: grid;
-  grid-template-columns: 18.5rem minmax(0, 1fr);
+  grid-template-columns: 21rem minmax(0, 1fr);
   gap: 1rem 2.25rem;
   align-items: start;
 }
@@ -55,13 +55,15 @@ small { min-width: 2.7rem; color: var(--muted-foreground); font-size: 0.78rem; t
   /* The switches pack into tiles, so that the trucks are still in sight when one is ticked. */
   .switch {
     display: grid;
-    grid-template-columns: auto auto 1fr;
+    grid-template-columns: auto 1fr;
+    align-content: start;
     gap: 0 0.4rem;
+    min-height: 3.3rem;
     padding: 0.2rem 0 0.2rem 0.4rem;
+    line-height: 1.2;
   }
 
   .switch input { grid-row: 1 / 3; }
-  .cause { grid-column: 2 / 4; }
-  .switch small { grid-area: 2 / 2; min-width: 0; }
-  .saves { grid-area: 2 / 3; font-size: 0.72rem; }
+  .switch small { grid-area: 2 / 2; text-align: start; }
+  .saves { grid-area: 3 / 2; font-size: 0.72rem; }
 }

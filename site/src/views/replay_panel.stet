@@ -61,7 +61,7 @@ view Switch(trial: Trial, minutes: Int) {
     <span class="cause">{trial.cause.label}</span>
     if @saves > 0 {
       <b class="saves">
-        "saves {@saves}" if what_if.is_replaying { " more" }
+        "saves {@saves}" if what_if.is_replaying { " more" } if @saves == 1 { " truck" } else { " trucks" }
       </b>
     }
     <small>{words.minutes(minutes)}</small>

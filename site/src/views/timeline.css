@@ -5,9 +5,11 @@
   position: relative;
   margin-inline: 4.8rem 2.6rem;
   padding-top: 1.4rem;
-  overflow-y: clip;
   cursor: crosshair;
 }
+
+/* This cuts the due lines off below the hours' labels. */
+.rows { overflow-y: clip; }
 
 .hours span {
   position: absolute;

@@ -24,19 +24,21 @@ pub view NightTimeline() {
           <span style.left="{across(hour * 60)}%">{words.clock(hour * 60)}</span>
         }
       </div>
-      for index, shift in nights.night.shifts key index {
-        <div class="press press-{shift.press.name}">
-          <h3>{shift.press.label}</h3>
-          <Notices shift={shift}/>
-          <PressLane class="recorded" lane={nights.recorded.lanes[index]} caption="as recorded"/>
-          if what_if.is_replaying {
-            <PressLane class="replayed" lane={what_if.replayed.lanes[index]} caption="replayed"/>
-          }
-        </div>
-      }
-      for index, fate in what_if.fates key index {
-        if fate != :on_time { <LateTruck index={index}/> }
-      }
+      <div class="rows">
+        for index, shift in nights.night.shifts key index {
+          <div class="press press-{shift.press.name}">
+            <h3>{shift.press.label}</h3>
+            <Notices shift={shift}/>
+            <PressLane class="recorded" lane={nights.recorded.lanes[index]} caption="as recorded"/>
+            if what_if.is_replaying {
+              <PressLane class="replayed" lane={what_if.replayed.lanes[index]} caption="replayed"/>
+            }
+          </div>
+        }
+        for index, fate in what_if.fates key index {
+          if fate != :on_time { <LateTruck index={index}/> }
+        }
+      </div>
       if playback.clock is not none { <i class="playhead"></i> }
     </div>
     <Transport/>

@@ -59,7 +59,8 @@
   border-top: 1px solid var(--muted-foreground);
 }
 
-.name { margin-top: 0.4rem; font-size: 0.85rem; font-weight: 600; line-height: 1.2; }
+.name { margin: 0.4rem 0.4rem 0; font-size: 0.85rem; font-weight: 600; line-height: 1.2; }
+
 small { color: var(--muted-foreground); }
 
 @media (max-width: 44rem) {
