@@ -1,15 +1,16 @@
 // Tries out replays, to find which causes are worth removing.
 import ./activities { Cause, causes }
+import ./fixes { Fix, choose, removal }
 import ./night { Night, Outcome }
 import ./records { Minute }
 
 // How the trucks would fare if one more cause were removed.
 pub data Trial { key cause: Cause, late_count: Int, ready: List<Minute?> }
 
-// A trial of each cause, on top of those that are removed already.
-pub fn try_each(night: Night, removed: [Cause]) -> List<Trial> {
+// A trial of each cause, removed from the whole plant on top of the chosen fixes.
+pub fn try_each(night: Night, chosen: [Fix]) -> List<Trial> {
   causes.map(cause => {
-    outcome = night.without(removed + [cause])
+    outcome = night.with_fixes(choose(chosen, removal(cause)))
     Trial { cause, late_count: outcome.late_count(), ready: outcome.ready }
   })
 }

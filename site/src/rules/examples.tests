@@ -1,4 +1,6 @@
 // Small runs for the rules' tests. They're on Comet, where a copy takes 60 ms.
+import ./activities { Cause }
+import ./fixes { Fix, Place, removal }
 import ./plant { Edition, Press }
 import ./records { Minute, Notice, Reading, Run, SlowCause, StopCause, WasteCause }
 
@@ -9,6 +11,12 @@ pub fn flat_out(minutes: Size) -> List<Reading> {
 }
 
 pub fn notice(cause: StopCause, from: Minute, to: Minute) -> Notice { Notice { cause, from, to } }
+
+pub fn removing(removed: [Cause]) -> List<Fix> { removed.map(removal) }
+
+pub fn all_of(cause: Cause, place: Place = :plant) -> Fix { Fix { cause, place, size: :whole } }
+
+pub fn half_of(cause: Cause, place: Place = :plant) -> Fix { Fix { cause, place, size: :half } }
 
 pub fn run_of(
   readings: List<Reading>,

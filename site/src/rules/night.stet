@@ -1,6 +1,7 @@
 // A whole night: every press's runs, and how its trucks fare as recorded or in a replay.
 import time
 import ./activities { Cause, causes }
+import ./fixes { Fix, goes_as_far }
 import ./ledger { Account }
 import ./plant { Edition, Press }
 import ./records { Minute, Run, last_minute }
@@ -186,8 +187,8 @@ fn record_shift(shift: Shift) -> Lane {
   Lane { press: shift.press, timelines: shift.runs.map(replay.as_recorded) }
 }
 
-pub fn Night.without(self, removed: [Cause]) -> Outcome {
-  claim are_replays_of(result.lanes, @shifts, removed) and result.loads_truly(@trucks)
+pub fn Night.with_fixes(self, fixes: [Fix]) -> Outcome {
+  claim are_replays_of(result.lanes, @shifts, fixes) and result.loads_truly(@trucks)
 
   // No truck is ready later than it really was.
   claim every index in 0..@trucks.size {
@@ -196,8 +197,8 @@ pub fn Night.without(self, removed: [Cause]) -> Outcome {
     }
   }
 
-  // With nothing removed, none is ready sooner either.
-  claim if removed.is_empty() {
+  // With nothing fixed, none is ready sooner either.
+  claim if fixes.is_empty() {
     every index in 0..@trucks.size {
       every minute in 0..=last_minute {
         result.is_ready_by(index, minute) == @counters_fill(index, minute)
@@ -210,20 +211,20 @@ pub fn Night.without(self, removed: [Cause]) -> Outcome {
     result.ready[index] is none or @counters_fill(index, last_minute)
   }
 
-  outcome = outcome_of(@shifts.map(shift => replay_shift(shift, removed)), @trucks)
-  proof compare_trucks(self, outcome, removed.is_empty())
+  outcome = outcome_of(@shifts.map(shift => replay_shift(shift, fixes)), @trucks)
+  proof compare_trucks(self, outcome, fixes.is_empty())
   outcome
 }
 
-spec fn are_replays_of(lanes: [Lane], shifts: [Shift], removed: [Cause]) -> Bool {
-  lanes.size == shifts.size and every i, shift in shifts { lanes[i].replays(shift, removed) }
+spec fn are_replays_of(lanes: [Lane], shifts: [Shift], fixes: [Fix]) -> Bool {
+  lanes.size == shifts.size and every i, shift in shifts { lanes[i].replays(shift, fixes) }
 }
 
 // A press's first run is replayed from the start of the shift, and each other from when the replay
 // of the one before it ends.
-spec fn Lane.replays(self, shift: Shift, removed: [Cause]) -> Bool {
+spec fn Lane.replays(self, shift: Shift, fixes: [Fix]) -> Bool {
   @press == shift.press and @timelines.size == shift.runs.size and every i, run in shift.runs {
-    is_replay_of(@timelines[i], run, if i == 0 { 0 } else { @timelines[i - 1].to }, removed)
+    is_replay_of(@timelines[i], run, if i == 0 { 0 } else { @timelines[i - 1].to }, fixes)
   }
 }
 
@@ -238,13 +239,13 @@ spec fn Lane.is_in_step_with(self, shift: Shift) -> Bool {
 }
 
 // Time that's won on one edition lets the next one on that press begin sooner.
-fn replay_shift(shift: Shift, removed: [Cause]) -> Lane {
-  claim result.replays(shift, removed) and result.keeps_up_with(shift)
-  claim if removed.is_empty() { result.is_in_step_with(shift) }
+fn replay_shift(shift: Shift, fixes: [Fix]) -> Lane {
+  claim result.replays(shift, fixes) and result.keeps_up_with(shift)
+  claim if fixes.is_empty() { result.is_in_step_with(shift) }
 
   var timelines = List<Timeline>()
   for at, run in shift.runs {
-    invariant if removed.is_empty() {
+    invariant if fixes.is_empty() {
       every i in 0..at {
         timelines[i].to == shift.runs[i].end() * minute_ms
           and is_in_step_with(timelines[i], shift.runs[i])
@@ -252,7 +253,7 @@ fn replay_shift(shift: Shift, removed: [Cause]) -> Lane {
     }
 
     free_at = timelines.last()?.to else 0
-    timelines.push(replay.replay(run, free_at, removed))
+    timelines.push(replay.replay(run, free_at, fixes))
   }
 
   Lane { press: shift.press, timelines }
@@ -311,12 +312,12 @@ fn output_of(timeline: Timeline) -> Output {
   Output { edition: timeline.edition, batches }
 }
 
-// Removing more causes never makes a truck later.
-pub proof fn removing_more_delays_no_truck(night: Night, fewer: [Cause], more: [Cause]) {
-  require every cause in fewer { more.has(cause) }
+// Adding or enlarging fixes never makes a truck later.
+pub proof fn fixing_more_delays_no_truck(night: Night, fewer: [Fix], more: [Fix]) {
+  require goes_as_far(more, fewer)
 
-  spec slower = night.without(fewer)
-  spec faster = night.without(more)
+  spec slower = night.with_fixes(fewer)
+  spec faster = night.with_fixes(more)
   claim every index, ready in slower.ready {
     if ready is some(minute) { faster.is_ready_by(index, minute) }
   }

@@ -1,5 +1,5 @@
 import ./advice
-import ./examples { Sketch, flat_out, notice, run_of, standing }
+import ./examples { Sketch, flat_out, notice, removing, run_of, standing }
 import ./plant { Edition }
 import ./records { Copies, Reading }
 import ./trucks { Load }
@@ -22,16 +22,18 @@ fn two_editions() -> Night {
 test "time won on one edition carries on to the next, as far as its pages allow" {
   night = two_editions()
   expect night.as_recorded().verdicts == [:late(5), :late(5)]
-  expect night.without([:web_break]).verdicts == [:on_time(1), :late(2)]
-  expect night.without([:late_pages]).verdicts == [:late(5), :late(5)]
-  expect night.without([:web_break, :late_pages]).verdicts == [:on_time(1), :on_time(1)]
+  expect night.with_fixes(removing([:web_break])).verdicts == [:on_time(1), :late(2)]
+  expect night.with_fixes(removing([:late_pages])).verdicts == [:late(5), :late(5)]
+  expect night.with_fixes(removing([:web_break, :late_pages])).verdicts
+    == [:on_time(1), :on_time(1)]
 }
 
 test "the best cause to remove depends on what's been removed already" {
   night = two_editions()
   expect advice.best_trial(advice.try_each(night, []), 2)?.cause == some(:web_break)
-  expect advice.best_trial(advice.try_each(night, [:web_break]), 1)?.cause == some(:late_pages)
-  expect advice.best_trial(advice.try_each(night, [:web_break, :late_pages]), 0) is none
+  expect advice.best_trial(advice.try_each(night, removing([:web_break])), 1)?.cause
+    == some(:late_pages)
+  expect advice.best_trial(advice.try_each(night, removing([:web_break, :late_pages])), 0) is none
 }
 
 test "the truck that's due first is loaded first, wherever it's listed" {
@@ -85,20 +87,20 @@ test "spoiled copies fill no truck" {
   expect night.as_recorded().late_count() == 2
 
   // The last of the first truck's copies comes at two and a half minutes, which counts as three.
-  expect night.without([:creases]).ready == [some(3), none]
+  expect night.with_fixes(removing([:creases])).ready == [some(3), none]
 }
 
-test "a replay matches the record if nothing is removed, and otherwise delays no truck" (
+test "a replay matches the record if nothing is fixed, and otherwise delays no truck" (
   first: Sketch,
   second: Sketch,
-  removed: List<Cause>,
+  fixes: List<Fix>,
 ) {
   city = first.run()
   sport = Run { ..second.run(start: city.end()), edition: :sport }
   night = night_of([city, sport], [(9, :city, 600), (20, :sport, 300), (30, :sport, 700)])
   recorded = night.as_recorded()
-  expect night.without([]).ready == recorded.ready
-  for index, ready in night.without(removed).ready {
+  expect night.with_fixes([]).ready == recorded.ready
+  for index, ready in night.with_fixes(fixes).ready {
     expect ready is some(minute) and recorded.ready[index] is some(was) and minute <= was
   }
 }

@@ -1,6 +1,7 @@
-// Plays a run again without some causes of loss. What's left of each minute is done in the same
+// Plays a run again with some causes of loss fixed. What's left of each minute is done in the same
 // order, as soon as it can be, but nothing that followed the pages can come before them.
-import ./activities { Activity, Cause }
+import ./activities { Activity }
+import ./fixes { Cuts, Fix, cuts_in, goes_as_far, is_fixed, left_of }
 import ./minutes { divide, first_open, holder, is_running, running_share, share }
 import ./plant { Edition }
 import ./records { Copies, Run }
@@ -31,17 +32,17 @@ pub spec fn is_record_of(timeline: Timeline, run: Run) -> Bool {
 
 // The rule itself, which settles every time in a replay. What's left of each minute begins as soon
 // as the press is free, and if it followed the pages, as soon as they're in too.
-pub spec fn is_replay_of(timeline: Timeline, run: Run, from: Int, removed: [Cause]) -> Bool {
+pub spec fn is_replay_of(timeline: Timeline, run: Run, from: Int, fixes: [Fix]) -> Bool {
   timeline.edition == run.edition
     and timeline.from == from
-    and timeline.pages_at == pages_come(run, removed) * minute_ms
+    and timeline.pages_at == pages_come(run, fixes)
     and timeline.stretches.size == run.readings.size
     and timeline.to == free_after(timeline.stretches, run.readings.size, from)
     and every i, stretch in timeline.stretches {
       free_at = free_after(timeline.stretches, i, from)
       stretch.from
           == (if run.start + i < run.pages_in { free_at } else { max(free_at, timeline.pages_at) })
-        and stretch.to - stretch.from == kept_ms(run, run.start + i, removed)
+        and stretch.to - stretch.from == kept_ms(run, run.start + i, fixes)
         and stretch.good == run.readings[i].good
     }
 }
@@ -53,30 +54,38 @@ spec fn free_after(stretches: [Stretch], count: Int, from: Int) -> Int {
   if count == 0 { from } else { stretches[count - 1].to }
 }
 
-// Pages come when they did. Without late pages they come when they were due, if that's sooner.
-spec fn pages_come(run: Run, removed: [Cause]) -> Int {
-  if removed.has(:late_pages) and run.pages_due < run.pages_in {
-    run.pages_due
-  } else {
-    run.pages_in
-  }
+// Pages that were late are late by what's left of their delay, and others come when they did.
+spec fn pages_come(run: Run, fixes: [Fix]) -> Int {
+  if run.pages_in <= run.pages_due { return run.pages_in * minute_ms }
+  delay = (run.pages_in - run.pages_due) * minute_ms
+  run.pages_due * minute_ms + left_of(delay, :late_pages, run, fixes)
 }
 
-// How much of a recorded minute is left. A running minute loses just the removed causes' shares.
-// A wait or a stop is left whole if a notice that wasn't removed is open, and otherwise it goes.
-spec fn kept_ms(run: Run, minute: Int, removed: [Cause]) -> Int {
+// How much of a recorded minute is left. A running minute keeps what's left of each share. A wait
+// or a stop keeps the most that any of its open notices keeps.
+spec fn kept_ms(run: Run, minute: Int, fixes: [Fix]) -> Int {
   require run.covers(minute)
 
   if is_running(run, minute) {
-    return Activity.all.sum(it => kept_share(run, minute, it, removed))
+    Activity.all.sum(it => kept_share(run, minute, it, fixes))
+  } else if is_held_for(minute_ms, run, minute, fixes) {
+    minute_ms
+  } else if is_held_for(minute_ms / 2, run, minute, fixes) {
+    minute_ms / 2
+  } else {
+    0
   }
-
-  is_held = any notice in run.notices { notice.is_open(minute) and not removed.has(notice.cause) }
-  if is_held { minute_ms } else { 0 }
 }
 
-spec fn kept_share(run: Run, minute: Int, activity: Activity, removed: [Cause]) -> Int {
-  if any cause in removed { cause == activity } { 0 } else { share(run, minute, activity) }
+spec fn kept_share(run: Run, minute: Int, activity: Activity, fixes: [Fix]) -> Int {
+  left_of(share(run, minute, activity), activity, run, fixes)
+}
+
+// Some notice that's open keeps this much of the minute.
+spec fn is_held_for(ms: Int, run: Run, minute: Int, fixes: [Fix]) -> Bool {
+  any notice in run.notices {
+    notice.is_open(minute) and left_of(minute_ms, notice.cause, run, fixes) == ms
+  }
 }
 
 // The same good copies are made, and none of them later than it really was.
@@ -121,25 +130,25 @@ pub fn as_recorded(run: Run) -> Timeline {
 }
 
 // `from` is when the press is free to begin.
-pub fn replay(run: Run, from: Int, removed: [Cause]) -> Timeline {
+pub fn replay(run: Run, from: Int, fixes: [Fix]) -> Timeline {
   require 0 <= from <= run.start * minute_ms
-  claim is_replay_of(result, run, from, removed)
+  claim is_replay_of(result, run, from, fixes)
   claim keeps_up_with(result, run) and from <= result.to <= run.end() * minute_ms
 
   // A stretch is spent on something for its whole length, and never on a removed cause.
   claim every stretch in result.stretches {
-    stretch.spent.total() == stretch.to - stretch.from
-      and every cause in removed { stretch.spent.of(cause) == 0 }
+    stretch.spent.total() == stretch.to - stretch.from and every activity: Activity {
+      if is_fixed(activity, :whole, run, fixes) { stretch.spent.of(activity) == 0 }
+    }
   }
 
-  // Once the pages are in, a minute in which any copy came off the press loses the removed causes'
-  // shares and keeps every other, under any notices.
+  // Once the pages are in, a minute in which any copy came off the press loses what's fixed of each
+  // share and keeps the rest, under any notices.
   claim every i, reading in run.readings {
     if run.start + i >= run.pages_in and reading.good + reading.spoiled > 0 {
       every activity: Activity {
-        is_removed = removed.any(cause => cause == activity)
         result.stretches[i].spent.of(activity)
-          == if is_removed { 0 } else { running_share(reading, run.press, activity) }
+          == left_of(running_share(reading, run.press, activity), activity, run, fixes)
       }
     }
   }
@@ -156,20 +165,21 @@ pub fn replay(run: Run, from: Int, removed: [Cause]) -> Timeline {
       and stretch.to <= result.to
   }
 
-  // With nothing removed, a replay matches the record.
-  claim if removed.is_empty() and from == run.start * minute_ms {
+  // With nothing fixed, a replay matches the record.
+  claim if fixes.is_empty() and from == run.start * minute_ms {
     result.to == run.end() * minute_ms and is_in_step_with(result, run)
   }
 
-  pages_at = pages_minute(run, removed) * minute_ms
+  cuts = cuts_in(run, fixes)
+  pages_at = pages_ms(run, cuts)
   var stretches = List<Stretch>(), clock = from
   for minute in run.start..run.end() {
-    invariant if removed.is_empty() and from == run.start * minute_ms and minute > run.pages_in {
+    invariant if fixes.is_empty() and from == run.start * minute_ms and minute > run.pages_in {
       clock == minute * minute_ms
     }
 
     begins = if minute >= run.pages_in { max(clock, pages_at) } else { clock }
-    spent = what_remains(run, minute, removed)
+    spent = what_remains(run, minute, fixes, cuts)
     clock = begins + spent.total()
     stretches.push(Stretch { from: begins, to: clock, spent, good: run.reading(minute).good })
   }
@@ -177,45 +187,56 @@ pub fn replay(run: Run, from: Int, removed: [Cause]) -> Timeline {
   Timeline { edition: run.edition, from, pages_at, to: clock, stretches }
 }
 
-fn pages_minute(run: Run, removed: [Cause]) -> Int {
-  if removed.has(:late_pages) { min(run.pages_due, run.pages_in) } else { run.pages_in }
+fn pages_ms(run: Run, cuts: Cuts) -> Int {
+  (due, came) = (min(run.pages_due, run.pages_in) * minute_ms, run.pages_in * minute_ms)
+  if cuts.removed.has(:late_pages) { return due }
+  if cuts.halved.has(:late_pages) { (due + came) / 2 } else { came }
 }
 
-// The work that's still to be done in a minute. Taking away one stop, or the wait for pages, wins
-// nothing where another notice was open behind it.
-fn what_remains(run: Run, minute: Int, removed: [Cause]) -> Tally {
+// The work that's still to be done in a minute. Fixing one stop, or the wait for pages, wins no
+// more than the notices that were open behind it allow.
+fn what_remains(run: Run, minute: Int, fixes: [Fix], cuts: Cuts) -> Tally {
   require run.covers(minute)
-  claim result.total() == kept_ms(run, minute, removed)
-  claim every cause in removed { result.of(cause) == 0 }
+  proved require cuts.are_for(run, fixes)
+  claim result.total() == kept_ms(run, minute, fixes)
+  claim every activity: Activity {
+    if is_fixed(activity, :whole, run, fixes) { result.of(activity) == 0 }
+  }
+
   claim result.total() <= minute_ms
-  claim if removed.is_empty() and minute >= run.pages_in { result.total() == minute_ms }
+  claim if fixes.is_empty() and minute >= run.pages_in { result.total() == minute_ms }
   claim result.total() >= run.reading(minute).good * run.press.copy_ms
   claim if minute < run.pages_in or run.reading(minute).good + run.reading(minute).spoiled == 0 {
     every notice in run.notices {
-      not notice.is_open(minute) or removed.has(notice.cause) or result.total() == minute_ms
+      not notice.is_open(minute) or result.total() >= left_of(minute_ms, notice.cause, run, fixes)
     }
   }
 
   if minute >= run.pages_in and holder(run, minute) is none {
-    kept = divide(run, minute).without(removed)
+    kept = divide(run, minute).without(cuts.removed, halved: cuts.halved)
     proof activities_add_up(kept)
     return kept
   }
 
-  standing = run.notices.filter(notice => not removed.has(notice.cause))
+  standing = run.notices.filter(notice => not cuts.removed.has(notice.cause))
+  unfixed = standing.filter(notice => not cuts.halved.has(notice.cause))
+  if first_open(unfixed, minute) is some(index) {
+    return Tally.only(unfixed[index].cause, minute_ms)
+  }
+
   index = first_open(standing, minute) else return Tally()
-  Tally.only(standing[index].cause, minute_ms)
+  Tally.only(standing[index].cause, minute_ms / 2)
 }
 
-// Removing more causes, on a press that's free no later, makes nothing in the run later.
-pub proof fn removing_more_delays_nothing(
+// Adding or enlarging fixes, on a press that's free no later, makes nothing in the run later.
+pub proof fn fixing_more_delays_nothing(
   run: Run,
-  fewer: [Cause],
+  fewer: [Fix],
   slower: Timeline,
-  more: [Cause],
+  more: [Fix],
   faster: Timeline,
 ) {
-  require every cause in fewer { more.has(cause) }
+  require goes_as_far(more, fewer)
   require is_replay_of(slower, run, slower.from, fewer),
     is_replay_of(faster, run, faster.from, more)
   require faster.from <= slower.from
@@ -230,42 +251,43 @@ pub proof fn removing_more_delays_nothing(
   }
 }
 
-// What the waterfall charges to the removed causes in one minute.
-spec fn charged_ms(run: Run, minute: Int, removed: [Cause]) -> Int {
-  Activity.all.sum(it => share(run, minute, it) - kept_share(run, minute, it, removed))
+// What the fixes take of the waterfall's figures for one minute. Of a wait, that's the part after
+// the fixed pages have come.
+spec fn charged_ms(run: Run, minute: Int, fixes: [Fix]) -> Int {
+  if minute < run.pages_in {
+    return ((minute + 1) * minute_ms - pages_come(run, fixes)).clamp(0, minute_ms)
+  }
+
+  Activity.all.sum(it => share(run, minute, it) - kept_share(run, minute, it, fixes))
 }
 
-spec fn charged_until(run: Run, until: Int, removed: [Cause]) -> Int {
-  range_list(run.start, until).sum(minute => charged_ms(run, minute, removed))
+spec fn charged_until(run: Run, until: Int, fixes: [Fix]) -> Int {
+  range_list(run.start, until).sum(minute => charged_ms(run, minute, fixes))
 }
 
-// Beyond any head start, a run never wins more time than the removed causes were charged with.
-pub proof fn wins_no_more_than_was_lost(run: Run, removed: [Cause], timeline: Timeline) {
-  require is_replay_of(timeline, run, timeline.from, removed),
-    timeline.from <= run.start * minute_ms
+// Beyond any head start, a run never wins more time than was charged to what's been fixed.
+pub proof fn wins_no_more_than_was_lost(run: Run, fixes: [Fix], timeline: Timeline) {
+  require is_replay_of(timeline, run, timeline.from, fixes), timeline.from <= run.start * minute_ms
 
   spec head_start = run.start * minute_ms - timeline.from
-  claim run.end() * minute_ms - timeline.to <= head_start + charged_until(run, run.end(), removed)
+  claim run.end() * minute_ms - timeline.to <= head_start + charged_until(run, run.end(), fixes)
 
-  wins_so_far(run, removed, timeline, run.readings.size)
+  wins_so_far(run, fixes, timeline, run.readings.size)
 }
 
-// Removing one cause takes no other's loss with it. Once the pages are in, a minute in which the
+// Fixing one cause takes no other's loss with it. Once the pages are in, a minute in which the
 // counters moved keeps the time of its good copies, and of any spoilage or slow running that wasn't
 // removed, whatever notices were open.
-pub proof fn keeps_what_was_not_removed(run: Run, removed: [Cause], timeline: Timeline, i: Int) {
-  require is_replay_of(timeline, run, timeline.from, removed)
+pub proof fn keeps_what_was_not_removed(run: Run, fixes: [Fix], timeline: Timeline, i: Int) {
+  require is_replay_of(timeline, run, timeline.from, fixes)
   require 0 <= i < run.readings.size, run.start + i >= run.pages_in
   require run.readings[i].good + run.readings[i].spoiled > 0
 
   spec reading = run.readings[i]
-  spec spoiled = if removed.has(reading.spoiled_by) { 0 } else { reading.spoiled }
-  spec given_up = if removed.has(reading.slowed_by) {
-    0
-  } else {
-    run.press.top_speed - reading.speed
-  }
-
+  spec spoiled_ms = reading.spoiled * run.press.copy_ms
+  spec given_up_ms = (run.press.top_speed - reading.speed) * run.press.copy_ms
   claim timeline.stretches[i].to - timeline.stretches[i].from
-    >= (reading.good + spoiled + given_up) * run.press.copy_ms
+    >= reading.good * run.press.copy_ms
+      + left_of(spoiled_ms, reading.spoiled_by, run, fixes)
+      + left_of(given_up_ms, reading.slowed_by, run, fixes)
 }

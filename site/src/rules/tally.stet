@@ -54,16 +54,25 @@ pub fn Tally.plus(self, other: Tally) -> Tally {
   Tally { amounts: List.filled_by(activity_count, i => @amounts[i] + other.amounts[i]) }
 }
 
-// The same tally with no time for the causes in `dropped`.
-pub fn Tally.without(self, dropped: [Cause]) -> Tally {
+// The same tally with no time for the causes in `dropped`, and half, rounded up, for any others in
+// `halved`.
+pub fn Tally.without(self, dropped: [Cause], halved: [Cause] = []) -> Tally {
   claim every activity: Activity {
-    result.of(activity) == if dropped.any(cause => cause == activity) { 0 } else { @of(activity) }
+    result.of(activity)
+      == if dropped.any(cause => cause == activity) {
+        0
+      } else if halved.any(cause => cause == activity) {
+        (@of(activity) + 1) / 2
+      } else {
+        @of(activity)
+      }
   }
 
   claim result.total() <= @total()
-  claim if dropped.is_empty() { result.total() == @total() }
+  claim if dropped.is_empty() and halved.is_empty() { result.total() == @total() }
 
   var kept = self
+  for cause in halved { kept.amounts[Int(cause)] = (@of(cause) + 1) / 2 }
   for cause in dropped { kept.amounts[Int(cause)] = 0 }
   kept
 }

@@ -42,7 +42,7 @@ test "a run ends with its last good copy, so a press is never scheduled to stand
 test "each truck is ready when the raw counters say so" {
   for night in make_up_week() {
     var promised = Map<Edition, Int>()
-    (recorded, replayed) = (night.as_recorded(), night.without([]))
+    (recorded, replayed) = (night.as_recorded(), night.with_fixes([]))
     for index, truck in night.trucks {
       var ready = 0
       for load in truck.loads {

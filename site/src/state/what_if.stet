@@ -1,17 +1,18 @@
-// The causes that have been removed, and the nights as they'd have gone without them.
-import ../rules/activities { Cause, causes }
+// The fixes that have been chosen, and the nights as they'd have gone with them.
+import ../rules/activities { Cause }
 import ../rules/advice
+import ../rules/fixes { Fix, removal }
 import ../rules/night
 import ./nights
 import ./playback
 
-// These stay removed from one night to the next. They're in the order of `causes`.
-pub var removed: List<Cause> = []
+// These stay chosen from one night to the next.
+pub var chosen: List<Fix> = []
 
-pub live is_replaying = not @removed.is_empty()
+pub live is_replaying = not @chosen.is_empty()
 
 pub live replayed_week = if @is_replaying {
-  nights.week.map(it => it.without(@removed))
+  nights.week.map(it => it.with_fixes(@chosen))
 } else {
   nights.recorded_week
 }
@@ -23,13 +24,19 @@ pub live week_fates = List.filled_by(
 
 pub live replayed = @replayed_week[nights.day]
 pub live fates = @week_fates[nights.day]
-pub live trials = advice.try_each(nights.night, @removed)
+pub live trials = advice.try_each(nights.night, @chosen)
 
-pub fn toggle(toggled: Cause) {
-  replay_without(causes.filter(cause => @removed.has(cause) != (cause == toggled)))
+pub fn is_removed(cause: Cause) -> Bool { @chosen.has(removal(cause)) }
+
+pub fn toggle(cause: Cause) {
+  if is_removed(cause) { put_back(removal(cause)) } else { choose(removal(cause)) }
 }
 
-pub fn replay_without(take chosen: List<Cause>) {
-  @removed = chosen
+pub fn choose(fix: Fix) { replay_with(fixes.choose(@chosen, fix)) }
+
+pub fn put_back(fix: Fix) { replay_with(@chosen.filter(other => other != fix)) }
+
+pub fn replay_with(take wanted: List<Fix>) {
+  @chosen = wanted
   if @is_replaying { playback.start_over() } else { playback.show_whole_night() }
 }

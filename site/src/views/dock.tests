@@ -1,6 +1,6 @@
 import time
-import ../rules/activities { Cause }
 import ../rules/examples { Sketch, flat_out, run_of }
+import ../rules/fixes { Fix }
 import ../rules/night { Night, Shift }
 import ../rules/records { Copies, Run }
 import ../rules/trucks { Load }
@@ -24,11 +24,11 @@ type EarlyMinute = Int where 0 <= it <= 60
 test "a truck is drawn full just when it's ready, at any minute or with the whole night showing" (
   sketch: Sketch,
   loads: List<SmallLoad>,
-  removed: List<Cause>,
+  fixes: List<Fix>,
   minute: EarlyMinute?,
 ) {
   drawn = night_of(sketch.run(), loads.map(load => Copies(load)))
-  outcome = drawn.without(removed)
+  outcome = drawn.with_fixes(fixes)
   for index, ready in outcome.ready {
     is_ready = ready is some(first) and first <= (minute else first)
     expect (cargo_percent(outcome, drawn.trucks, index, minute.map(it => Int(it))) == 100.0)

@@ -1,6 +1,7 @@
 import icons { Icon }
 import ../rules/activities { Cause }
 import ../rules/advice
+import ../rules/fixes { removal }
 import ../rules/ledger
 import ../rules/waterfall
 import ../state/nights
@@ -54,7 +55,7 @@ view Suggestion(late_count: Int) {
 }
 
 fn show_replay(cause: Cause) {
-  what_if.replay_without([cause])
+  what_if.replay_with([removal(cause)])
   Window.focus("replay")
   Window.scroll_to("replay")
 }

@@ -44,7 +44,7 @@ pub view ReplayPanel() {
 // That disables the button, so the heading beside it takes the focus, and Tab goes on to the first
 // cause. Focusing the whole section would scroll the page.
 fn put_everything_back() {
-  what_if.replay_without([])
+  what_if.replay_with([])
   Window.focus("replay-title")
 }
 
@@ -55,13 +55,14 @@ view Switch(trial: Trial, minutes: Int) {
     <input
       type="checkbox"
       aria-label="Remove {trial.cause.label.lower_ascii()}"
-      checked={what_if.removed.has(trial.cause)}
+      checked={what_if.is_removed(trial.cause)}
       on.change={what_if.toggle(trial.cause)}
     />
     <span class="cause">{trial.cause.label}</span>
     if @saves > 0 {
       <b class="saves">
-        "saves {@saves}" if what_if.is_replaying { " more" } if @saves == 1 { " truck" } else { " trucks" }
+        "saves {@saves}"
+        if what_if.is_replaying { " more" } if @saves == 1 { " truck" } else { " trucks" }
       </b>
     }
     <small>{words.minutes(minutes)}</small>
@@ -71,7 +72,7 @@ view Switch(trial: Trial, minutes: Int) {
 view Verdict() {
   live saved = nights.night.routes_with(what_if.fates, :saved)
   live late = nights.night.routes_with(what_if.fates, :late)
-  live without = "Without {names(what_if.removed)}, "
+  live without = "Without {names(what_if.chosen.map(fix => fix.cause))}, "
 
   <div class="verdict" role="status">
     <p class="tonight">

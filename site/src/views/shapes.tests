@@ -1,4 +1,4 @@
-import ../rules/examples { flat_out, notice, run_of, standing }
+import ../rules/examples { flat_out, notice, removing, run_of, standing }
 import ../rules/records { Reading }
 
 test "a minute is stacked by its shares, and like minutes are joined" {
@@ -16,7 +16,7 @@ test "in a replay, work that's done before the pages come isn't drawn as the pre
     pages_due: 2,
     pages_in: 9,
   )
-  timelines = [replay.replay(run, 0, [:late_pages])]
+  timelines = [replay.replay(run, 0, removing([:late_pages]))]
   expect outline(blocks(timelines, :setup)) == "M120 0H300V100H120z"
 }
 

@@ -105,7 +105,7 @@ view GainRow(gain: Gain, truck: Truck, largest: Int) {
 view Removed() {
   <div class="row removed">
     "Removed already:"
-    for cause in what_if.removed key cause {
+    for cause in what_if.chosen.map(fix => fix.cause) key cause {
       <button
         class="small"
         aria-label="Put back {cause.label.lower_ascii()}"

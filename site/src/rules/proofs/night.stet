@@ -101,14 +101,14 @@ proof fn compare_run(run: Run, timeline: Timeline, edition: Edition, minute: Int
 
 proof fn compare_replays(
   shifts: [Shift],
-  fewer: [Cause],
+  fewer: [Fix],
   slower: [Lane],
-  more: [Cause],
+  more: [Fix],
   faster: [Lane],
   edition: Edition,
   minute: Int,
 ) {
-  require every cause in fewer { more.has(cause) }
+  require goes_as_far(more, fewer)
   require are_replays_of(slower, shifts, fewer), are_replays_of(faster, shifts, more)
   claim on_lanes(slower, edition, minute) <= on_lanes(faster, edition, minute)
 
@@ -131,15 +131,15 @@ proof fn compare_replays(
 // A press that finishes one run no later begins the next no later.
 proof fn compare_lanes(
   shift: Shift,
-  fewer: [Cause],
+  fewer: [Fix],
   slower: Lane,
-  more: [Cause],
+  more: [Fix],
   faster: Lane,
   edition: Edition,
   minute: Int,
   count: Int,
 ) {
-  require every cause in fewer { more.has(cause) }
+  require goes_as_far(more, fewer)
   require slower.replays(shift, fewer), faster.replays(shift, more), 0 <= count <= shift.runs.size
   claim count == 0 or faster.timelines[count - 1].to <= slower.timelines[count - 1].to
   claim slower.timelines[..count].sum(it => on_timeline(it, edition, minute))
@@ -148,7 +148,7 @@ proof fn compare_lanes(
   if count > 0 {
     compare_lanes(shift, fewer, slower, more, faster, edition, minute, count - 1)
     (slow, fast) = (slower.timelines[count - 1], faster.timelines[count - 1])
-    replay.removing_more_delays_nothing(shift.runs[count - 1], fewer, slow, more, fast)
+    replay.fixing_more_delays_nothing(shift.runs[count - 1], fewer, slow, more, fast)
     prove on_timeline(slow, edition, minute) <= on_timeline(fast, edition, minute)
   }
 }

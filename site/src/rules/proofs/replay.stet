@@ -1,45 +1,41 @@
 // The steps behind the claims in replay.stet.
 part of replay
 
-proof fn less_is_kept(run: Run, minute: Int, fewer: [Cause], more: [Cause]) {
-  require run.covers(minute), every cause in fewer { more.has(cause) }
+proof fn less_is_kept(run: Run, minute: Int, fewer: [Fix], more: [Fix]) {
+  require run.covers(minute), goes_as_far(more, fewer)
   claim kept_ms(run, minute, more) <= kept_ms(run, minute, fewer)
 
   prove every it: Activity { share(run, minute, it) >= 0 }
 }
 
 // By induction on the minutes. A wait wins nothing by itself, until the pages come sooner.
-proof fn wins_so_far(run: Run, removed: [Cause], timeline: Timeline, count: Int) {
-  require is_replay_of(timeline, run, timeline.from, removed),
-    timeline.from <= run.start * minute_ms
+proof fn wins_so_far(run: Run, fixes: [Fix], timeline: Timeline, count: Int) {
+  require is_replay_of(timeline, run, timeline.from, fixes), timeline.from <= run.start * minute_ms
   require 0 <= count <= run.readings.size
 
   spec until = run.start + count
   spec free_at = free_after(timeline.stretches, count, timeline.from)
-  spec charged = charged_until(run, until, removed)
+  spec charged = charged_until(run, until, fixes)
   claim free_at >= timeline.from and charged >= 0
-  claim if until <= run.pages_in and removed.has(:late_pages) {
-    charged >= (until - max(run.start, run.pages_due)) * minute_ms
+  claim if until <= run.pages_in {
+    charged >= until * minute_ms - max(run.start * minute_ms, pages_come(run, fixes))
   }
 
   claim if until > run.pages_in { timeline.from + count * minute_ms - free_at <= charged }
 
   if count > 0 {
-    wins_so_far(run, removed, timeline, count - 1)
-    kept_or_charged(run, until - 1, removed)
+    wins_so_far(run, fixes, timeline, count - 1)
+    kept_or_charged(run, until - 1, fixes)
   }
 }
 
-// Once the pages are in, whatever a minute loses was charged to a removed cause.
-proof fn kept_or_charged(run: Run, minute: Int, removed: [Cause]) {
+// Once the pages are in, whatever a minute loses was charged to a fixed cause.
+proof fn kept_or_charged(run: Run, minute: Int, fixes: [Fix]) {
   require run.covers(minute)
 
-  spec charged = charged_ms(run, minute, removed)
-  claim charged >= 0 and kept_ms(run, minute, removed) >= 0
-  claim if minute >= run.pages_in { kept_ms(run, minute, removed) + charged >= minute_ms }
-  claim if run.pages_due <= minute < run.pages_in and removed.has(:late_pages) {
-    charged >= minute_ms
-  }
+  spec charged = charged_ms(run, minute, fixes)
+  claim charged >= 0 and kept_ms(run, minute, fixes) >= 0
+  claim if minute >= run.pages_in { kept_ms(run, minute, fixes) + charged >= minute_ms }
 
   prove every it: Activity { share(run, minute, it) >= 0 }
   spec divided = divide(run, minute)
@@ -48,13 +44,13 @@ proof fn kept_or_charged(run: Run, minute: Int, removed: [Cause]) {
   if is_running(run, minute) {
     prove every count in 0..=Activity.all.size {
       first = Activity.all[..count]
-      first.sum(it => share(run, minute, it) - kept_share(run, minute, it, removed))
+      first.sum(it => share(run, minute, it) - kept_share(run, minute, it, fixes))
         == first.sum(it => share(run, minute, it))
-          - first.sum(it => kept_share(run, minute, it, removed))
+          - first.sum(it => kept_share(run, minute, it, fixes))
     }
   } else if minute >= run.pages_in and holder(run, minute) is some(index) {
     cause = run.notices[index].cause
     prove share(run, minute, cause) == minute_ms
-    prove if removed.has(cause) { charged >= minute_ms }
+    prove charged >= minute_ms - left_of(minute_ms, cause, run, fixes)
   }
 }
