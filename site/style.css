@@ -39,6 +39,15 @@ h1, h2 { font-family: var(--font-heading); font-weight: 700; letter-spacing: -0.
 .part > header h2 { margin: 0; font-size: 1.5rem; }
 .part > header p { margin: 0; color: var(--muted-foreground); font-size: 0.9rem; }
 
+/* A small heading over some controls. */
+.kicker {
+  margin: 0;
+  font-size: 0.75rem;
+  font-weight: 700;
+  letter-spacing: 0.06em;
+  text-transform: uppercase;
+}
+
 /* Each step has one color, wherever it's drawn. Waiting is hatched, since it isn't the press's. */
 .step-scheduled { --tone: var(--faint); }
 .step-setup { --tone: var(--cyan); }

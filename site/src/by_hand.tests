@@ -1,6 +1,7 @@
 // Works figures out from the raw records in a plain way, sharing no code with the rules, so that
 // the page tests have something to hold the page to.
 import ./rules/activities { Cause, Step }
+import ./rules/fixes { Fix }
 import ./rules/night { Night }
 import ./rules/plant { Edition }
 import ./rules/records { Run }
@@ -41,16 +42,29 @@ fn share_of_minute(run: Run, i: Int, step: Step) -> F64 {
 // Some good copies, and the millisecond at which they're finished.
 data Bundle { edition: Edition, copies: Int, done_at: Int }
 
+// What the fixes leave of a cause's milliseconds in a run.
+fn left(ms: Int, cause: Cause, run: Run, fixes: [Fix]) -> Int {
+  names = ["Whole plant", run.press.label, run.edition.label, run.crew.label, run.supplier.label]
+  var least = ms
+  for fix in fixes {
+    if fix.cause != cause or not names.has(fix.place.label()) { continue }
+    least = min(least, if fix.size == :half { ms.ceil_div(2) } else { 0 })
+  }
+
+  least
+}
+
 // Runs each press again, with a stopwatch.
-fn bundles_without(night: Night, removed: [Cause]) -> List<Bundle> {
+fn bundles_with(night: Night, fixes: [Fix]) -> List<Bundle> {
   var bundles = List<Bundle>()
   for shift in night.shifts {
     var clock = 0
     for run in shift.runs {
-      pages = if removed.has(:late_pages) { min(run.pages_in, run.pages_due) } else { run.pages_in }
+      delay = max(0, run.pages_in - run.pages_due) * 60_000
+      pages = run.pages_in * 60_000 - delay + left(delay, :late_pages, run, fixes)
       for i, reading in run.readings {
-        if run.start + i >= run.pages_in { clock = max(clock, pages * 60_000) }
-        clock += copies_of_time_left(run, i, removed) * 60_000 / run.press.top_speed
+        if run.start + i >= run.pages_in { clock = max(clock, pages) }
+        clock += ms_left(run, i, fixes)
         bundles.push(Bundle { edition: run.edition, copies: reading.good, done_at: clock })
       }
     }
@@ -59,29 +73,27 @@ fn bundles_without(night: Night, removed: [Cause]) -> List<Bundle> {
   bundles.sorted_by(bundle => bundle.done_at)
 }
 
-// What's left of a minute, as the copies that the press could make in that time.
-fn copies_of_time_left(run: Run, i: Int, removed: [Cause]) -> Int {
+// What's left of a minute.
+fn ms_left(run: Run, i: Int, fixes: [Fix]) -> Int {
   (now, reading, top) = (run.start + i, run.readings[i], run.press.top_speed)
   open = run.notices.filter(notice => notice.from <= now < notice.to)
   is_stopped = reading.good + reading.spoiled == 0 and not open.is_empty()
   if now < run.pages_in or is_stopped {
-    return if open.all(notice => removed.has(notice.cause)) { 0 } else { top }
+    return open.map(notice => left(60_000, notice.cause, run, fixes)).max() else 0
   }
 
-  if reading.speed == 0 {
-    return if removed.has(:unlogged) { 0 } else { top }
-  }
+  if reading.speed == 0 { return left(60_000, :unlogged, run, fixes) }
 
-  var left = top
-  if removed.has(reading.slowed_by) { left -= top - reading.speed }
-  if removed.has(reading.spoiled_by) { left -= reading.spoiled }
-  if removed.has(:unlogged) { left -= reading.speed - reading.good - reading.spoiled }
-  left
+  copy_ms = 60_000 / top
+  reading.good * copy_ms
+    + left((top - reading.speed) * copy_ms, reading.slowed_by, run, fixes)
+    + left(reading.spoiled * copy_ms, reading.spoiled_by, run, fixes)
+    + left((reading.speed - reading.good - reading.spoiled) * copy_ms, :unlogged, run, fixes)
 }
 
 // Each truck's route and the minutes by which it's late, which are negative if it's early.
-pub fn delays(night: Night, removed: [Cause]) -> List<(Text, Int)> {
-  var stack = bundles_without(night, removed), found = List<(Text, Int)>()
+pub fn delays(night: Night, fixes: [Fix]) -> List<(Text, Int)> {
+  var stack = bundles_with(night, fixes), found = List<(Text, Int)>()
   for truck in night.trucks.sorted_by(it => it.due) {
     var full_at = 0
     for load in truck.loads {

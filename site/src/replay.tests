@@ -1,12 +1,10 @@
-import test_tabs { BrowserTab, css, open_tab }
-import ./by_hand
-import ./rules/activities { Cause, causes }
-import ./rules/night { Night }
+import test_tabs { css, open_tab }
+import ./reading { check_dock, results, verdict }
+import ./rules/activities { causes }
+import ./rules/examples { removing }
 import ./sample/week { make_up_week }
 
 with test_tabs
-
-fn verdict(tab: BrowserTab) -> Text { tab.texts(css(".tonight")).join("") }
 
 test "the dock shows each truck as it really left" {
   tab = open_tab("/")
@@ -35,12 +33,6 @@ test "pages that come on time still leave the wash-up to do" {
   tab.click("Remove late pages")
   expect tab.texts(css(".fate-saved .route")) == ["Elm Park"]
   expect tab.texts(css(".fate-saved .result")) == ["23 min to spare"]
-}
-
-// What the dock says of each of these trucks.
-fn results(tab: BrowserTab, wanted: [Text]) -> List<Text> {
-  (routes, shown) = (tab.texts(css(".truck .route")), tab.texts(css(".truck .result")))
-  wanted.map(route => shown[routes.find(route) else panic("There's no such truck.")])
 }
 
 // Bertha's crew closed its folder jam a minute after the press had begun to run up again.
@@ -74,25 +66,6 @@ test "removing plate changes and slow run-ups saves all of Friday's trucks" {
     == ["just in time", "1 min to spare", "14 min to spare"]
 }
 
-fn check_dock(tab: BrowserTab, night: Night, removed: [Cause]) {
-  (recorded, replayed) = (by_hand.delays(night, []), by_hand.delays(night, removed))
-  expect tab.texts(css(".truck .route")) == replayed.map(truck => truck.0)
-  expect tab.texts(css(".truck .result")) == replayed.map(((_, delay)) => {
-    if delay > 0 {
-      "{delay} min late"
-    } else if delay < 0 {
-      "{-delay} min to spare"
-    } else {
-      "just in time"
-    }
-  })
-
-  was_late = recorded.filter(truck => truck.1 > 0).map(truck => truck.0)
-  still_late = replayed.filter(truck => truck.1 > 0).map(truck => truck.0)
-  expect tab.texts(css(".truck.fate-late .route")) == still_late
-  expect tab.texts(css(".truck.fate-saved .route")) == was_late.filter(it => not still_late.has(it))
-}
-
 test "on every night, the dock agrees with a replay by hand, as more and more is removed" {
   set_time_limit(120s)
   (tab, week) = (open_tab("/"), make_up_week())
@@ -100,7 +73,7 @@ test "on every night, the dock agrees with a replay by hand, as more and more is
     if count > 0 { tab.click("Remove {causes[count - 1].label.lower_ascii()}") }
     for day, night in week {
       tab.click(css(".night:nth-child({day + 1})"))
-      check_dock(tab, night, causes[..count])
+      check_dock(tab, night, removing(causes[..count]))
     }
   }
 }
@@ -112,7 +85,7 @@ test "each cause saves just as many trucks as it says" {
   for i, cause in causes {
     promised = tab.texts(css(".switch:nth-of-type({i + 1}) .saves"))
     tab.click("Remove {cause.label.lower_ascii()}")
-    check_dock(tab, wednesday, [cause])
+    check_dock(tab, wednesday, removing([cause]))
     saved = tab.count(css(".truck.fate-saved"))
     expect promised == if saved == 0 { [] } else { ["saves {saved.with_noun("truck", "trucks")}"] }
     tab.click("Remove {cause.label.lower_ascii()}")

@@ -1,6 +1,7 @@
 import test_tabs { BrowserTab, css, open_tab }
 import ./by_hand
 import ./rules/activities { causes }
+import ./rules/examples { removing }
 import ./sample/week { make_up_week }
 
 with test_tabs
@@ -51,8 +52,8 @@ test "in a replay, a story lists just what each further cause would win" {
 
   // Airport is the sixth truck.
   friday = make_up_week()[6]
-  delay = by_hand.delays(friday, [:web_break])[5].1
-  won = causes.map(cause => delay - by_hand.delays(friday, [:web_break, cause])[5].1)
+  delay = by_hand.delays(friday, removing([:web_break]))[5].1
+  won = causes.map(cause => delay - by_hand.delays(friday, removing([:web_break, cause]))[5].1)
   expect tab.texts(css(".gain .won"))
     == won.filter(it => it > 0).sorted().reversed().map(it => "{it} min sooner")
 }

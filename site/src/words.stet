@@ -1,5 +1,6 @@
 // How times, counts and lists are written on the page.
 import time
+import ./rules/fixes { Fix, Place, removal }
 import ./rules/tally { Tally }
 import ./rules/trucks { Verdict }
 
@@ -43,6 +44,25 @@ table wait_words(late: Int, not_due: Int) -> Text {
   _ | 0 => "waited {late} more for late pages"
   0 | _ => "waited {not_due} more for pages that weren't due yet"
   _ | _ => "waited {late} more for late pages and {not_due} for pages that weren't due yet"
+}
+
+// What a fix takes away, as in "half of Marsh's plate changes".
+pub fn fix(named: Fix) -> Text {
+  portion = if named.size == :half { "half of " } else { "" }
+  "{portion}{whose(named.place)} {named.cause.label.lower_ascii()}"
+}
+
+table whose(place: Place) -> Text {
+  :plant                    => "all"
+  :group(:edition(edition)) => "the {edition.label} edition's"
+  :group(group)             => "{group.label()}'s"
+}
+
+// While only causes are ticked, their names say enough. Beside any other fix they wouldn't, as in
+// "Marsh's wash-ups and web breaks".
+pub fn fix_among(named: Fix, chosen: [Fix]) -> Text {
+  are_all_ticks = chosen.all(it => it == removal(it.cause))
+  if are_all_ticks { named.cause.label.lower_ascii() } else { fix(named) }
 }
 
 pub fn capitalized(text: Str) -> Text {

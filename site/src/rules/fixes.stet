@@ -9,6 +9,10 @@ pub type Place = plant | group(Group)
 const places: List<Place> =
   [Place.plant] + Dimension.all.flat_map(it => it.groups()).map(group => Place.group(group))
 
+pub fn Place.label(self) -> Text {
+  if self is :group(group) { group.label() } else { "Whole plant" }
+}
+
 pub table Portion | label: Str {
   whole           | "All"
   half            | "Half"

@@ -1,4 +1,4 @@
-section:focus { outline: none; }
+section:focus, .chosen:focus { outline: none; }
 
 .bench {
   display: grid;
@@ -7,18 +7,14 @@ section:focus { outline: none; }
   align-items: start;
 }
 
+.levers { display: grid; grid-template-columns: 100%; gap: 1rem; }
 .stage { display: grid; grid-template-columns: 100%; gap: 0.75rem; }
 
 .switches { display: grid; gap: 2px; margin: 0; padding: 0; border: 0; }
 
-legend {
-  margin-bottom: 0.3rem;
-  padding: 0;
-  font-size: 0.75rem;
-  font-weight: 700;
-  letter-spacing: 0.06em;
-  text-transform: uppercase;
-}
+legend { margin-bottom: 0.3rem; padding: 0; }
+
+.chosen p { margin: 0.1rem 0 0.4rem; color: var(--muted-foreground); font-size: 0.85rem; }
 
 .switch {
   display: flex;

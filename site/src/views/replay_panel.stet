@@ -1,12 +1,14 @@
-// The night played again, without the causes that are ticked.
+// The night played again, with the fixes that are chosen.
 import icons { Icon }
-import ../rules/activities { Cause }
 import ../rules/advice { Trial }
+import ../rules/fixes { Fix }
 import ../rules/ledger
 import ../state/nights
 import ../state/what_if
 import ../words
+import ./chosen_fixes { ChosenFixes }
 import ./dock { Dock }
+import ./fix_form { FixForm }
 import ./timeline { NightTimeline }
 
 pub view ReplayPanel() {
@@ -17,7 +19,7 @@ pub view ReplayPanel() {
       <hgroup>
         <h2 id="replay-title" tabindex="-1">"Replay {words.weekday(nights.night.date)} night"</h2>
         <p>
-          "Remove a cause, and see which trucks would have had their copies on time. Click a truck for its story."
+          "Choose a fix, and see which trucks would have had their copies on time. Click a truck for its story."
         </p>
       </hgroup>
       <button disabled={not what_if.is_replaying} on.click={put_everything_back()}>
@@ -26,13 +28,17 @@ pub view ReplayPanel() {
       </button>
     </header>
     <div class="bench">
-      <fieldset class="switches">
-        <legend>"Remove"</legend>
-        for trial in what_if.trials {
-          <Switch trial={trial} minutes={@minutes.of(trial.cause)}/>
-        }
-      </fieldset>
+      <div class="levers">
+        <fieldset class="switches">
+          <legend class="kicker">"Remove from the whole plant"</legend>
+          for trial in what_if.trials {
+            <Switch trial={trial} minutes={@minutes.of(trial.cause)}/>
+          }
+        </fieldset>
+        <FixForm/>
+      </div>
       <div class="stage">
+        <Chosen/>
         <Verdict/>
         <Dock/>
         <NightTimeline/>
@@ -69,10 +75,23 @@ view Switch(trial: Trial, minutes: Int) {
   </label>
 }
 
+// This takes the focus when a fix that's put back takes its button with it.
+view Chosen() {
+  <div class="chosen" tabindex="-1" role="group" aria-labelledby="chosen-title">
+    <h3 class="kicker" id="chosen-title">"Chosen fixes"</h3>
+    if what_if.is_replaying {
+      <p>"Press one to put it back."</p>
+      <ChosenFixes/>
+    } else {
+      <p>"None yet, so the night is as it happened."</p>
+    }
+  </div>
+}
+
 view Verdict() {
   live saved = nights.night.routes_with(what_if.fates, :saved)
   live late = nights.night.routes_with(what_if.fates, :late)
-  live without = "Without {names(what_if.chosen.map(fix => fix.cause))}, "
+  live supposing = supposition(what_if.chosen)
 
   <div class="verdict" role="status">
     <p class="tonight">
@@ -81,9 +100,9 @@ view Verdict() {
       } else if not what_if.is_replaying {
         "As it happened, " <b class="late">{words.listed(@late)}</b> " left late."
       } else if @saved.is_empty() {
-        {@without} <b class="late">{words.listed(@late)}</b> " would still have been late."
+        {@supposing} <b class="late">{words.listed(@late)}</b> " would still have been late."
       } else {
-        {@without} <b class="saved">{words.listed(@saved)}</b> " would have been on time."
+        {@supposing} <b class="saved">{words.listed(@saved)}</b> " would have been on time."
         if not @late.is_empty() {
           " " <b class="late">{words.listed(@late)}</b> " would still have been late."
         }
@@ -100,8 +119,8 @@ fn week_summary() -> Text {
   if what_if.is_replaying { "{summary} This would have saved {saved} of them." } else { summary }
 }
 
-// A long list of causes would bury the trucks' names, so it's only counted.
-fn names(removed: [Cause]) -> Text {
-  if removed.size > 3 { return "these {removed.size} causes" }
-  words.listed(removed.map(cause => cause.label.lower_ascii()))
+// A long list of fixes would bury the trucks' names, so it's only counted.
+fn supposition(chosen: [Fix]) -> Text {
+  if chosen.size > 3 { return "With these {chosen.size} fixes, " }
+  "Without {words.listed(chosen.map(fix => words.fix_among(fix, chosen)))}, "
 }

@@ -7,6 +7,7 @@ import ../rules/trucks { Truck }
 import ../state/nights
 import ../state/what_if
 import ../words { percent }
+import ./chosen_fixes { ChosenFixes }
 
 pub view TruckDialog(index: Int, on.close) {
   live truck = nights.night.trucks[index]
@@ -35,7 +36,9 @@ pub view TruckDialog(index: Int, on.close) {
       if @gains.is_empty() {
         <p class="muted">"No one cause would have won it a minute."</p>
       }
-      if what_if.is_replaying { <Removed/> }
+      if what_if.is_replaying {
+        <div class="row removed">"Fixed already:" <ChosenFixes/></div>
+      }
     </div>
   </dialog.Dialog>
 }
@@ -100,20 +103,4 @@ view GainRow(gain: Gain, truck: Truck, largest: Int) {
     <span class="won">"{gain.minutes} min sooner"</span>
     <b class.on-time={@verdict is :on_time(_)}>{words.verdict(@verdict)}</b>
   </button>
-}
-
-view Removed() {
-  <div class="row removed">
-    "Removed already:"
-    for cause in what_if.chosen.map(fix => fix.cause) key cause {
-      <button
-        class="small"
-        aria-label="Put back {cause.label.lower_ascii()}"
-        on.click={what_if.toggle(cause)}
-      >
-        {cause.label}
-        <Icon name={icons.undo_2}/>
-      </button>
-    }
-  </div>
 }

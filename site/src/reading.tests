@@ -1,0 +1,42 @@
+// Reads the replay's results off the page, for the page tests.
+import test_tabs { BrowserTab, css }
+import ./by_hand
+import ./rules/fixes { Fix }
+import ./rules/night { Night }
+
+with test_tabs
+
+pub fn verdict(tab: BrowserTab) -> Text { tab.texts(css(".tonight")).join("") }
+
+// What the dock says of each of these trucks.
+pub fn results(tab: BrowserTab, wanted: [Text]) -> List<Text> {
+  (routes, shown) = (tab.texts(css(".truck .route")), tab.texts(css(".truck .result")))
+  wanted.map(route => shown[routes.find(route) else panic("There's no such truck.")])
+}
+
+pub fn listed_fixes(tab: BrowserTab) -> List<Text> { tab.texts(css(".chosen li")) }
+
+// How many trucks the page says that the chosen fixes save over the week.
+pub fn week_saves(tab: BrowserTab) -> Int {
+  (_, rest) = tab.texts(css(".week"))[0].cut_text("This would have saved ")
+  by_hand.number((rest else return 0).cut(' ').0)
+}
+
+pub fn check_dock(tab: BrowserTab, night: Night, fixes: [Fix]) {
+  (recorded, replayed) = (by_hand.delays(night, []), by_hand.delays(night, fixes))
+  expect tab.texts(css(".truck .route")) == replayed.map(truck => truck.0)
+  expect tab.texts(css(".truck .result")) == replayed.map(((_, delay)) => {
+    if delay > 0 {
+      "{delay} min late"
+    } else if delay < 0 {
+      "{-delay} min to spare"
+    } else {
+      "just in time"
+    }
+  })
+
+  was_late = recorded.filter(truck => truck.1 > 0).map(truck => truck.0)
+  still_late = replayed.filter(truck => truck.1 > 0).map(truck => truck.0)
+  expect tab.texts(css(".truck.fate-late .route")) == still_late
+  expect tab.texts(css(".truck.fate-saved .route")) == was_late.filter(it => not still_late.has(it))
+}
