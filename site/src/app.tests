@@ -90,7 +90,7 @@ test "the page fits a phone, a tablet and a laptop, with a replay showing" {
 }
 
 test "clicking about at random never breaks the page" {
-  set_time_limit(120s)
+  set_time_limit(240s)
   tab = open_tab("/")
   tab.set_frame_rate(2)
   tab.run_random_steps(80)

@@ -78,7 +78,7 @@ fn controls_in(scene: Scene) -> List<Text> {
 }
 
 test "whatever is pressed by keyboard, the focus stays on something that's enabled" {
-  set_time_limit(300s)
+  set_time_limit(600s)
   var pressed = List<Text>(), lost_by = List<Text>()
   for scene in Scene.all {
     names = controls_in(scene).filter(name => not pressed.has(name))

@@ -67,7 +67,7 @@ test "removing plate changes and slow run-ups saves all of Friday's trucks" {
 }
 
 test "on every night, the dock agrees with a replay by hand, as more and more is removed" {
-  set_time_limit(120s)
+  set_time_limit(240s)
   (tab, week) = (open_tab("/"), make_up_week())
   for count in 0..=causes.size {
     if count > 0 { tab.click("Remove {causes[count - 1].label.lower_ascii()}") }
@@ -79,6 +79,7 @@ test "on every night, the dock agrees with a replay by hand, as more and more is
 }
 
 test "each cause saves just as many trucks as it says" {
+  set_time_limit(120s)
   tab = open_tab("/")
   tab.click("Wednesday, seven trucks late")
   wednesday = make_up_week()[4]

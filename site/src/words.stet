@@ -30,6 +30,11 @@ pub fn trucks(count: Int) -> Text {
   if count == 1 { "{number} truck" } else { "{number} trucks" }
 }
 
+// "saves 1 truck" or "saves 3 more trucks".
+pub fn saves(count: Int, is_more: Bool = false) -> Text {
+  "saves {count}{if is_more { " more" } else { "" }} {if count == 1 { "truck" } else { "trucks" }}"
+}
+
 pub table verdict(outcome: Verdict) -> Text {
   :on_time(0)     => "just in time"
   :on_time(spare) => "{spare} min to spare"

@@ -104,6 +104,11 @@ pub fn Outcome.late_count(self) -> Int {
   @verdicts.count(verdict => verdict is not :on_time(_))
 }
 
+// The trucks' minutes of lateness, added up. One that's never filled adds none, in any replay.
+pub fn Outcome.lateness(self) -> Int {
+  @verdicts.sum(verdict => if verdict is :late(delay) { delay } else { 0 })
+}
+
 spec fn Outcome.is_ready_by(self, index: Int, minute: Int) -> Bool {
   @ready.get(index) is some(some(first)) and first <= minute
 }

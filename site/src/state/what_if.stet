@@ -3,6 +3,7 @@ import ../rules/activities { Cause }
 import ../rules/advice
 import ../rules/fixes { Fix, removal }
 import ../rules/night
+import ../rules/shortlist { best_fixes }
 import ./nights
 import ./playback
 
@@ -25,6 +26,7 @@ pub live week_fates = List.filled_by(
 pub live replayed = @replayed_week[nights.day]
 pub live fates = @week_fates[nights.day]
 pub live trials = advice.try_each(nights.night, @chosen)
+pub live shortlist = best_fixes(nights.week, @chosen)
 
 pub fn is_removed(cause: Cause) -> Bool { @chosen.has(removal(cause)) }
 

@@ -14,6 +14,13 @@ section:focus, .chosen:focus { outline: none; }
 
 legend { margin-bottom: 0.3rem; padding: 0; }
 
+.plans { display: grid; grid-template-columns: 100%; gap: 0.75rem 1.5rem; }
+
+/* This is as tall as five rows, so that the trucks don't jump as the shortlist shrinks. */
+@media (min-width: 78rem) {
+  .plans { grid-template-columns: minmax(0, 1fr) 15rem; min-height: 14.2rem; }
+}
+
 .chosen p { margin: 0.1rem 0 0.4rem; color: var(--muted-foreground); font-size: 0.85rem; }
 
 .switch {

@@ -9,6 +9,7 @@ import ../words
 import ./chosen_fixes { ChosenFixes }
 import ./dock { Dock }
 import ./fix_form { FixForm }
+import ./shortlist_rows { Shortlist }
 import ./timeline { NightTimeline }
 
 pub view ReplayPanel() {
@@ -38,7 +39,7 @@ pub view ReplayPanel() {
         <FixForm/>
       </div>
       <div class="stage">
-        <Chosen/>
+        <div class="plans"><Shortlist/><Chosen/></div>
         <Verdict/>
         <Dock/>
         <NightTimeline/>
@@ -66,10 +67,7 @@ view Switch(trial: Trial, minutes: Int) {
     />
     <span class="cause">{trial.cause.label}</span>
     if @saves > 0 {
-      <b class="saves">
-        "saves {@saves}"
-        if what_if.is_replaying { " more" } if @saves == 1 { " truck" } else { " trucks" }
-      </b>
+      <b class="saves">{words.saves(@saves, is_more: what_if.is_replaying)}</b>
     }
     <small>{words.minutes(minutes)}</small>
   </label>
