@@ -82,10 +82,15 @@ test "the page fits a phone, a tablet and a laptop, with a replay showing" {
   tab = open_tab("/")
   tab.click("Wednesday, seven trucks late")
   tab.click("Remove web breaks")
+  tab.type("Cause to fix", "Late pages")
+  tab.type("Place", "Business")
+  tab.click("Add this fix")
   tab.type("Time of night", "200")
-  for width in [360, 768, 1024, 1440] {
+  for width in [320, 360, 768, 1024, 1280, 1440] {
     tab.resize(width, 800)
-    expect not tab.overflows_horizontally(css("html"))
+    for part in ["html", ".suggestion", ".switches", ".fix-form", ".shortlist", ".chosen"] {
+      expect not tab.overflows_horizontally(css(part))
+    }
   }
 }
 

@@ -40,12 +40,12 @@ test "dropping a filter whose bar has no runs leaves the focus in that chart" {
   expect tab.is_focused(css(".by-crew .bar-row:first-of-type"))
 }
 
-// Each has a cause removed, so that there's something to put back.
+// Each has a fix chosen, so that there's something to put back.
 type Scene = replaying | filter_without_runs | truck_story
 
 fn open_scene(scene: Scene) -> BrowserTab {
   tab = open_tab("/")
-  tab.click("Replay without web breaks")
+  tab.click("Replay without Kestrel Mill's web breaks")
   match scene {
     :replaying => tab.focus(css(".night:first-child"))
     :filter_without_runs => choose_crew_without_runs(tab)

@@ -1,5 +1,5 @@
 import test_tabs { css, open_tab }
-import ./reading { check_dock, results, verdict }
+import ./reading { check_dock, listed_fixes, results, verdict }
 import ./rules/activities { causes }
 import ./rules/examples { removing }
 import ./sample/week { make_up_week }
@@ -108,14 +108,18 @@ test "causes combine, and can all be put back" {
   expect not tab.is_checked("Remove web breaks")
 }
 
-test "the headline's suggestion removes that cause alone, however often it's pressed" {
+test "the headline's suggestion replays that fix alone, however often it's pressed" {
   tab = open_tab("/")
   tab.click("Remove creases")
-  expect tab.texts(css(".suggestion p"))
-    == ["Removing web breaks would have got two trucks out on time."]
-  tab.click("Replay without web breaks")
-  tab.click("Replay without web breaks")
-  expect tab.is_checked("Remove web breaks") and not tab.is_checked("Remove creases")
+  expect tab.texts(css(".suggestion p")) == [
+    "Removing Kestrel Mill's web breaks would have got two trucks out on time, "
+      + "and taken 36 minutes off the night's lateness.",
+  ]
+  tab.click("Replay without Kestrel Mill's web breaks")
+  tab.click("Replay without Kestrel Mill's web breaks")
+  expect listed_fixes(tab) == ["Kestrel Mill's web breaks"] and not tab.is_checked("Remove creases")
+  expect results(tab, ["Highmoor", "Airport", "Elm Park"])
+    == ["12 min to spare", "26 min to spare", "22 min late"]
 }
 
 test "a removal carries over to other nights, and the week's count is theirs added up" {

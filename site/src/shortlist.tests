@@ -1,6 +1,7 @@
 import test_tabs { BrowserTab, css, open_tab }
 import ./reading { listed_fixes, results, week_saves }
 import ./sample/week { make_up_week }
+import ./words
 
 with test_tabs
 
@@ -62,12 +63,16 @@ test "a double click on a row adds one fix, and not the next one too" {
   expect listed_fixes(tab) == ["Kestrel Mill's web breaks"]
 }
 
-// The minutes of lateness that the dock shows, over all seven nights.
+// The minutes of lateness that the dock shows for the open night.
+fn night_lateness(tab: BrowserTab) -> Int {
+  tab.texts(css(".truck.fate-late .result")).sum(text => figure(text))
+}
+
 fn week_lateness(tab: BrowserTab) -> Int {
   var minutes = 0
   for day in 1..=7 {
     tab.click(css(".night:nth-child({day})"))
-    minutes += tab.texts(css(".truck.fate-late .result")).sum(text => figure(text))
+    minutes += night_lateness(tab)
   }
 
   minutes
@@ -98,4 +103,24 @@ test "a row can be pressed and put back by keyboard, and the focus stays in the 
   tab.press("enter")
   expect tab.count(css("#replay :focus:not(:disabled)")) == 1
   expect results(tab, ["Highmoor"]) == ["17 min late"] and rows(tab) == with_nothing_chosen
+}
+
+// Thursday's runner-up saves as many trucks and 35 minutes, and on Saturday three fixes tie.
+test "the headline has the open night's best fix, and its replay keeps the promise" {
+  (day, fix, trucks, minutes) = each(
+    (1, "the Business edition's late pages", 1, 5),
+    (5, "the Business edition's late pages", 3, 107),
+    (6, "Kestrel Mill's weak paper", 2, 36),
+  )
+  tab = open_tab("/")
+  tab.click(css(".night:nth-child({day})"))
+  lateness = night_lateness(tab)
+  tab.click("Remove web breaks")
+  expect tab.texts(css(".suggestion p")) == [
+    "Removing {fix} would have got {words.trucks(trucks)} out on time, "
+      + "and taken {minutes} minutes off the night's lateness.",
+  ]
+  tab.click("Replay without {fix}")
+  expect listed_fixes(tab) == [words.capitalized(fix)]
+  expect (tab.count(css(".truck.fate-saved")), night_lateness(tab)) == (trucks, lateness - minutes)
 }

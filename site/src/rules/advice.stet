@@ -1,4 +1,4 @@
-// Tries out replays, to find which causes are worth removing.
+// Tries out replays, to find what removing each cause would win.
 import ./activities { Cause, causes }
 import ./fixes { Fix, choose, removal }
 import ./night { Night, Outcome }
@@ -13,17 +13,6 @@ pub fn try_each(night: Night, chosen: [Fix]) -> List<Trial> {
     outcome = night.with_fixes(choose(chosen, removal(cause)))
     Trial { cause, late_count: outcome.late_count(), ready: outcome.ready }
   })
-}
-
-// The trial that leaves the fewest trucks late, if it beats `late_count`, which is how many are
-// late without it. A tie goes to the cause that's listed first.
-pub fn best_trial(trials: [Trial], late_count: Int) -> Trial? {
-  claim (result is none) == every trial in trials { trial.late_count >= late_count }
-  claim if result is some(best) {
-    trials.has(best) and every trial in trials { best.late_count <= trial.late_count }
-  }
-
-  trials.filter(trial => trial.late_count < late_count).min_by(trial => trial.late_count)
 }
 
 // How many minutes sooner one truck is ready without a cause, and when that is.

@@ -2,6 +2,7 @@ import ./advice
 import ./examples { Sketch, flat_out, notice, removing, run_of, standing }
 import ./plant { Edition }
 import ./records { Copies, Reading }
+import ./shortlist
 import ./trucks { Load }
 
 fn night_of(runs: List<Run>, loads: List<(Minute, Edition, Copies)>) -> Night {
@@ -28,12 +29,11 @@ test "time won on one edition carries on to the next, as far as its pages allow"
     == [:on_time(1), :on_time(1)]
 }
 
-test "the best cause to remove depends on what's been removed already" {
+test "the best fix depends on what's been chosen already" {
   night = two_editions()
-  expect advice.best_trial(advice.try_each(night, []), 2)?.cause == some(:web_break)
-  expect advice.best_trial(advice.try_each(night, removing([:web_break])), 1)?.cause
-    == some(:late_pages)
-  expect advice.best_trial(advice.try_each(night, removing([:web_break, :late_pages])), 0) is none
+  choices: List<List<Cause>> = [[], [:web_break], [:web_break, :late_pages]]
+  expect choices.map(it => shortlist.best_fixes([night], removing(it)).first()?.fix.cause)
+    == [some(:web_break), some(:late_pages), none]
 }
 
 test "the truck that's due first is loaded first, wherever it's listed" {

@@ -24,3 +24,4 @@ em { display: inline-block; color: var(--late); font-style: normal; }
 }
 
 .suggestion p { margin: 0 0 0.6rem; font: 1.05rem/1.35 var(--font-heading); }
+.suggestion button { height: auto; padding-block: 0.35rem; white-space: normal; text-align: start; }

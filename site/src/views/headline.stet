@@ -1,8 +1,7 @@
 import icons { Icon }
-import ../rules/activities { Cause }
-import ../rules/advice
-import ../rules/fixes { removal }
+import ../rules/fixes { Fix }
 import ../rules/ledger
+import ../rules/shortlist { best_fixes }
 import ../rules/waterfall
 import ../state/nights
 import ../state/what_if
@@ -28,34 +27,34 @@ pub view Headline() {
         "{words.waited(@minutes)}."
       </p>
     </div>
-    if @late_count > 0 { <Suggestion late_count={@late_count}/> }
+    if @late_count > 0 { <Suggestion/> }
   </section>
 }
 
-// The one cause whose removal would have saved the most trucks.
-view Suggestion(late_count: Int) {
-  live best = advice.best_trial(advice.try_each(nights.night, []), late_count)
+// The shortlist's best fix for this night alone, with nothing else chosen.
+view Suggestion() {
+  live ranked = best_fixes([nights.night], [])
 
   <aside class="suggestion">
-    if @best is some(trial) {
-      cause = trial.cause.label.lower_ascii()
+    if @ranked.first() is some(best) {
       <p>
         "Removing "
-        <b>{cause}</b>
-        " would have got {words.trucks(late_count - trial.late_count)} out on time."
+        <b>{words.fix(best.fix)}</b>
+        " would have got {words.trucks(best.trucks)} out on time, "
+        "and taken {best.minutes.with_noun("minute", "minutes")} off the night's lateness."
       </p>
-      <button class="primary" on.click={show_replay(trial.cause)}>
+      <button class="primary" on.click={show_replay(best.fix)}>
         <Icon name={icons.play}/>
-        "Replay without {cause}"
+        "Replay without {words.fix(best.fix)}"
       </button>
     } else {
-      <p>"No one cause would have saved a truck. Try removing several, below."</p>
+      <p>"No one fix that the shortlist tries would have saved a truck. Try several, below."</p>
     }
   </aside>
 }
 
-fn show_replay(cause: Cause) {
-  what_if.replay_with([removal(cause)])
+fn show_replay(fix: Fix) {
+  what_if.replay_with([fix])
   Window.focus("replay")
   Window.scroll_to("replay")
 }

@@ -38,3 +38,4 @@ table why_empty(late_count: Int) -> Text {
 }
 
 expect why_empty(1).starts_with("One truck is still late")
+expect why_empty(3).starts_with("Three trucks are still late")
