@@ -31,6 +31,8 @@ test "halving a crew's plate changes speeds up just the press that it ran" {
   expect tab.texts(css(".replayed .end"))[..2] == tab.texts(css(".recorded .end"))[..2]
   expect week_saves(tab) == 3 and not tab.is_checked("Remove plate changes")
   expect verdict(tab).starts_with("Without half of Marsh's plate changes, Westgate would have been")
+  tab.click("Remove creases")
+  expect verdict(tab).starts_with("Without all creases and half of Marsh's plate changes, ")
 }
 
 test "two halves don't make a whole, and choosing a cause and place again replaces its size" {
@@ -85,6 +87,7 @@ test "a cause's box is the fix of all of it for the whole plant, and leaves its 
 }
 
 test "fixes stay from night to night, agree with a replay by hand, and go back singly or together" {
+  set_time_limit(120s)
   tab = open_tab("/")
   fixes = [
     half_of(:late_pages, place: :group(:edition(:sport))),

@@ -124,3 +124,13 @@ test "the headline has the open night's best fix, and its replay keeps the promi
   expect listed_fixes(tab) == [words.capitalized(fix)]
   expect (tab.count(css(".truck.fate-saved")), night_lateness(tab)) == (trucks, lateness - minutes)
 }
+
+test "the headline's replay brings its result into sight" {
+  tab = open_tab("/")
+  tab.resize(each(390, 1280), 800)
+  tab.click("Replay without Kestrel Mill's web breaks")
+  for part in [".tonight", ".dock"] {
+    box = tab.bounding_box(css(part))
+    expect box.y >= 0.0 and box.y + box.height <= 801.0
+  }
+}

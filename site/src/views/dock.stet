@@ -11,7 +11,7 @@ import ./truck_dialog { TruckDialog }
 pub view Dock() {
   var opened: Int? = none
 
-  <ul class="dock" aria-label="Trucks">
+  <ul id="dock" class="dock" aria-label="Trucks">
     for index, truck in nights.night.trucks {
       <li><TruckCard index={index} truck={truck} on.click={@opened = index}/></li>
     }

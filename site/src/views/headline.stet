@@ -57,4 +57,7 @@ fn show_replay(fix: Fix) {
   what_if.replay_with([fix])
   Window.focus("replay")
   Window.scroll_to("replay")
+
+  // On a phone, the trucks are more than a screen below the section's top.
+  Window.scroll_into_view("dock")
 }

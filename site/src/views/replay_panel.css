@@ -12,7 +12,7 @@ section:focus, .chosen:focus { outline: none; }
 
 .switches { display: grid; gap: 2px; margin: 0; padding: 0; border: 0; }
 
-legend { margin-bottom: 0.3rem; padding: 0; }
+.switches legend { margin-bottom: 0.3rem; padding: 0; }
 
 .plans { display: grid; grid-template-columns: 100%; gap: 0.75rem 1.5rem; }
 
@@ -55,7 +55,7 @@ small { min-width: 2.7rem; color: var(--muted-foreground); font-size: 0.78rem; t
   .bench { grid-template-columns: 100%; }
   .switches { grid-template-columns: repeat(auto-fill, minmax(9.5rem, 1fr)); }
 
-  /* The switches pack into tiles, so that the trucks are still in sight when one is ticked. */
+  /* The switches pack into tiles, each with room for what it saves, so that a tick moves none. */
   .switch {
     display: grid;
     grid-template-columns: auto 1fr;

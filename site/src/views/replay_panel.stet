@@ -120,5 +120,8 @@ fn week_summary() -> Text {
 // A long list of fixes would bury the trucks' names, so it's only counted.
 fn supposition(chosen: [Fix]) -> Text {
   if chosen.size > 3 { return "With these {chosen.size} fixes, " }
-  "Without {words.listed(chosen.map(fix => words.fix_among(fix, chosen)))}, "
+
+  // The halves come last, so that "half of" doesn't seem to cover the others.
+  names = chosen.sorted_by(fix => fix.size == :half).map(fix => words.fix_among(fix, chosen))
+  "Without {words.listed(names)}, "
 }
