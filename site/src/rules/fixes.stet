@@ -62,6 +62,11 @@ pub fn choose(chosen: [Fix], fix: Fix) -> List<Fix> {
       }
   }
 
+  // Unless that halves a fix which was whole, it adds one or enlarges one.
+  claim if fix.size == :whole or not chosen.has(Fix { ..fix, size: :whole }) {
+    goes_as_far(result, chosen)
+  }
+
   others = chosen.filter(other => other.cause != fix.cause or other.place != fix.place)
   (others + [fix]).sorted_by(
     it => (Int(it.cause), places.find(it.place) else panic("Every place is listed."))

@@ -68,17 +68,18 @@ spec fn kept_ms(run: Run, minute: Int, fixes: [Fix]) -> Int {
 
   if is_running(run, minute) {
     Activity.all.sum(it => kept_share(run, minute, it, fixes))
-  } else if is_held_for(minute_ms, run, minute, fixes) {
-    minute_ms
-  } else if is_held_for(minute_ms / 2, run, minute, fixes) {
-    minute_ms / 2
   } else {
-    0
+    held_ms(run, minute, fixes)
   }
 }
 
 spec fn kept_share(run: Run, minute: Int, activity: Activity, fixes: [Fix]) -> Int {
   left_of(share(run, minute, activity), activity, run, fixes)
+}
+
+spec fn held_ms(run: Run, minute: Int, fixes: [Fix]) -> Int {
+  if is_held_for(minute_ms, run, minute, fixes) { return minute_ms }
+  if is_held_for(minute_ms / 2, run, minute, fixes) { minute_ms / 2 } else { 0 }
 }
 
 // Some notice that's open keeps this much of the minute.
@@ -212,10 +213,29 @@ fn what_remains(run: Run, minute: Int, fixes: [Fix], cuts: Cuts) -> Tally {
     }
   }
 
-  if minute >= run.pages_in and holder(run, minute) is none {
-    kept = divide(run, minute).without(cuts.removed, halved: cuts.halved)
-    proof activities_add_up(kept)
-    return kept
+  claim if is_running(run, minute) {
+    every activity: Activity {
+      result.of(activity) == kept_share(run, minute, activity, fixes)
+    }
+  }
+
+  if minute < run.pages_in or holder(run, minute) is not none {
+    return what_holds_up(run, minute, fixes, cuts)
+  }
+
+  kept = divide(run, minute).without(cuts.removed, halved: cuts.halved)
+  prove every it: Activity { kept.of(it) == kept_share(run, minute, it, fixes) }
+  prove if fixes.is_empty() { cuts.removed.is_empty() and cuts.halved.is_empty() }
+  proof activities_add_up(kept)
+  kept
+}
+
+// What's left of a stop or a wait goes to the first of the open notices that keep the most.
+fn what_holds_up(run: Run, minute: Int, fixes: [Fix], cuts: Cuts) -> Tally {
+  proved require cuts.are_for(run, fixes)
+  claim result.total() == held_ms(run, minute, fixes)
+  claim every activity: Activity {
+    if is_fixed(activity, :whole, run, fixes) { result.of(activity) == 0 }
   }
 
   standing = run.notices.filter(notice => not cuts.removed.has(notice.cause))
@@ -248,6 +268,40 @@ pub proof fn fixing_more_delays_nothing(
       <= free_after(slower.stretches, count, slower.from)
   } by {
     if count > 0 { less_is_kept(run, run.start + count - 1, fewer, more) }
+  }
+}
+
+// Fixes for other places leave a run's work as it was: its pages come at the same time, and each of
+// its minutes takes as long.
+pub proof fn fixes_elsewhere_change_no_work(
+  run: Run,
+  fixes: [Fix],
+  timeline: Timeline,
+  others: [Fix],
+  other: Timeline,
+) {
+  require every fix in fixes { others.has(fix) or not fix.covers(run) }
+  require every fix in others { fixes.has(fix) or not fix.covers(run) }
+  require is_replay_of(timeline, run, timeline.from, fixes),
+    is_replay_of(other, run, other.from, others)
+  claim other.pages_at == timeline.pages_at
+  claim every i, stretch in timeline.stretches {
+    stretch.to - stretch.from == other.stretches[i].to - other.stretches[i].from
+  } by {
+    as_much_is_kept(run, run.start + i, fixes, others)
+  }
+}
+
+// However many halves cover a run, they never win more than half of a minute that had its pages, or
+// of the pages' delay.
+pub proof fn halves_do_not_add_up(run: Run, fixes: [Fix], timeline: Timeline) {
+  require every fix in fixes { fix.size == :half or not fix.covers(run) }
+  require is_replay_of(timeline, run, timeline.from, fixes)
+  claim 2 * timeline.pages_at >= (min(run.pages_due, run.pages_in) + run.pages_in) * minute_ms
+  claim every i, stretch in timeline.stretches {
+    run.start + i < run.pages_in or 2 * (stretch.to - stretch.from) >= minute_ms
+  } by {
+    if run.start + i >= run.pages_in { half_is_kept(run, run.start + i, fixes) }
   }
 }
 
@@ -290,4 +344,14 @@ pub proof fn keeps_what_was_not_removed(run: Run, fixes: [Fix], timeline: Timeli
     >= reading.good * run.press.copy_ms
       + left_of(spoiled_ms, reading.spoiled_by, run, fixes)
       + left_of(given_up_ms, reading.slowed_by, run, fixes)
+
+  spec minute = run.start + i
+  prove every it: Activity { kept_share(run, minute, it, fixes) >= 0 }
+  prove kept_share(run, minute, :good_copies, fixes) == reading.good * run.press.copy_ms
+  prove share(run, minute, reading.spoiled_by) == spoiled_ms
+  prove share(run, minute, reading.slowed_by) == given_up_ms
+  prove kept_ms(run, minute, fixes)
+    >= kept_share(run, minute, :good_copies, fixes)
+      + kept_share(run, minute, reading.spoiled_by, fixes)
+      + kept_share(run, minute, reading.slowed_by, fixes)
 }

@@ -8,6 +8,45 @@ proof fn less_is_kept(run: Run, minute: Int, fewer: [Fix], more: [Fix]) {
   prove every it: Activity { share(run, minute, it) >= 0 }
 }
 
+proof fn as_much_is_kept(run: Run, minute: Int, fixes: [Fix], others: [Fix]) {
+  require run.covers(minute)
+  require every fix in fixes { others.has(fix) or not fix.covers(run) }
+  require every fix in others { fixes.has(fix) or not fix.covers(run) }
+  claim kept_ms(run, minute, fixes) == kept_ms(run, minute, others)
+
+  prove every it: Activity {
+    is_fixed(it, :whole, run, fixes) == is_fixed(it, :whole, run, others)
+      and is_fixed(it, :half, run, fixes) == is_fixed(it, :half, run, others)
+  }
+
+  prove every it: Activity {
+    kept_share(run, minute, it, fixes) == kept_share(run, minute, it, others)
+  }
+}
+
+proof fn half_is_kept(run: Run, minute: Int, fixes: [Fix]) {
+  require run.covers(minute), minute >= run.pages_in
+  require every fix in fixes { fix.size == :half or not fix.covers(run) }
+  claim 2 * kept_ms(run, minute, fixes) >= minute_ms
+
+  prove every it: Activity { not is_fixed(it, :whole, run, fixes) }
+
+  if is_running(run, minute) {
+    spec divided = divide(run, minute)
+    activities_add_up(divided)
+    prove Activity.all.sum(it => share(run, minute, it)) == minute_ms
+    prove every it: Activity {
+      2 * kept_share(run, minute, it, fixes) >= share(run, minute, it)
+    }
+
+    prove every count in 0..=Activity.all.size {
+      first = Activity.all[..count]
+      2 * first.sum(it => kept_share(run, minute, it, fixes))
+        >= first.sum(it => share(run, minute, it))
+    }
+  }
+}
+
 // By induction on the minutes. A wait wins nothing by itself, until the pages come sooner.
 proof fn wins_so_far(run: Run, fixes: [Fix], timeline: Timeline, count: Int) {
   require is_replay_of(timeline, run, timeline.from, fixes), timeline.from <= run.start * minute_ms
