@@ -29,15 +29,10 @@ proof fn half_is_kept(run: Run, minute: Int, fixes: [Fix]) {
   require every fix in fixes { fix.size == :half or not fix.covers(run) }
   claim 2 * kept_ms(run, minute, fixes) >= minute_ms
 
-  prove every it: Activity { not is_fixed(it, :whole, run, fixes) }
-
   if is_running(run, minute) {
     spec divided = divide(run, minute)
     activities_add_up(divided)
     prove Activity.all.sum(it => share(run, minute, it)) == minute_ms
-    prove every it: Activity {
-      2 * kept_share(run, minute, it, fixes) >= share(run, minute, it)
-    }
 
     prove every count in 0..=Activity.all.size {
       first = Activity.all[..count]
