@@ -13,7 +13,7 @@ and shows which losses the late trucks came from. It runs in the browser, with n
   turn green. Click a truck to see how it filled and what would have helped it most.
 - **Check the figures** against the records at the foot of the page.
 
-A button that's disabled by its own press leaves the keyboard's focus close by. After "Put
+A button that's disabled or removed by its own press leaves the keyboard's focus close by. After "Put
 everything back", Tab goes to the first cause.
 
 It's written in Stet, whose pages are experimental. It has been tried only in Chromium.
@@ -51,15 +51,16 @@ The brief leaves these open, so they're settled here.
 
 - A fix has a cause, a place and a size. The place is the whole plant, or one press, edition, crew or
   paper supplier, and the size is all or half. Late pages can be fixed only for the whole plant or an
-  edition.
+  edition, so picking them in the form sets any other place back to the whole plant.
 - Chosen fixes stay from night to night. Choosing a cause and place again replaces its size, even
   with a smaller one. Where several fixes of one cause cover a run, only the largest counts there.
 - A cause's box is ticked just when all of it is fixed for the whole plant, and unticking it leaves
   that cause's other fixes. Its "saves" figure, and its row in a truck's story, are for ticking it on
   top of the chosen fixes.
-- A replay drops the time that the fixes win and keeps the rest in order. A running minute keeps half
-  of a halved cause's share, rounded up to a millisecond. A stopped or waiting minute keeps the most
-  that any of its open notices keeps, so a stop that was hidden behind a fixed one still costs its time.
+- A replay drops the time that the fixes win and keeps the rest in order. A running minute keeps
+  half of a halved cause's share, rounded up to a millisecond. A stopped or waiting minute keeps the
+  most that any of its open notices keeps, so a stop that was hidden behind a fixed one still costs
+  its time.
 - Halved late pages come halfway between their deadline and when they really came. Nothing that
   followed the pages can come before them.
 - Knock-on effects stay: fixing a web break doesn't remove the slow run-up after it.
@@ -80,7 +81,8 @@ The page is for its made-up week, which has none of these cases.
 - A notice that nobody closed takes every later stop in its run, even one with its own notice.
 - A notice doesn't carry over to the next run, where the same stop would count as unlogged.
 - Idle minutes after a run's last good copy are accepted, and charged as unlogged stops.
-- A truck that's never filled says so, but the headline counts it as having left late.
+- A truck that's never filled says so, but the headline counts it as having left late. It adds no
+  minutes to the lateness, which no fix could change.
 
 ## The rules, and what's proved
 
@@ -122,46 +124,64 @@ The order of trucks that are due together, and how full a truck is on the way, a
 
 **A replay doesn't cheat.** It's proved that:
 
-- A running minute loses exactly the removed causes' shares. A stopped minute goes only if every
-  notice that's open in it was removed. What's left is done as soon as the press and the pages
+- A running minute keeps all, half or none of each cause's share, by the largest fix that covers its
+  run. A stopped or waiting minute keeps the most that any of its open notices keeps, and late pages
+  keep all, half or none of their delay. What's left is done as soon as the press and the pages
   allow, and each run begins when the replay of the one before it ends.
-- Once the pages are in, a minute with any copies keeps every share whose own cause wasn't removed,
+- Once the pages are in, a minute with any copies keeps every share whose own cause wasn't fixed,
   such as its spoilage and slow running, whatever notices were open.
+- A fix for another place changes neither when a run's pages come nor how long any of its minutes
+  takes.
+- No minute is won twice. Beyond its head start, a run never wins more than the fixes take off its
+  losses before rounding, plus the part of its wait that came after the fixed pages. Any number of
+  halves win at most half of the pages' delay, and half of each minute after the pages came.
 - The same good copies are made, none before its pages or faster than top speed. A truck is ready at
   the first minute when the replay has made enough of them.
-- Beyond its head start, a run never wins more time than the removed causes were charged with before
-  rounding.
-- With nothing removed, every truck is ready just when it really was. No removal makes a truck later,
-  even on top of others, or fills one whose copies were never printed.
+- With nothing fixed, every truck is ready just when it really was. Adding or enlarging a fix never
+  makes a truck later, and no fix fills one whose copies were never printed.
+- Choosing a fix replaces any other of its cause and place, and leaves the rest.
 - A truck counts as saved just if it was late and the replay has it on time.
 
-Trying each cause in turn, for the headline's suggestion and a truck's story, is only tested. So is
-which of the remaining causes a replayed stop or wait is drawn as.
+Trying each cause in turn, for its "saves" figure and a truck's story, is only tested. So is which of
+the remaining causes a replayed stop or wait is drawn as.
 
-**Checked as the page runs.** The proofs rest on the records making sense, and a night that breaks one
-of these is refused as it's made. A minute's copies are within its speed, and that's within the
+**The shortlist and the headline keep their promises.** It's proved that:
+
+- A suggestion's trucks and minutes are exactly what the replays' late trucks and lateness fall by
+  once its fix is chosen.
+- There are at most five, each saves a truck, and they're in order of trucks and then minutes. A fix
+  that's tried, and would save a truck, is only left out for five that are at least as good.
+
+Which fixes are tried, the order of ties, and that a press chooses the fix that it names are only
+tested. The made-up week has a suggestion for every night with a late truck, so no test has seen the
+headline say that there's none.
+
+**Checked as the page runs.** The proofs rest on the records making sense, and a night that breaks
+one of these is refused as it's made. A minute's copies are within its speed, and that's within the
 press's top speed. No good copy comes before its pages. A press has one shift, of a day at most,
 whose runs neither overlap nor leave a gap.
 
 **Where the proofs stop.** They say nothing about a call that panics, as one would on absurdly large
-numbers, about which night and filters the page passes in, or about what is drawn. The record tables,
-the lists of trucks' names, what a press is doing at a given minute and where the keyboard's focus
-goes are only tested. Page tests read back the figures, lists and drawings, and compare them with
-answers worked out by hand or by a plain second version. That version replays every night, and each
-truck on the dock has to agree with it.
+numbers, about which night, filters and fixes the page passes in, or about what is drawn. The record
+tables, the lists of trucks' names, what a press is doing at a given minute and where the keyboard's
+focus goes are only tested. Page tests read back the figures, lists and drawings, and compare them
+with answers worked out by hand or by a plain second version. That version replays every night, and
+each truck on the dock has to agree with it.
 
 ## The code
 
 | In site/src | |
 |-|-|
-| rules/ | The records, the division of a minute, the ledger, the trucks and the replay, with their claims |
+| rules/ | The records, the division of a minute, the ledger, the trucks, the fixes, the replay and the shortlist, with their claims |
 | rules/proofs/ | The longer proofs' steps |
 | sample/ | Makes up the week from fixed seeds |
-| state/ | The open night, the filters, the removed causes and the clock |
+| state/ | The open night, the filters, the chosen fixes and the clock |
 | views/ | The page's parts, each with its style sheet |
 | *.tests | The page tests, and by_hand.tests, the plain version that they compare with |
 
 It uses Stet's look, data table, tabs, dialog, tooltips and icons. Stet has no part for charts, so
 those are drawn here. extra/zoomable was left out because it would scale the timeline's labels along
 with its lanes, and the whole night fits without it. widgets/combobox's MultiSelect was left out
-because filters are chosen on the charts, and all the causes need to be in sight with what each saves.
+because filters are chosen on the charts, and all the causes need to be in sight with what each
+saves. The fix form's lists are short enough for plain selects. The shortlist isn't a data table,
+since it's five buttons in a fixed order, with nothing to sort, search or page.
