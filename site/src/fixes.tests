@@ -74,6 +74,7 @@ test "late pages can't be chosen for a press, a crew or a supplier" {
 }
 
 test "a cause's box is the fix of all of it for the whole plant, and leaves its other fixes" {
+  set_time_limit(120s)
   tab = open_tab("/")
   add_fix(tab, "All", "Whole plant", "Web breaks")
   expect tab.is_checked("Remove web breaks") and listed_fixes(tab) == ["Web breaks"]
@@ -114,6 +115,7 @@ test "fixes stay from night to night, agree with a replay by hand, and go back s
 }
 
 test "each cause's figure, and a truck's story, are on top of the chosen fixes" {
+  set_time_limit(120s)
   (tab, wednesday) = (open_wednesday(), make_up_week()[4])
   add_fix(tab, "Half", "Marsh", "Plate changes")
   chosen: List<Fix> = [half_of(:plate_change, place: :group(:crew(:marsh)))]

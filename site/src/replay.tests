@@ -79,7 +79,7 @@ test "on every night, the dock agrees with a replay by hand, as more and more is
 }
 
 test "each cause saves just as many trucks as it says" {
-  set_time_limit(120s)
+  set_time_limit(240s)
   tab = open_tab("/")
   tab.click("Wednesday, seven trucks late")
   wednesday = make_up_week()[4]

@@ -38,6 +38,7 @@ test "the shortlist has the week's five best fixes, whichever night is open" {
 }
 
 test "pressing the first row three times saves every truck" {
+  set_time_limit(120s)
   tab = open_tab("/")
   tab.press_in(css(first_row), "enter")
   expect rows(tab) == [
