@@ -11,6 +11,8 @@ and shows which losses the late trucks came from. It runs in the browser, with n
 - **Choose fixes.** Press a row of the shortlist, make up a fix of your own, or tick a cause to fix
   all of it for the whole plant. The night plays again, and the trucks that would have been on time
   turn green. Click a truck to see how it filled and what would have helped it most.
+- **See who held up each late truck** on its card, and what it was short of in its story. A line
+  under the dock sums up the night.
 - **Check the figures** against the records at the foot of the page.
 
 A button that's disabled or removed by its own press leaves the keyboard's focus close by. After "Put
@@ -22,6 +24,13 @@ It's written in Stet, whose pages are experimental. It has been tried only in Ch
     stet test           # runs the tests
     stet prove          # proves the claims
     stet release        # writes the site to site/dist
+
+## A question for the owner
+
+Is this how you want late pages shown? You asked which press made each truck late, but the brief says
+that waiting for late pages is never blamed on the press. Friday's Elm Park was short of Comet's
+copies, and would have had 23 minutes to spare if the pages had been on time. So its card says "held
+up by late pages", and Comet isn't charged. "Who held up a truck" below has the rule.
 
 ## How minutes are counted
 
@@ -74,6 +83,22 @@ The brief leaves these open, so they're settled here.
 - The headline suggests the best of those same fixes for the open night alone, with nothing else
   chosen, and its button replays just that fix. A night with no late truck has no suggestion.
 
+## Who held up a truck
+
+- A late truck's story lists what it was short of at its due time: each edition, how many of its own
+  copies were missing, and the press that printed them. The edition that it got last comes first,
+  and those that it got in the same minute are in the order of the charts' bars.
+- The press of the first of those held it up, and is charged with the truck and all its lateness,
+  unless late pages had a part in it.
+- To tell, the night is replayed with every edition's pages on time. The minutes of lateness that go
+  away are charged to late pages. If the truck is still late, it and the rest of its minutes go to
+  the press of its first shortage in that replay, and its card names both, as in "held up by Atlas
+  and late pages". That can be another press than the first in its story, as for Wednesday's Central.
+- The line under the dock gives each press that made a truck late, with the most minutes first, and
+  ties in the order of the charts' bars. Late pages come after the presses, with all their minutes
+  and the trucks that they alone made late. There's no line if no truck is late.
+- All of this follows the chosen fixes, so a truck that the replay saves is short of nothing.
+
 ## Limits
 
 The page is for its made-up week, which has none of these cases.
@@ -82,7 +107,11 @@ The page is for its made-up week, which has none of these cases.
 - A notice doesn't carry over to the next run, where the same stop would count as unlogged.
 - Idle minutes after a run's last good copy are accepted, and charged as unlogged stops.
 - A truck that's never filled says so, but the headline counts it as having left late. It adds no
-  minutes to the lateness, which no fix could change.
+  minutes to the lateness, which no fix could change. An edition that it never gets all of comes
+  first in its story, and if no press printed any of that, none is named.
+- If several presses print an edition, a shortage names one: the first, in the charts' order, that
+  delivered any in the minute when the truck got its last, or at any time if it never did.
+- A wait for pages that aren't due yet isn't late pages, so a truck that it delays goes to the press.
 
 ## The rules, and what's proved
 
