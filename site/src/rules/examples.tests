@@ -1,8 +1,11 @@
 // Small runs for the rules' tests. They're on Comet, where a copy takes 60 ms.
+import time
 import ./activities { Cause }
 import ./fixes { Fix, Place, removal }
+import ./night { Night, Shift }
 import ./plant { Edition, Press }
-import ./records { Minute, Notice, Reading, Run, SlowCause, StopCause, WasteCause }
+import ./records { Copies, Minute, Notice, Reading, Run, SlowCause, StopCause, WasteCause }
+import ./trucks { Load, Truck }
 
 pub fn standing(minutes: Size) -> List<Reading> { List.filled(minutes, Reading {}) }
 
@@ -50,6 +53,24 @@ pub fn jam_left_open() -> Run {
     Reading { speed: 1000, good: 1000 },
   ]
   run_of(readings, notices: [notice(:folder_jam, 0, 4)], pages_in: 1)
+}
+
+pub fn truck_of(route: Str, due: Minute, loads: [(Edition, Copies)]) -> Truck {
+  Truck { route, due, loads: loads.map(((edition, copies)) => Load { edition, copies }) }
+}
+
+// A night on which each of these runs has a press to itself.
+pub fn side_by_side(runs: [Run], fleet: [Truck]) -> Night {
+  shifts = runs.map(run => Shift { press: run.press, runs: [run] })
+  Night(time.Date { year: 2027, month: 1, day: 8 }, shifts, fleet)
+}
+
+// For ten minutes, Atlas makes 1,200 City copies a minute and Comet 1,000 Sport copies.
+pub fn north_and_south(sport_copies: Copies) -> Night {
+  city = run_of(List.filled(10, Reading { speed: 1200, good: 1200 }), press: :atlas)
+  north = truck_of("North", 2, [(:city, 6000)])
+  south = truck_of("South", 4, [(:sport, sport_copies), (:city, 3600)])
+  side_by_side([run_of(flat_out(10), edition: :sport), city], [north, south])
 }
 
 type Few = Int where 0 <= it <= 12

@@ -3,6 +3,7 @@ import icons { Icon }
 import widgets/dialog
 import ../rules/advice { Gain }
 import ../rules/night { Outcome }
+import ../rules/shortages { Shortage, shortages_of }
 import ../rules/trucks { Truck }
 import ../state/nights
 import ../state/what_if
@@ -12,6 +13,7 @@ import ./chosen_fixes { ChosenFixes }
 pub view TruckDialog(index: Int, on.close) {
   live truck = nights.night.trucks[index]
   live gains = advice.gains(what_if.trials, what_if.replayed, index)
+  live shortages = shortages_of(what_if.replayed, nights.night.trucks, index)
 
   <dialog.Dialog class="truck-story" aria-label="{@truck.route} truck" on.close={on.close()}>
     <div class="top">
@@ -27,6 +29,16 @@ pub view TruckDialog(index: Int, on.close) {
         " In the replay, it's {ready_words(what_if.replayed, index)}."
       }
     </p>
+    if not @shortages.is_empty() {
+      <p class="shortage">
+        if what_if.is_replaying {
+          "At {words.clock(@truck.due)} in the replay, it's "
+        } else {
+          "At {words.clock(@truck.due)} it was "
+        }
+        "still short of {words.listed(@shortages.map(shortage_words))}."
+      </p>
+    }
     <FillChart index={index} truck={@truck}/>
     <div class="gains" tabindex="-1">
       <h3>"What would have had it ready sooner"</h3>
@@ -46,6 +58,18 @@ pub view TruckDialog(index: Int, on.close) {
 fn load_words(truck: Truck) -> Text {
   words.listed(truck.loads.map(load => "{load.copies.with_commas()} {load.edition.label}"))
 }
+
+fn shortage_words(shortage: Shortage) -> Text {
+  copies = "{shortage.copies.with_commas()} {shortage.edition.label} {if shortage.copies == 1 { "copy" } else { "copies" }}"
+  if shortage.press is some(press) {
+    "{copies} from {press.label}"
+  } else {
+    "{copies} that no press printed"
+  }
+}
+
+expect shortage_words(Shortage { edition: :city, copies: 1, got_at: none, press: none })
+  == "1 City copy that no press printed"
 
 fn ready_words(outcome: Outcome, index: Int) -> Text {
   minute = outcome.ready[index] else return "never filled"
