@@ -1,17 +1,24 @@
 import test_tabs { BrowserTab, css, open_tab }
-import ./reading
+import ./reading { held_up, results }
 
 with test_tabs
 
-// What a truck's story says that it was short of.
-fn shortage(tab: BrowserTab, route: Str) -> Text {
+fn story_part(tab: BrowserTab, route: Str, part: Str) -> Text {
   tab.click(css(".route", text: route))
-  said = tab.texts(css(".shortage")).join("")
+  said = tab.texts(css(part)).join("")
   tab.press("escape")
   said
 }
 
+// What a truck's story says that it was short of.
+fn shortage(tab: BrowserTab, route: Str) -> Text { story_part(tab, route, ".shortage") }
+
 fn check_thursday(tab: BrowserTab) {
+  expect held_up(tab) == [
+    "Saltmarsh held up by Bertha",
+    "Port Ellery held up by Bertha",
+    "Millbrook held up by Bertha",
+  ]
   expect shortage(tab, "Saltmarsh")
     == "At 00:00 it was still short of 2,315 Coast copies from Bertha."
   expect shortage(tab, "Port Ellery")
@@ -30,7 +37,8 @@ test "Bertha held up Thursday's three trucks, and just one without Kestrel Mill'
   tab.type("Place", "Kestrel Mill")
   tab.type("Size", "All")
   tab.click("Add this fix")
-  expect reading.results(tab, ["Port Ellery", "Millbrook"]) == ["just in time", "4 min to spare"]
+  expect results(tab, ["Port Ellery", "Millbrook"]) == ["just in time", "4 min to spare"]
+  expect held_up(tab) == ["Saltmarsh held up by Bertha"]
   expect shortage(tab, "Port Ellery") == "" and shortage(tab, "Millbrook") == ""
   expect shortage(tab, "Saltmarsh")
     == "At 00:00 in the replay, it's still short of 1,515 Coast copies from Bertha."
@@ -56,16 +64,48 @@ test "Bertha held up Monday's two trucks, and just one without its folder jams" 
     == "At 04:00 in the replay, it's still short of 7,888 Valley copies from Bertha."
 }
 
-test "Atlas held up two of Friday's trucks" {
+test "Atlas held up two of Friday's trucks, and late pages the third" {
   tab = open_tab("/")
+  expect held_up(tab)
+    == ["Highmoor held up by Atlas", "Elm Park held up by late pages", "Airport held up by Atlas"]
   expect shortage(tab, "Highmoor")
     == "At 23:45 it was still short of 18,579 Country copies from Atlas."
   expect shortage(tab, "Airport") == "At 02:00 it was still short of 15,900 City copies from Atlas."
+}
+
+// Central is 34 minutes late for Comet's Sport, and 3 for Atlas's City once the pages are on time.
+test "a truck that would be late anyway is divided between late pages and a press" {
+  set_time_limit(120s)
+  tab = open_tab("/")
+  tab.click("Wednesday, seven trucks late")
+  expect held_up(tab) == [
+    "Elm Park held up by late pages",
+    "Airport held up by Atlas",
+    "Westgate held up by late pages",
+    "Old Town held up by Atlas",
+    "Stadium held up by Comet and late pages",
+    "Two Rivers held up by late pages",
+    "Central held up by Atlas and late pages",
+  ]
+  expect story_part(tab, "Central", ".pages-part")
+    == "Late pages account for 31 min of its lateness, and Atlas for the other 3 min."
+  expect story_part(tab, "Westgate", ".pages-part")
+    == "Late pages account for all of its lateness, so no press is charged."
+  expect story_part(tab, "Airport", ".pages-part") == ""
+
+  tab.click("Remove late pages")
+  expect held_up(tab) == [
+    "Airport held up by Atlas",
+    "Old Town held up by Atlas",
+    "Stadium held up by Comet",
+    "Central held up by Atlas",
+  ]
 }
 
 test "nothing held up a truck on Tuesday" {
   set_time_limit(120s)
   tab = open_tab("/")
   tab.click("Tuesday, no trucks late")
+  expect held_up(tab) == []
   expect tab.texts(css(".truck .route")).map(route => shortage(tab, route)) == List.filled(12, "")
 }

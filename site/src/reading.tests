@@ -14,6 +14,17 @@ pub fn results(tab: BrowserTab, wanted: [Text]) -> List<Text> {
   wanted.map(route => shown[routes.find(route) else panic("There's no such truck.")])
 }
 
+// Each card that says what held its truck up, as in "Millbrook held up by Bertha".
+pub fn held_up(tab: BrowserTab) -> List<Text> {
+  (routes, said) = (tab.texts(css(".truck .route")), tab.texts(css(".truck .held-up")))
+  var cards = List<Text>()
+  for i, route in routes {
+    if said[i] != "" { cards.push("{route} {said[i]}") }
+  }
+
+  cards
+}
+
 pub fn listed_fixes(tab: BrowserTab) -> List<Text> { tab.texts(css(".chosen li")) }
 
 // How many trucks the page says that the chosen fixes save over the week.

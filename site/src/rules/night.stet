@@ -106,7 +106,7 @@ pub fn Outcome.late_count(self) -> Int {
 
 // The trucks' minutes of lateness, added up. One that's never filled adds none, in any replay.
 pub fn Outcome.lateness(self) -> Int {
-  @verdicts.sum(verdict => if verdict is :late(delay) { delay } else { 0 })
+  @verdicts.sum(verdict => verdict.minutes_late())
 }
 
 spec fn Outcome.is_ready_by(self, index: Int, minute: Int) -> Bool {

@@ -37,6 +37,7 @@ li { display: grid; margin: 0; }
 .result { color: var(--tone); }
 :is(.fate-late, .fate-saved) .result { font-weight: 700; }
 small { color: var(--muted-foreground); font-size: 0.75rem; }
+.held-up { color: var(--foreground); }
 .was { min-height: 1lh; }
 
 /* A truck drives out of its bay once it's both full and due. */

@@ -1,4 +1,5 @@
 // The night's trucks, in the order in which they're due.
+import ../rules/blame { Holdup }
 import ../rules/night { Outcome }
 import ../rules/records { last_minute }
 import ../rules/trucks { Truck }
@@ -32,10 +33,18 @@ view TruckCard(index: Int, truck: Truck, ...button) {
     <small class="due">"due " <br/> {words.clock(truck.due)}</small>
     <b class="route">{truck.route}</b>
     <span class="result">{words.verdict(@replayed)}</span>
+    <small class="held-up">{holdup_words(what_if.holdups[index])}</small>
     <small class="was">
       if @recorded != @replayed { "was {words.verdict(@recorded)}" }
     </small>
   </button>
+}
+
+fn holdup_words(holdup: Holdup) -> Text {
+  var names = List<Text>()
+  if holdup.press is some(press) { names.push(press.label) }
+  if holdup.pages_minutes > 0 { names.push("late pages") }
+  if names.is_empty() { "" } else { "held up by {words.listed(names)}" }
 }
 
 // How full a truck is drawn. `minute` is none while the whole night is showing.

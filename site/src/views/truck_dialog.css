@@ -1,8 +1,8 @@
 .truck-story { width: min(44rem, 100vw - 1rem); max-width: none; }
 .top { display: flex; align-items: center; justify-content: space-between; }
 h2 { margin: 0; font-size: 1.7rem; }
-.story, .shortage { margin: 0; font: 1.1rem/1.35 var(--font-heading); }
-.shortage { margin-top: 0.5rem; }
+.story, .shortage, .pages-part { margin: 0; font: 1.1rem/1.35 var(--font-heading); }
+.shortage, .pages-part { margin-top: 0.5rem; }
 
 .fill { margin: 0; color: var(--muted-foreground); font-size: 0.75rem; }
 .recorded { --line: var(--foreground); }

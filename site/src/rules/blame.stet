@@ -1,0 +1,25 @@
+// Who held up each late truck. Waiting for late pages is never blamed on a press, so a press
+// answers only for the lateness that would be left if all the pages had come on time.
+import ./fixes { Fix, choose, removal }
+import ./night { Night, Outcome }
+import ./plant { Press }
+import ./shortages { shortages_of }
+
+// How one truck's minutes of lateness are divided. `press` is none if no press made it late.
+pub data Holdup { press: Press?, press_minutes: Int, pages_minutes: Int }
+
+// There's one for each of the night's trucks.
+pub fn holdups(night: Night, chosen: [Fix]) -> List<Holdup> {
+  replayed = night.with_fixes(chosen)
+  punctual = night.with_fixes(choose(chosen, removal(:late_pages)))
+  List.filled_by(night.trucks.size, index => holdup_of(night, replayed, punctual, index))
+}
+
+fn holdup_of(night: Night, replayed: Outcome, punctual: Outcome, index: Int) -> Holdup {
+  press_minutes = punctual.verdicts[index].minutes_late()
+  Holdup {
+    press: shortages_of(punctual, night.trucks, index).first()?.press,
+    press_minutes,
+    pages_minutes: replayed.verdicts[index].minutes_late() - press_minutes,
+  }
+}
