@@ -1,5 +1,5 @@
 import test_tabs { BrowserTab, css, open_tab }
-import ./reading { held_up, results }
+import ./reading { blame_line, held_up, results }
 
 with test_tabs
 
@@ -14,6 +14,7 @@ fn story_part(tab: BrowserTab, route: Str, part: Str) -> Text {
 fn shortage(tab: BrowserTab, route: Str) -> Text { story_part(tab, route, ".shortage") }
 
 fn check_thursday(tab: BrowserTab) {
+  expect blame_line(tab) == ["Bertha made three trucks late, by 40 minutes in all."]
   expect held_up(tab) == [
     "Saltmarsh held up by Bertha",
     "Port Ellery held up by Bertha",
@@ -39,6 +40,7 @@ test "Bertha held up Thursday's three trucks, and just one without Kestrel Mill'
   tab.click("Add this fix")
   expect results(tab, ["Port Ellery", "Millbrook"]) == ["just in time", "4 min to spare"]
   expect held_up(tab) == ["Saltmarsh held up by Bertha"]
+  expect blame_line(tab) == ["In the replay: Bertha made one truck late, by 4 minutes."]
   expect shortage(tab, "Port Ellery") == "" and shortage(tab, "Millbrook") == ""
   expect shortage(tab, "Saltmarsh")
     == "At 00:00 in the replay, it's still short of 1,515 Coast copies from Bertha."
@@ -51,6 +53,7 @@ test "Bertha held up Monday's two trucks, and just one without its folder jams" 
   set_time_limit(120s)
   tab = open_tab("/")
   tab.click("Monday, two trucks late")
+  expect blame_line(tab) == ["Bertha made two trucks late, by 72 minutes in all."]
   expect shortage(tab, "Millbrook")
     == "At 02:45 it was still short of 16,784 Valley copies from Bertha."
   expect shortage(tab, "Two Rivers")
@@ -60,12 +63,17 @@ test "Bertha held up Monday's two trucks, and just one without its folder jams" 
   tab.type("Place", "Bertha")
   tab.type("Size", "All")
   tab.click("Add this fix")
+  expect blame_line(tab) == ["In the replay: Bertha made one truck late, by 13 minutes."]
   expect shortage(tab, "Two Rivers")
     == "At 04:00 in the replay, it's still short of 7,888 Valley copies from Bertha."
 }
 
 test "Atlas held up two of Friday's trucks, and late pages the third" {
   tab = open_tab("/")
+  expect blame_line(tab) == [
+    "Atlas made two trucks late, by 36 minutes in all. "
+      + "Late pages made one truck late and added 22 minutes, which no press is charged with.",
+  ]
   expect held_up(tab)
     == ["Highmoor held up by Atlas", "Elm Park held up by late pages", "Airport held up by Atlas"]
   expect shortage(tab, "Highmoor")
@@ -78,6 +86,11 @@ test "a truck that would be late anyway is divided between late pages and a pres
   set_time_limit(120s)
   tab = open_tab("/")
   tab.click("Wednesday, seven trucks late")
+  presses =
+    "Atlas made three trucks late, by 32 minutes in all. Comet made one truck late, by 4 minutes."
+  expect blame_line(tab) == [
+    "{presses} Late pages made three trucks late and added 123 minutes, which no press is charged with.",
+  ]
   expect held_up(tab) == [
     "Elm Park held up by late pages",
     "Airport held up by Atlas",
@@ -94,6 +107,7 @@ test "a truck that would be late anyway is divided between late pages and a pres
   expect story_part(tab, "Airport", ".pages-part") == ""
 
   tab.click("Remove late pages")
+  expect blame_line(tab) == ["In the replay: {presses}"]
   expect held_up(tab) == [
     "Airport held up by Atlas",
     "Old Town held up by Atlas",
@@ -102,10 +116,34 @@ test "a truck that would be late anyway is divided between late pages and a pres
   ]
 }
 
+test "the line stays for late pages alone, and goes once the replay saves every truck" {
+  tab = open_tab("/")
+  tab.click("Remove web breaks")
+  expect blame_line(tab) == [
+    "In the replay: Late pages made one truck late and added 22 minutes, which no press is charged with.",
+  ]
+  tab.click("Remove late pages")
+  expect held_up(tab) == [] and blame_line(tab) == []
+}
+
 test "nothing held up a truck on Tuesday" {
   set_time_limit(120s)
   tab = open_tab("/")
   tab.click("Tuesday, no trucks late")
-  expect held_up(tab) == []
+  expect held_up(tab) == [] and blame_line(tab) == []
   expect tab.texts(css(".truck .route")).map(route => shortage(tab, route)) == List.filled(12, "")
+}
+
+// Wednesday has the longest line, cards and story.
+test "the cards, the line and a story all fit a phone" {
+  set_time_limit(120s)
+  tab = open_tab("/")
+  tab.click("Wednesday, seven trucks late")
+  for width in [320, 360, 768, 1280] {
+    tab.resize(width, 800)
+    for part in ["html", ".dock", ".blame"] { expect not tab.overflows_horizontally(css(part)) }
+    tab.click(css(".truck .route", text: "Central"))
+    expect not tab.overflows_horizontally(css(".truck-story"))
+    tab.click("Close")
+  }
 }

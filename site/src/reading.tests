@@ -25,6 +25,8 @@ pub fn held_up(tab: BrowserTab) -> List<Text> {
   cards
 }
 
+pub fn blame_line(tab: BrowserTab) -> List<Text> { tab.texts(css(".blame")) }
+
 pub fn listed_fixes(tab: BrowserTab) -> List<Text> { tab.texts(css(".chosen li")) }
 
 // How many trucks the page says that the chosen fixes save over the week.

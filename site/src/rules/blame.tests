@@ -42,3 +42,10 @@ test "a truck that's never filled is charged no minutes" {
   night = side_by_side([run_of(standing(6) + flat_out(2), pages_in: 6)], fleet)
   expect divided(night, []) == [(some(:comet), 0, 0), (none, 0, 0)]
 }
+
+test "the most minutes come first, whatever the trucks, and ties are in the charts' order" {
+  presses: List<(Press, Int)> = [(:comet, 9), (:atlas, 4), (:bertha, 9), (:atlas, 4)]
+  all = presses.map(((press, press_minutes)) => Holdup { press, press_minutes, pages_minutes: 20 })
+  expect sum_up(all).charges.map(it => (it.press, it.trucks, it.minutes))
+    == [(:bertha, 1, 9), (:comet, 1, 9), (:atlas, 2, 8)]
+}

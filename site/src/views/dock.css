@@ -7,6 +7,8 @@
   list-style: none;
 }
 
+.blame { margin: 0; font-size: 0.9rem; }
+
 li { display: grid; margin: 0; }
 
 .truck {

@@ -1,5 +1,5 @@
 // The night's trucks, in the order in which they're due.
-import ../rules/blame { Holdup }
+import ../rules/blame { Holdup, Summary }
 import ../rules/night { Outcome }
 import ../rules/records { last_minute }
 import ../rules/trucks { Truck }
@@ -11,13 +11,40 @@ import ./truck_dialog { TruckDialog }
 
 pub view Dock() {
   var opened: Int? = none
+  live sentences = summary_sentences(blame.sum_up(what_if.holdups))
 
   <ul id="dock" class="dock" aria-label="Trucks">
     for index, truck in nights.night.trucks {
       <li><TruckCard index={index} truck={truck} on.click={@opened = index}/></li>
     }
   </ul>
+  if not @sentences.is_empty() {
+    <p class="blame">
+      if what_if.is_replaying { "In the replay: " }
+      {@sentences.join(" ")}
+    </p>
+  }
   if @opened is some(index) { <TruckDialog index={index} on.close={@opened = none}/> }
+}
+
+fn summary_sentences(summary: Summary) -> List<Text> {
+  var sentences = summary.charges.map(it => {
+    in_all = if it.trucks > 1 { " in all" } else { "" }
+    "{it.press.label} made {words.trucks(it.trucks)} late, by {it.minutes.with_noun("minute", "minutes")}{in_all}."
+  })
+
+  if summary.pages_minutes > 0 {
+    alone = if summary.pages_trucks > 0 {
+      "made {words.trucks(summary.pages_trucks)} late and "
+    } else {
+      ""
+    }
+
+    added = summary.pages_minutes.with_noun("minute", "minutes")
+    sentences.push("Late pages {alone}added {added}, which no press is charged with.")
+  }
+
+  sentences
 }
 
 view TruckCard(index: Int, truck: Truck, ...button) {

@@ -1,5 +1,5 @@
 import time
-import ../rules/examples { Sketch, flat_out, run_of }
+import ../rules/examples { Sketch, flat_out, north_and_south, run_of, standing }
 import ../rules/fixes { Fix }
 import ../rules/night { Night, Shift }
 import ../rules/records { Copies, Run }
@@ -34,4 +34,21 @@ test "a truck is drawn full just when it's ready, at any minute or with the whol
     expect (cargo_percent(outcome, drawn.trucks, index, minute.map(it => Int(it))) == 100.0)
       == is_ready
   }
+}
+
+fn line_for(night: Night) -> List<Text> {
+  summary_sentences(blame.sum_up(blame.holdups(night, [])))
+}
+
+test "the line gives each press that made a truck late, with the most minutes first" {
+  expect line_for(north_and_south(9000))
+    == ["Comet made one truck late, by 5 minutes.", "Atlas made one truck late, by 3 minutes."]
+  expect line_for(north_and_south(8000)) == ["Atlas made two trucks late, by 7 minutes in all."]
+}
+
+test "late pages are in the line even if they made no truck late by themselves" {
+  expect line_for(night_of(run_of(standing(1) + flat_out(10), pages_in: 1), [10_000])) == [
+    "Comet made one truck late, by 1 minute.",
+    "Late pages added 1 minute, which no press is charged with.",
+  ]
 }
