@@ -147,3 +147,13 @@ test "the cards, the line and a story all fit a phone" {
     tab.click("Close")
   }
 }
+
+test "the names in a row of cards line up, however much each card says" {
+  tab = open_tab("/")
+  tab.resize(1280, 800)
+  tab.click("Wednesday, seven trucks late")
+  tops = ["Highmoor", "Elm Park", "Airport"].map(
+    route => tab.bounding_box(css(".truck .route", text: route)).y
+  )
+  expect tops.all(top => (top - tops[0]).abs() < 0.5)
+}

@@ -17,6 +17,7 @@ li { display: grid; margin: 0; }
   display: grid;
   grid-template-columns: 100%;
   gap: 0;
+  align-content: start;
   padding: 0.55rem 0.65rem 0.4rem;
   border: 1px solid var(--faint);
   border-radius: var(--radius);
