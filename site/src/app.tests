@@ -63,6 +63,15 @@ test "a chosen step's name stays clear of its outline" {
   expect not tab.overflows_horizontally(css(".column.step-waiting .name"))
 }
 
+test "the waterfall's percentages line up, though a step's name takes two lines" {
+  tab = open_tab("/")
+  tab.resize(each(768, 1024, 1280, 1440), 800)
+  first = tab.bounding_box(css(".column.step-scheduled small"))
+  for step in Step.all {
+    expect (tab.bounding_box(css(".column.step-{step.name} small")).y - first.y).abs() < 0.5
+  }
+}
+
 test "a night on which nothing was late says so" {
   tab = open_tab("/")
   expect tab.count(css(".night .late")) == 20

@@ -3,7 +3,7 @@
 .column {
   display: grid;
   grid-row: 2;
-  grid-template: auto auto 1fr / 100%;
+  grid-template: auto 1fr auto / 100%;
   gap: 0;
   align-items: start;
   padding: 1.7rem 0 0.5rem;
