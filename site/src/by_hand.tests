@@ -3,7 +3,7 @@
 import ./rules/activities { Cause, Step }
 import ./rules/fixes { Fix }
 import ./rules/night { Night }
-import ./rules/plant { Edition }
+import ./rules/plant { Edition, Press }
 import ./rules/records { Run }
 import ./sample/week { make_up_week }
 
@@ -40,7 +40,7 @@ fn share_of_minute(run: Run, i: Int, step: Step) -> F64 {
 }
 
 // Some good copies, and the millisecond at which they're finished.
-data Bundle { edition: Edition, copies: Int, done_at: Int }
+data Bundle { press: Press, edition: Edition, copies: Int, done_at: Int }
 
 // What the fixes leave of a cause's milliseconds in a run.
 fn left(ms: Int, cause: Cause, run: Run, fixes: [Fix]) -> Int {
@@ -65,7 +65,7 @@ fn bundles_with(night: Night, fixes: [Fix]) -> List<Bundle> {
       for i, reading in run.readings {
         if run.start + i >= run.pages_in { clock = max(clock, pages) }
         clock += ms_left(run, i, fixes)
-        bundles.push(Bundle { edition: run.edition, copies: reading.good, done_at: clock })
+        bundles.push(Bundle { press: run.press, edition: run.edition, copies: reading.good, done_at: clock })
       }
     }
   }
@@ -91,16 +91,29 @@ fn ms_left(run: Run, i: Int, fixes: [Fix]) -> Int {
     + left((reading.speed - reading.good - reading.spoiled) * copy_ms, :unlogged, run, fixes)
 }
 
-// Each truck's route and the minutes by which it's late, which are negative if it's early.
-pub fn delays(night: Night, fixes: [Fix]) -> List<(Text, Int)> {
-  var stack = bundles_with(night, fixes), found = List<(Text, Int)>()
+// The copies of an edition that came after a truck was due, and when and from where the last came.
+pub data Missing { edition: Edition, copies: Int, minute: Int, press: Press }
+
+// `delay` is negative if the truck is early.
+pub data Loaded { route: Text, delay: Int, missing: List<Missing> }
+
+// Hands the bundles to the trucks, one truck after another.
+pub fn loaded(night: Night, fixes: [Fix]) -> List<Loaded> {
+  var stack = bundles_with(night, fixes), found = List<Loaded>()
   for truck in night.trucks.sorted_by(it => it.due) {
-    var full_at = 0
+    var full_at = 0, missing = Map<Edition, Missing>()
     for load in truck.loads {
       var room: Int = load.copies
       for edit bundle in stack {
         taken = if bundle.edition == load.edition { min(room, bundle.copies) } else { 0 }
-        if taken > 0 { full_at = max(full_at, bundle.done_at) }
+        if taken == 0 { continue }
+        minute = bundle.done_at.ceil_div(60_000)
+        full_at = max(full_at, minute)
+        if minute > truck.due {
+          copies = taken + (missing.get(load.edition)?.copies else 0)
+          missing[load.edition] = Missing { edition: load.edition, copies, minute, press: bundle.press }
+        }
+
         bundle.copies -= taken
         room -= taken
       }
@@ -108,10 +121,30 @@ pub fn delays(night: Night, fixes: [Fix]) -> List<(Text, Int)> {
       expect room == 0
     }
 
-    found.push((truck.route, full_at.ceil_div(60_000) - truck.due))
+    in_bar_order = Edition.all.filter_map(edition => missing.get(edition))
+    found.push(Loaded {
+      route: truck.route,
+      delay: full_at - truck.due,
+      missing: in_bar_order.sorted_by(it => -it.minute),
+    })
   }
 
   found
+}
+
+// Each truck's route and the minutes by which it's late, which are negative if it's early.
+pub fn delays(night: Night, fixes: [Fix]) -> List<(Text, Int)> {
+  loaded(night, fixes).map(it => (it.route, it.delay))
+}
+
+// For each truck, the press that held it up, that press's minutes and the late pages' minutes.
+pub fn blamed(night: Night, fixes: [Fix]) -> List<(Press?, Int, Int)> {
+  really = delays(night, fixes)
+  pages_on_time = loaded(night, fixes + [Fix { cause: :late_pages, place: :plant, size: :whole }])
+  List.filled_by(really.size, i => {
+    still_late = max(0, pages_on_time[i].delay)
+    (pages_on_time[i].missing.first()?.press, still_late, max(0, really[i].1) - still_late)
+  })
 }
 
 // The page rounds each run's step to a whole minute, so it may be out by less than that for each.

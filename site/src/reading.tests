@@ -3,6 +3,7 @@ import test_tabs { BrowserTab, css }
 import ./by_hand
 import ./rules/fixes { Fix }
 import ./rules/night { Night }
+import ./rules/plant { Press }
 
 with test_tabs
 
@@ -52,4 +53,31 @@ pub fn check_dock(tab: BrowserTab, night: Night, fixes: [Fix]) {
   still_late = replayed.filter(truck => truck.1 > 0).map(truck => truck.0)
   expect tab.texts(css(".truck.fate-late .route")) == still_late
   expect tab.texts(css(".truck.fate-saved .route")) == was_late.filter(it => not still_late.has(it))
+  check_blame(tab, by_hand.blamed(night, fixes))
+}
+
+fn check_blame(tab: BrowserTab, blamed: [(Press?, Int, Int)]) {
+  expect tab.texts(css(".truck .held-up")) == blamed.map(((held_by, _, pages_minutes)) => {
+    match (held_by, pages_minutes > 0) {
+      (some(press), true) => "held up by {press.label} and late pages"
+      (some(press), false) => "held up by {press.label}"
+      (none, true) => "held up by late pages"
+      (none, false) => ""
+    }
+  })
+
+  // Each of the line's sentences names somebody, and has their minutes as its one figure.
+  var charged = List<(Text, Int)>()
+  for press in Press.all {
+    its_own = blamed.filter(it => it.0 == some(press))
+    if not its_own.is_empty() { charged.push((press.label, its_own.sum(it => it.1))) }
+  }
+
+  charged.sort_by(it => -it.1)
+  if blamed.any(it => it.2 > 0) { charged.push(("Late pages", blamed.sum(it => it.2))) }
+  sentences = blame_line(tab).flat_map(line => line.split_text(". ").list().map(it => Text(it)))
+  expect sentences.size == charged.size
+  for i, (name, minutes) in charged {
+    expect sentences[i].contains("{name} ") and sentences[i].contains(" {minutes} minute")
+  }
 }

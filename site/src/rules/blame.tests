@@ -1,6 +1,11 @@
+import time
+import ../by_hand
+import ../sample/week { make_up_week }
 import ./examples {
-  all_of, flat_out, half_of, north_and_south, run_of, side_by_side, standing, truck_of,
+  Sketch, all_of, flat_out, half_of, north_and_south, run_of, side_by_side, standing, truck_of,
 }
+import ./night { Shift }
+import ./records { Copies, Minute, Run }
 
 // Each truck's press, that press's minutes and the late pages' minutes.
 fn divided(night: Night, fixes: [Fix]) -> List<(Press?, Int, Int)> {
@@ -41,6 +46,50 @@ test "a truck that's never filled is charged no minutes" {
   fleet = [truck_of("Short", 1, [(:city, 9000)]), truck_of("Unprinted", 1, [(:sport, 1)])]
   night = side_by_side([run_of(standing(6) + flat_out(2), pages_in: 6)], fleet)
   expect divided(night, []) == [(some(:comet), 0, 0), (none, 0, 0)]
+}
+
+fn check_by_hand(night: Night, fixes: [Fix]) {
+  expect divided(night, fixes) == by_hand.blamed(night, fixes)
+  replayed = night.with_fixes(fixes)
+  for index, truck in by_hand.loaded(night, fixes) {
+    expect shortages_of(replayed, night.trucks, index)
+        .map(it => (it.edition, it.copies, it.got_at, it.press))
+      == truck.missing.map(it => (it.edition, it.copies, some(Minute(it.minute)), some(it.press)))
+  }
+}
+
+test "the week's shortages and holdups agree with loading by hand, whatever is fixed" (
+  fixes: List<Fix>,
+) {
+  for night in make_up_week() { check_by_hand(night, fixes) }
+}
+
+type Due = Int where 0 <= it <= 20
+type Part = Int where 0 <= it <= 4
+
+// Atlas prints Sport and then Country, and Comet prints City. Up to four trucks each carry up to a
+// quarter of every edition, so that they're all filled.
+test "a generated night's shortages and holdups agree with loading by hand" (
+  sketches: (Sketch, Sketch, Sketch),
+  orders: List<(Due, Part, Part, Part)>,
+  fixes: List<Fix>,
+) {
+  sport = Run { ..sketches.0.run(), press: :atlas, edition: :sport }
+  country = Run { ..sketches.1.run(start: sport.end()), press: :atlas, edition: :country }
+  city = sketches.2.run()
+  fleet = List.filled_by(min(orders.size, 4), i => {
+    (due, of_sport, of_country, of_city) = orders[i]
+    loads = [(sport, of_sport), (country, of_country), (city, of_city)].map(
+      ((run, sixteenths)) => (
+        run.edition,
+        Copies(run.readings.sum(it => it.good) * sixteenths / 16),
+      )
+    )
+    truck_of("Route {i}", due, loads)
+  })
+
+  shifts = [Shift { press: :atlas, runs: [sport, country] }, Shift { press: :comet, runs: [city] }]
+  check_by_hand(Night(time.Date { year: 2027, month: 1, day: 8 }, shifts, fleet), fixes)
 }
 
 test "the most minutes come first, whatever the trucks, and ties are in the charts' order" {
