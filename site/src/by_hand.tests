@@ -65,7 +65,12 @@ fn bundles_with(night: Night, fixes: [Fix]) -> List<Bundle> {
       for i, reading in run.readings {
         if run.start + i >= run.pages_in { clock = max(clock, pages) }
         clock += ms_left(run, i, fixes)
-        bundles.push(Bundle { press: run.press, edition: run.edition, copies: reading.good, done_at: clock })
+        bundles.push(Bundle {
+          press: run.press,
+          edition: run.edition,
+          copies: reading.good,
+          done_at: clock,
+        })
       }
     }
   }
@@ -111,7 +116,12 @@ pub fn loaded(night: Night, fixes: [Fix]) -> List<Loaded> {
         full_at = max(full_at, minute)
         if minute > truck.due {
           copies = taken + (missing.get(load.edition)?.copies else 0)
-          missing[load.edition] = Missing { edition: load.edition, copies, minute, press: bundle.press }
+          missing[load.edition] = Missing {
+            edition: load.edition,
+            copies,
+            minute,
+            press: bundle.press,
+          }
         }
 
         bundle.copies -= taken

@@ -105,9 +105,7 @@ pub fn Outcome.late_count(self) -> Int {
 }
 
 // The trucks' minutes of lateness, added up. One that's never filled adds none, in any replay.
-pub fn Outcome.lateness(self) -> Int {
-  @verdicts.sum(verdict => verdict.minutes_late())
-}
+pub fn Outcome.lateness(self) -> Int { @verdicts.sum(verdict => verdict.minutes_late()) }
 
 spec fn Outcome.is_ready_by(self, index: Int, minute: Int) -> Bool {
   @ready.get(index) is some(some(first)) and first <= minute
@@ -135,11 +133,11 @@ spec fn Night.counters_fill(self, index: Int, minute: Int) -> Bool {
 }
 
 // The good copies of an edition whose stretches have ended when a minute begins.
-spec fn on_lanes(lanes: [Lane], edition: Edition, minute: Int) -> Int {
+pub spec fn on_lanes(lanes: [Lane], edition: Edition, minute: Int) -> Int {
   lanes.sum(lane => lane.timelines.sum(timeline => on_timeline(timeline, edition, minute)))
 }
 
-spec fn on_timeline(timeline: Timeline, edition: Edition, minute: Int) -> Int {
+pub spec fn on_timeline(timeline: Timeline, edition: Edition, minute: Int) -> Int {
   if timeline.edition != edition { return 0 }
   timeline.stretches.sum(it => if it.to <= minute * minute_ms { it.good } else { 0 })
 }
@@ -154,7 +152,7 @@ spec fn are_made_on(outputs: [Output], lanes: [Lane]) -> Bool {
 
 // The trucks are loaded with just the good copies on the lanes, and each is ready, and judged, at
 // the first minute when it has its whole load.
-spec fn Outcome.loads_truly(self, fleet: [Truck]) -> Bool {
+pub spec fn Outcome.loads_truly(self, fleet: [Truck]) -> Bool {
   @ready.size == fleet.size
     and @verdicts.size == fleet.size
     and are_made_on(@outputs, @lanes)

@@ -184,7 +184,9 @@ pub fn percent_full(outputs: [Output], trucks: [Truck], index: Int, minute: Int)
 pub type Verdict = on_time(spare: Int) | late(minutes: Int) | never_filled
 
 // A truck that's never filled has no minutes to count.
-pub fn Verdict.minutes_late(self) -> Int { if self is :late(delay) { delay } else { 0 } }
+pub fn Verdict.minutes_late(self) -> Int {
+  if self is :late(delay) { delay } else { 0 }
+}
 
 // `verdict` says truly how far from its due time a truck was ready, and on which side.
 pub spec fn is_verdict_on(verdict: Verdict, truck: Truck, ready: Minute?) -> Bool {

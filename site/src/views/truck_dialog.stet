@@ -40,7 +40,9 @@ pub view TruckDialog(index: Int, on.close) {
         "still short of {words.listed(@shortages.map(shortage_words))}."
       </p>
     }
-    if pages_words(what_if.holdups[index]) is some(sentence) { <p class="pages-part">{sentence}</p> }
+    if pages_words(what_if.holdups[index]) is some(sentence) {
+      <p class="pages-part">{sentence}</p>
+    }
     <FillChart index={index} truck={@truck}/>
     <div class="gains" tabindex="-1">
       <h3>"What would have had it ready sooner"</h3>
@@ -76,7 +78,8 @@ expect shortage_words(Shortage { edition: :city, copies: 1, got_at: none, press:
 // Says why the press that printed the missing copies isn't charged with all of the lateness.
 fn pages_words(holdup: Holdup) -> Text? {
   if holdup.pages_minutes == 0 { return none }
-  press = holdup.press else return "Late pages account for all of its lateness, so no press is charged."
+  press =
+    holdup.press else return "Late pages account for all of its lateness, so no press is charged."
   "Late pages account for {words.minutes(holdup.pages_minutes)} of its lateness, and {press.label} for the other {words.minutes(holdup.press_minutes)}."
 }
 
