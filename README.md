@@ -185,6 +185,31 @@ Which fixes are tried, the order of ties, and that a press chooses the fix that 
 tested. The made-up week has a suggestion for every night with a late truck, so no test has seen the
 headline say that there's none.
 
+**A truck is short of something at its due time just when it's late, and never of more copies than it
+carries.** That's proved, for the real night and any replay, and so is this:
+
+- Each edition that it lacked is listed once, with just the copies that were missing after the trucks
+  ahead of it had taken theirs.
+- The edition that it got last comes first, and ties are in the order of the charts' bars. A late
+  truck waited for that first edition until the minute when it was full.
+- If the truck got its copies in the end, a press is named, and that press printed good copies of
+  the edition in the minute when the truck got its last.
+
+Which press is named if two printed in that minute, or if the copies never came, is only tested.
+
+**No minute of a truck's lateness is charged twice.** It's proved that:
+
+- A truck's minutes for a press and for late pages add up to its lateness, and neither is negative.
+  Nothing held up a truck that's on time.
+- A press gets just the lateness that's left in a replay with the pages on time, and it's the press
+  of the first shortage there. It gets no truck that such a replay saves, and removing late pages
+  changes none of the minutes that go to a press.
+- The line has each press that held up a truck once, with just its own trucks and minutes, in the
+  order given above. With those of late pages, its minutes add up to the night's lateness.
+
+How many trucks late pages alone made late is only tested, as is the wording of the cards, the
+stories and the line.
+
 **Checked as the page runs.** The proofs rest on the records making sense, and a night that breaks
 one of these is refused as it's made. A minute's copies are within its speed, and that's within the
 press's top speed. No good copy comes before its pages. A press has one shift, of a day at most,
@@ -195,13 +220,13 @@ numbers, about which night, filters and fixes the page passes in, or about what 
 tables, the lists of trucks' names, what a press is doing at a given minute and where the keyboard's
 focus goes are only tested. Page tests read back the figures, lists and drawings, and compare them
 with answers worked out by hand or by a plain second version. That version replays every night, and
-each truck on the dock has to agree with it.
+each truck on the dock has to agree with it, on its minutes and on what held it up.
 
 ## The code
 
 | In site/src | |
 |-|-|
-| rules/ | The records, the division of a minute, the ledger, the trucks, the fixes, the replay and the shortlist, with their claims |
+| rules/ | The records, the division of a minute, the ledger, the trucks, the fixes, the replay, the shortlist, the shortages and who's charged for them, with their claims |
 | rules/proofs/ | The longer proofs' steps |
 | sample/ | Makes up the week from fixed seeds |
 | state/ | The open night, the filters, the chosen fixes and the clock |
