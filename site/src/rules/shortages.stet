@@ -3,7 +3,7 @@ import ./night { Lane, Outcome, on_lanes, on_timeline }
 import ./plant { Edition, Press }
 import ./records { Minute, last_minute }
 import ./tally { minute_ms }
-import ./trucks { Output, Truck, carried, existing, has_whole_load, made_by, needed, printed }
+import ./trucks { Output, Truck, carried, existing, has_whole_load, made_by, needed }
 
 part proofs/shortages
 

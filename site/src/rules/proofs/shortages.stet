@@ -5,8 +5,6 @@ proof fn full_lacks_nothing(outputs: [Output], fleet: [Truck], index: Int, minut
   require 0 <= index < fleet.size
   claim has_whole_load(outputs, fleet, index, minute)
     == every edition: Edition { lacking(outputs, fleet, index, edition, minute) == 0 }
-
-  proof trucks.editions_add_up(fleet[index])
 }
 
 proof fn some_press_printed(lanes: [Lane], edition: Edition, minute: Int) {
@@ -41,9 +39,6 @@ proof fn first_ends_last(
 
   full_lacks_nothing(outputs, fleet, index, ready)
   full_lacks_nothing(outputs, fleet, index, ready - 1)
-  prove every output in outputs {
-    every minute in 0..ready { printed(output, minute) <= printed(output, ready - 1) }
-  }
 
   prove every edition: Edition {
     every minute in 0..ready {

@@ -1,7 +1,7 @@
 // The steps behind the claims in trucks.stet.
 part of trucks
 
-pub proof fn editions_add_up(truck: Truck) {
+proof fn editions_add_up(truck: Truck) {
   claim Edition.all.sum(edition => carried(truck, edition)) == truck.loads.sum(load => load.copies)
   claim every edition: Edition {
     (carried(truck, edition) > 0)
