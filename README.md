@@ -118,16 +118,18 @@ The page is for its made-up week, which has none of these cases.
 **Productive time and losses add up exactly to the scheduled time, with overlapping stops counted
 once.** It's proved that:
 
-- Every minute is divided into exactly one minute, however many notices are open. A stopped minute
-  goes whole to the first of its run's open notices. In a running minute, good copies, spoilage,
+- Every minute is counted once and in full, however many notices are open. A stopped minute goes to
+  the one of its run's open notices that opened first. In a running minute, good copies, spoilage,
   slow running and unlogged stops each get just their own share.
 - Once the pages are in, no notice changes how a minute with any copies is divided, and every
   spoiled copy is in Spoilage.
-- Rounding a run moves no cause or step by a whole minute, and the run still adds up to its
-  scheduled time. So do any sum of runs, and the waterfall's bars.
+- After rounding, a run, any sum of runs and the waterfall's bars still add up to the scheduled time.
+- Rounding moves each cause and step by less than a minute in one run. That limit doesn't hold for a
+  night or a week, where the errors add up.
 - A night's runs add up to each press's time from 22:00 until its last run ends.
-- A filter picks just the runs that match it. Each bar of the four charts has its own group's runs,
-  and between them a chart's bars have each of those runs once.
+- A filter picks just the runs that match it. Each of the four charts follows the other three's
+  filters, and counts each of those runs once, in the right bar. It ignores its own filter, so that
+  Atlas can still be compared with the other presses.
 
 That a run ends with its last good copy is only tested, on the made-up week.
 
@@ -139,13 +141,13 @@ That a run ends with its last good copy is only tested, on the made-up week.
 - Nor is any in a bar of the four charts, or in the whole that its percentage is of, unless you've
   clicked the waiting or the scheduled time.
 
-Dividing one by the other is only tested.
+Working out the percentages from those minutes is only tested.
 
 **A truck is ready only when enough good copies exist for its whole load.** It's proved that:
 
 - A truck is ready at the first minute when the counters show enough good copies, of every edition
-  that it carries, for it and for the trucks ahead of it. Its load is all aboard just then, and its
-  verdict gives the right minutes late or to spare.
+  that it carries, for it and for the trucks ahead of it. It's full from then on and no sooner, and
+  its minutes late or to spare are counted from then.
 - No truck is loaded ahead of one that's due sooner, however they're listed.
 - The ready trucks never hold more copies than exist.
 
@@ -153,17 +155,18 @@ The order of trucks that are due together, and how full a truck is on the way, a
 
 **A replay doesn't cheat.** It's proved that:
 
-- A running minute keeps all, half or none of each cause's share, by the largest fix that covers its
-  run. A stopped or waiting minute keeps the most that any of its open notices keeps, and late pages
-  keep all, half or none of their delay. What's left is done as soon as the press and the pages
-  allow, and each run begins when the replay of the one before it ends.
-- Once the pages are in, a minute with any copies keeps every share whose own cause wasn't fixed,
-  such as its spoilage and slow running, whatever notices were open.
-- A fix for another place changes neither when a run's pages come nor how long any of its minutes
-  takes.
-- No minute is won twice. Beyond its head start, a run never wins more than the fixes take off its
-  losses before rounding, plus the part of its wait that came after the fixed pages. Any number of
-  halves win at most half of the pages' delay, and half of each minute after the pages came.
+- A fix takes away all or half of its cause's time, and if several fixes of that cause cover a run,
+  only the largest counts. A stop or a wait still lasts as long as any other notice that was open
+  would have made it.
+- The work that's left is done in its recorded order, and each run begins when the one before it
+  ends. Whatever really came after the pages still waits for them, even a wash-up, so a replay isn't
+  always the soonest that the night could have gone.
+- Once the pages are in, fixing a stop doesn't take away the spoilage or slow running that went on
+  while its notice was open.
+- A fix for another place may let a run begin sooner, but doesn't shorten its work or move its pages.
+- No minute is won twice. A run gains no more than the time by which it began sooner, the losses that
+  were fixed, before rounding, and the waiting that earlier pages spare it. Two halves don't make a
+  whole: halves alone win at most half of the pages' delay, and half of each minute after they came.
 - The same good copies are made, none before its pages or faster than top speed. A truck is ready at
   the first minute when the replay has made enough of them.
 - With nothing fixed, every truck is ready just when it really was. Adding or enlarging a fix never
@@ -176,14 +179,13 @@ the remaining causes a replayed stop or wait is drawn as.
 
 **The shortlist and the headline keep their promises.** It's proved that:
 
-- A suggestion's trucks and minutes are exactly what the replays' late trucks and lateness fall by
-  once its fix is chosen.
+- Choosing a suggested fix saves just as many trucks, and minutes of lateness, as it promises.
 - There are at most five, each saves a truck, and they're in order of trucks and then minutes. A fix
   that's tried, and would save a truck, is only left out for five that are at least as good.
 
-Which fixes are tried, the order of ties, and that a press chooses the fix that it names are only
-tested. The made-up week has a suggestion for every night with a late truck, so no test has seen the
-headline say that there's none.
+Which fixes are tried, that none is listed twice, the order of ties, and that a button chooses the
+fix that it names are only tested. The made-up week has a suggestion for every night with a late
+truck, so no test has seen the headline say that there's none.
 
 **A truck is short of something at its due time just when it's late, and never of more copies than it
 carries.** That's proved, for the real night and any replay, and so is this:
@@ -201,9 +203,10 @@ Which press is named if two printed in that minute, or if the copies never came,
 
 - A truck's minutes for a press and for late pages add up to its lateness, and neither is negative.
   Nothing held up a truck that's on time.
-- A press gets just the lateness that's left in a replay with the pages on time, and it's the press
-  of the first shortage there. It gets no truck that such a replay saves, and removing late pages
-  changes none of the minutes that go to a press.
+- A press is charged only with the lateness that's left in a replay with the pages on time, and never
+  with a truck that this replay saves. It's the press behind the truck's first shortage in that
+  replay, which may not be the first in its story.
+- Removing late pages changes none of the minutes that go to a press.
 - The line has each press that held up a truck once, with just its own trucks and minutes, in the
   order given above. With those of late pages, its minutes add up to the night's lateness.
 
