@@ -25,13 +25,6 @@ It's written in Stet, whose pages are experimental. It has been tried only in Ch
     stet prove          # proves the claims
     stet release        # writes the site to site/dist
 
-## A question for the owner
-
-Is this how you want late pages shown? You asked which press made each truck late, but the brief says
-that waiting for late pages is never blamed on the press. Friday's Elm Park was short of Comet's
-copies, and would have had 23 minutes to spare if the pages had been on time. So its card says "held
-up by late pages", and Comet isn't charged. "Who held up a truck" below has the rule.
-
 ## How minutes are counted
 
 The brief leaves these open, so they're settled here.
@@ -74,6 +67,9 @@ The brief leaves these open, so they're settled here.
   followed the pages can come before them.
 - Knock-on effects stay: fixing a web break doesn't remove the slow run-up after it.
 - A replay washes up before the pages come only if the crew really did, so it may promise too little.
+  A warning beside the verdict says so just when the open night's replay has a press wait, however
+  briefly, for pages that were already in when that run really began, and no fix removes all of that
+  run's wash-ups. It names each such press and edition, in the order of the edition chart's bars.
 - The shortlist tries all of each edition's late pages, half of each crew's wash-ups and plate
   changes, all of each supplier's web breaks, weak paper and creases, and all of every other cause on
   each press. Each is tried on top of the chosen fixes, over the whole week.
@@ -97,7 +93,16 @@ The brief leaves these open, so they're settled here.
 - The line under the dock gives each press that made a truck late, with the most minutes first, and
   ties in the order of the charts' bars. Late pages come after the presses, with all their minutes
   and the trucks that they alone made late. There's no line if no truck is late.
+- If the line charges both a press and late pages, it adds that a press's minutes are those that
+  would be left with the pages on time, so fixing the press alone may not win them back.
 - All of this follows the chosen fixes, so a truck that the replay saves is short of nothing.
+
+## The records
+
+- Each row of the copy counters says how many copies were spoiled in the minute just ended, and the
+  cause that the page charges them to. A minute with none spoiled has no cause.
+- Copies that were spoiled before the pages came are part of the wait, so their cause is "Late pages"
+  or "Pages not yet due". The made-up week has none of those.
 
 ## Limits
 
