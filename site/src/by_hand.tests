@@ -54,14 +54,18 @@ fn left(ms: Int, cause: Cause, run: Run, fixes: [Fix]) -> Int {
   least
 }
 
+fn pages_come(run: Run, fixes: [Fix]) -> Int {
+  delay = max(0, run.pages_in - run.pages_due) * 60_000
+  run.pages_in * 60_000 - delay + left(delay, :late_pages, run, fixes)
+}
+
 // Runs each press again, with a stopwatch.
 fn bundles_with(night: Night, fixes: [Fix]) -> List<Bundle> {
   var bundles = List<Bundle>()
   for shift in night.shifts {
     var clock = 0
     for run in shift.runs {
-      delay = max(0, run.pages_in - run.pages_due) * 60_000
-      pages = run.pages_in * 60_000 - delay + left(delay, :late_pages, run, fixes)
+      pages = pages_come(run, fixes)
       for i, reading in run.readings {
         if run.start + i >= run.pages_in { clock = max(clock, pages) }
         clock += ms_left(run, i, fixes)
@@ -155,6 +159,22 @@ pub fn blamed(night: Night, fixes: [Fix]) -> List<(Press?, Int, Int)> {
     still_late = max(0, pages_on_time[i].delay)
     (pages_on_time[i].missing.first()?.press, still_late, max(0, really[i].1) - still_late)
   })
+}
+
+// Each press that waits for pages which it really had from the start, with a wash-up still to do.
+pub fn idle_presses(night: Night, fixes: [Fix]) -> List<(Press, Edition)> {
+  bundles = bundles_with(night, fixes)
+  var idle = List<(Press, Edition)>()
+  for edition in Edition.all {
+    for run in night.runs().filter(it => it.edition == edition and it.pages_in <= it.start) {
+      // A press has a bundle for each recorded minute.
+      earlier = bundles.filter(it => it.press == run.press)[..run.start]
+      waits = (earlier.last()?.done_at else 0) < pages_come(run, fixes)
+      if waits and left(60_000, :wash_up, run, fixes) > 0 { idle.push((run.press, edition)) }
+    }
+  }
+
+  idle
 }
 
 // The page rounds each run's step to a whole minute, so it may be out by less than that for each.

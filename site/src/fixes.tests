@@ -1,19 +1,12 @@
 import test_tabs { BrowserTab, css, open_tab }
 import ./by_hand
-import ./reading { check_dock, listed_fixes, results, verdict, week_saves }
+import ./reading { add_fix, check_dock, listed_fixes, results, verdict, week_saves }
 import ./rules/activities { causes }
 import ./rules/examples { all_of, half_of }
 import ./rules/fixes { Fix }
 import ./sample/week { make_up_week }
 
 with test_tabs
-
-fn add_fix(tab: BrowserTab, size: Str, place: Str, cause: Str) {
-  tab.type("Cause to fix", cause)
-  tab.type("Place", place)
-  tab.type("Size", size)
-  tab.click("Add this fix")
-}
 
 fn open_wednesday() -> BrowserTab {
   tab = open_tab("/")

@@ -1,13 +1,30 @@
-// Reads the replay's results off the page, for the page tests.
+// Chooses fixes and reads the replay's results off the page, for the page tests.
 import test_tabs { BrowserTab, css }
 import ./by_hand
 import ./rules/fixes { Fix }
 import ./rules/night { Night }
-import ./rules/plant { Press }
+import ./rules/plant { Edition, Press }
 
 with test_tabs
 
+pub fn add_fix(tab: BrowserTab, size: Str, place: Str, cause: Str) {
+  tab.type("Cause to fix", cause)
+  tab.type("Place", place)
+  tab.type("Size", size)
+  tab.click("Add this fix")
+}
+
 pub fn verdict(tab: BrowserTab) -> Text { tab.texts(css(".tonight")).join("") }
+
+pub fn warning(tab: BrowserTab) -> List<Text> { tab.texts(css(".verdict .caution")) }
+
+// The presses and editions that the warning names, in its order.
+pub fn warned_of(tab: BrowserTab) -> List<(Press, Edition)> {
+  said = warning(tab).join("").words().list().map(word => word.lower_ascii())
+  (presses, editions) = (said.filter_map(Press.from_name), said.filter_map(Edition.from_name))
+  expect presses.size == editions.size and presses.is_empty() == said.is_empty()
+  List.filled_by(presses.size, i => (presses[i], editions[i]))
+}
 
 // What the dock says of each of these trucks.
 pub fn results(tab: BrowserTab, wanted: [Text]) -> List<Text> {
@@ -54,6 +71,7 @@ pub fn check_dock(tab: BrowserTab, night: Night, fixes: [Fix]) {
   expect tab.texts(css(".truck.fate-late .route")) == still_late
   expect tab.texts(css(".truck.fate-saved .route")) == was_late.filter(it => not still_late.has(it))
   check_blame(tab, by_hand.blamed(night, fixes))
+  expect warned_of(tab) == by_hand.idle_presses(night, fixes)
 }
 
 fn check_blame(tab: BrowserTab, blamed: [(Press?, Int, Int)]) {

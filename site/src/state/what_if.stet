@@ -2,6 +2,7 @@
 import ../rules/activities { Cause }
 import ../rules/advice
 import ../rules/blame
+import ../rules/caution
 import ../rules/fixes { Fix, removal }
 import ../rules/night
 import ../rules/shortlist { best_fixes }
@@ -27,6 +28,7 @@ pub live week_fates = List.filled_by(
 pub live replayed = @replayed_week[nights.day]
 pub live fates = @week_fates[nights.day]
 pub live holdups = blame.holdups(nights.night, @chosen)
+pub live idle_waits = caution.idle_waits(nights.night, @chosen)
 pub live trials = advice.try_each(nights.night, @chosen)
 pub live shortlist = best_fixes(nights.week, @chosen)
 

@@ -51,6 +51,13 @@ small { min-width: 2.7rem; color: var(--muted-foreground); font-size: 0.78rem; t
 .late { color: var(--late); }
 .saved { color: var(--saved); }
 
+.verdict .caution {
+  margin-block: 0.3rem;
+  padding-inline-start: 0.5rem;
+  border-inline-start: 4px solid var(--yellow);
+  font-size: 0.9rem;
+}
+
 @media (max-width: 62rem) {
   .bench { grid-template-columns: 100%; }
   .switches { grid-template-columns: repeat(auto-fill, minmax(9.5rem, 1fr)); }

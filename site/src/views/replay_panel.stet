@@ -1,6 +1,7 @@
 // The night played again, with the fixes that are chosen.
 import icons { Icon }
 import ../rules/advice { Trial }
+import ../rules/caution { IdleWait }
 import ../rules/fixes { Fix }
 import ../rules/ledger
 import ../state/nights
@@ -106,8 +107,22 @@ view Verdict() {
         }
       }
     </p>
+    if not what_if.idle_waits.is_empty() {
+      <p class="caution">
+        "This replay may promise too little, since a crew could wash up while it waits. "
+        "It has {idle_words(what_if.idle_waits)}, and wash up only once they come."
+      </p>
+    }
     <p class="week">{week_summary()}</p>
   </div>
+}
+
+// "Bertha stand idle for the Valley pages and Comet for the Sport pages".
+fn idle_words(waits: [IdleWait]) -> Text {
+  words.listed(List.filled_by(waits.size, i => {
+    verb = if i == 0 { " stand idle" } else { "" }
+    "{waits[i].press.label}{verb} for the {waits[i].edition.label} pages"
+  }))
 }
 
 fn week_summary() -> Text {

@@ -1,0 +1,71 @@
+import test_tabs { BrowserTab, css, open_tab }
+import ./reading { add_fix, results, warned_of, warning }
+import ./rules/activities { causes }
+import ./rules/plant { Edition, Press }
+
+with test_tabs
+
+fn replay_wednesday() -> BrowserTab {
+  tab = open_tab("/")
+  tab.click("Wednesday, seven trucks late")
+  tab.click("Replay without the Business edition's late pages")
+  tab
+}
+
+// What the warning names on each night, from Saturday to Friday.
+fn each_night(tab: BrowserTab) -> List<List<(Press, Edition)>> {
+  List.filled_by(7, day => {
+    tab.click(css(".night:nth-child({day + 1})"))
+    warned_of(tab)
+  })
+}
+
+test "a replay that has Comet stand idle for the Suburbs pages says that it's cautious" {
+  set_time_limit(120s)
+  tab = replay_wednesday()
+  said: List<Text> = [
+    "This replay may promise too little, since a crew could wash up while it waits. "
+      + "It has Comet stand idle for the Suburbs pages, and wash up only once they come.",
+  ]
+  expect warning(tab) == said
+  expect results(tab, ["Stadium", "Central"]) == ["14 min late", "9 min late"]
+  tab.click("Remove folder jams")
+  expect warning(tab) == said
+  expect results(tab, ["Stadium", "Central"]) == ["9 min late", "4 min late"]
+}
+
+test "the warning goes with the wash-ups or the wait, but not with half of the wash-ups" {
+  set_time_limit(120s)
+  tab = replay_wednesday()
+  tab.click("Remove wash-ups")
+  expect warning(tab) == []
+  tab.click("Remove wash-ups")
+  add_fix(tab, "Half", "Whole plant", "Wash-ups")
+  expect warned_of(tab) == [(:comet, :suburbs)]
+  add_fix(tab, "All", "Suburbs", "Late pages")
+  expect warning(tab) == []
+}
+
+test "no night has a warning as it happened, and two have one without plate changes" {
+  set_time_limit(120s)
+  tab = open_tab("/")
+  expect each_night(tab).all(it => it.is_empty())
+  tab.click("Remove plate changes")
+  expect each_night(tab) == [[(:comet, :sport)], [], [(:atlas, :city)], [], [], [], []]
+}
+
+test "the warning names each idle press, and fits a phone" {
+  set_time_limit(120s)
+  tab = open_tab("/")
+  for cause in causes.filter(it => it is not :late_pages | :wash_up) {
+    tab.click("Remove {cause.label.lower_ascii()}")
+  }
+
+  expect warning(tab) == [
+    "This replay may promise too little, since a crew could wash up while it waits. "
+      + "It has Bertha stand idle for the Valley pages and Comet for the Sport pages, "
+      + "and wash up only once they come.",
+  ]
+  tab.resize(320, 800)
+  for part in ["html", ".verdict"] { expect not tab.overflows_horizontally(css(part)) }
+}
