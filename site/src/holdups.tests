@@ -1,5 +1,5 @@
 import test_tabs { BrowserTab, css, open_tab }
-import ./reading { blame_line, held_up, results }
+import ./reading { blame_line, caveat, held_up, results }
 
 with test_tabs
 
@@ -72,7 +72,8 @@ test "Atlas held up two of Friday's trucks, and late pages the third" {
   tab = open_tab("/")
   expect blame_line(tab) == [
     "Atlas made two trucks late, by 36 minutes in all. "
-      + "Late pages made one truck late and added 22 minutes, which no press is charged with.",
+      + "Late pages made one truck late and added 22 minutes, which no press is charged with. "
+      + caveat,
   ]
   expect held_up(tab)
     == ["Highmoor held up by Atlas", "Elm Park held up by late pages", "Airport held up by Atlas"]
@@ -89,7 +90,7 @@ test "a truck that would be late anyway is divided between late pages and a pres
   presses =
     "Atlas made three trucks late, by 32 minutes in all. Comet made one truck late, by 4 minutes."
   expect blame_line(tab) == [
-    "{presses} Late pages made three trucks late and added 123 minutes, which no press is charged with.",
+    "{presses} Late pages made three trucks late and added 123 minutes, which no press is charged with. {caveat}",
   ]
   expect held_up(tab) == [
     "Elm Park held up by late pages",
@@ -124,6 +125,36 @@ test "the line stays for late pages alone, and goes once the replay saves every 
   ]
   tab.click("Remove late pages")
   expect held_up(tab) == [] and blame_line(tab) == []
+}
+
+test "the line has its caveat on just the nights when it charges both a press and late pages" {
+  set_time_limit(120s)
+  tab = open_tab("/")
+  var nights = List<Text>()
+  for night in tab.texts(css(".night")) {
+    tab.click(css(".night", text: night))
+    if blame_line(tab).any(line => line.ends_with(caveat)) { nights.push(night) }
+  }
+
+  expect nights == ["Sun 3", "Wed 6", "Fri 8"]
+}
+
+test "fixing Atlas's wash-ups on Sunday clears it of minutes that it doesn't win back" {
+  set_time_limit(120s)
+  tab = open_tab("/")
+  tab.click("Sunday, four trucks late")
+  expect blame_line(tab) == [
+    "Atlas made two trucks late, by 9 minutes in all. "
+      + "Late pages made two trucks late and added 15 minutes, which no press is charged with. "
+      + caveat,
+  ]
+
+  before = results(tab, ["Airport", "Old Town"])
+  tab.click("Remove wash-ups")
+  expect results(tab, ["Airport", "Old Town"]) == before
+  expect blame_line(tab) == [
+    "In the replay: Late pages made three trucks late and added 22 minutes, which no press is charged with.",
+  ]
 }
 
 test "nothing held up a truck on Tuesday" {

@@ -43,6 +43,9 @@ pub fn held_up(tab: BrowserTab) -> List<Text> {
   cards
 }
 
+// What the line ends with if it charges both a press and late pages.
+pub const caveat = "A press's minutes are those that would be left with every edition's pages on time, so fixing the press alone may not win them back."
+
 pub fn blame_line(tab: BrowserTab) -> List<Text> { tab.texts(css(".blame")) }
 
 pub fn listed_fixes(tab: BrowserTab) -> List<Text> { tab.texts(css(".chosen li")) }
@@ -84,7 +87,7 @@ fn check_blame(tab: BrowserTab, blamed: [(Press?, Int, Int)]) {
     }
   })
 
-  // Each of the line's sentences names somebody, and has their minutes as its one figure.
+  // Each sentence before the caveat names somebody, and has their minutes as its one figure.
   var charged = List<(Text, Int)>()
   for press in Press.all {
     its_own = blamed.filter(it => it.0 == some(press))
@@ -92,8 +95,10 @@ fn check_blame(tab: BrowserTab, blamed: [(Press?, Int, Int)]) {
   }
 
   charged.sort_by(it => -it.1)
+  has_both = not charged.is_empty() and blamed.any(it => it.2 > 0)
   if blamed.any(it => it.2 > 0) { charged.push(("Late pages", blamed.sum(it => it.2))) }
-  sentences = blame_line(tab).flat_map(line => line.split_text(". ").list().map(it => Text(it)))
+  var sentences = blame_line(tab).flat_map(line => line.split_text(". ").list().map(it => Text(it)))
+  if has_both { expect sentences.pop() == some(caveat) }
   expect sentences.size == charged.size
   for i, (name, minutes) in charged {
     expect sentences[i].contains("{name} ") and sentences[i].contains(" {minutes} minute")

@@ -42,6 +42,11 @@ fn summary_sentences(summary: Summary) -> List<Text> {
 
     added = summary.pages_minutes.with_noun("minute", "minutes")
     sentences.push("Late pages {alone}added {added}, which no press is charged with.")
+    if not summary.charges.is_empty() {
+      sentences.push(
+        "A press's minutes are those that would be left with every edition's pages on time, so fixing the press alone may not win them back."
+      )
+    }
   }
 
   sentences

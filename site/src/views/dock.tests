@@ -50,5 +50,6 @@ test "late pages are in the line even if they made no truck late by themselves" 
   expect line_for(night_of(run_of(standing(1) + flat_out(10), pages_in: 1), [10_000])) == [
     "Comet made one truck late, by 1 minute.",
     "Late pages added 1 minute, which no press is charged with.",
+    "A press's minutes are those that would be left with every edition's pages on time, so fixing the press alone may not win them back.",
   ]
 }
