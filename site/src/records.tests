@@ -24,7 +24,7 @@ test "the counters end at their edition's totals" {
   city = by_hand.friday_runs()[1].readings
   (good, spoiled) = (city.sum(it => it.good), city.sum(it => it.spoiled))
   expect row(tab, 1)
-    == "Atlas|City|04:03|{(good + spoiled).with_commas()}|{good.with_commas()}|{spoiled.with_commas()}"
+    == "Atlas|City|04:03|{(good + spoiled).with_commas()}|{good.with_commas()}|{spoiled.with_commas()}|249|Creases"
 }
 
 test "speed records join the minutes at one speed" {
@@ -70,7 +70,39 @@ test "every table's search finds a row by whatever its cells show" {
   tab.click(each("Stop notices", "Copy counters", "Speed records", "Runs and pages"))
   for number in [1, 4, 7] {
     _ = search(tab, "")
-    shown = row(tab, number).replace("|", " ")
+    shown = tab.texts(css(".records tbody tr"))[number - 1]
     expect search(tab, shown).has(shown)
   }
+}
+
+test "a counter's row says how many copies were spoiled in that minute, and why" {
+  tab = open_tab("/")
+  tab.click("Copy counters")
+  expect search(tab, "Country 22:25") == ["Atlas Country 22:25 840 216 624 324 Start-up waste"]
+  expect search(tab, "Country 22:43")[0].ends_with(" 268 Creases")
+  _ = search(tab, "Country 22:27")
+  expect row(tab, 1) == "Atlas|Country|22:27|2,640|1,860|780|0|"
+}
+
+test "the counters can be filtered or searched by a cause of spoilage" {
+  set_time_limit(120s)
+  (cause, rows, copies) =
+    each(("Color drift", 43, 16_244), ("Creases", 45, 10_128), ("Start-up waste", 42, 9104))
+  tab = open_tab("/")
+  tab.click("Copy counters")
+  tab.type("Rows per page", "50")
+  found = search(tab, cause)
+  _ = search(tab, "")
+  tab.click("Filter by Why")
+  tab.click(cause)
+  expect tab.texts(css(".records tbody tr")) == found
+  expect tab.texts(css(".records td:nth-of-type(8)")) == List<Text>.filled(rows, cause)
+  expect tab.texts(css(".records td:nth-of-type(7)")).sum(it => by_hand.number(it)) == copies
+}
+
+test "the page still fits a phone with the counters open" {
+  tab = open_tab("/")
+  tab.click("Copy counters")
+  tab.resize(320, 800)
+  expect not tab.overflows_horizontally(css("html"))
 }

@@ -2,7 +2,7 @@
 // sort across midnight. A row's `times` has them all as the clock shows them, for a search to find.
 import fields
 import ../words { clock }
-import ./minutes { holder }
+import ./minutes { holder, spoiled_for }
 import ./records { Run }
 
 // `logged` is how long the notice was open, and `counted` how much of that is charged to it.
@@ -41,6 +41,7 @@ pub fn notice_rows(run: Run) -> List<NoticeRow> {
 }
 
 // What the counters showed at the end of a minute. They start from zero with each run.
+// `just_spoiled` is of that minute alone, and `cause` is none if that's 0.
 pub data CounterRow {
   press: Text,
   edition: Text,
@@ -48,6 +49,8 @@ pub data CounterRow {
   printed: Int,
   good: Int,
   spoiled: Int,
+  just_spoiled: Int,
+  cause: Text?,
   times: Text,
 }
 
@@ -66,6 +69,8 @@ pub fn counter_rows(run: Run) -> List<CounterRow> {
       printed: good + spoiled,
       good,
       spoiled,
+      just_spoiled: reading.spoiled,
+      cause: spoiled_for(run, run.start + i).map(it => Text(it.label)),
       times: on_clock([run.start + i + 1]),
     })
   }

@@ -85,12 +85,23 @@ pub fn divide(run: Run, minute: Int) -> Tally {
     }
   }
 
-  if minute < run.pages_in {
-    return Tally.only(if minute < run.pages_due { :pages_not_due } else { :late_pages }, minute_ms)
-  }
-
+  if minute < run.pages_in { return Tally.only(wait_at(run, minute), minute_ms) }
   if holder(run, minute) is some(index) { return Tally.only(run.notices[index].cause, minute_ms) }
   divide_reading(run.reading(minute), run.press)
+}
+
+fn wait_at(run: Run, minute: Int) -> Activity {
+  if minute < run.pages_due { :pages_not_due } else { :late_pages }
+}
+
+// What a minute's spoiled copies are charged to, if it has any. Until the pages are in, that's the
+// wait, whatever spoiled them.
+pub fn spoiled_for(run: Run, minute: Int) -> Activity? {
+  require run.covers(minute)
+
+  reading = run.reading(minute)
+  if reading.spoiled == 0 { return none }
+  if minute < run.pages_in { some(wait_at(run, minute)) } else { some(reading.spoiled_by) }
 }
 
 // The index of the notice that a minute is charged to, which is the open one that opened first. The

@@ -64,8 +64,12 @@ view Notices() {
 
 view Counters() {
   live columns = [
-    time_column("at", "Read at"), column("printed", "Printed"), column("good", "Good"),
+    time_column("at", "Read at"),
+    column("printed", "Printed"),
+    column("good", "Good"),
     column("spoiled", "Spoiled"),
+    column("just_spoiled", "Spoiled that minute"),
+    column("cause", "Why", filter: true),
   ]
 
   <p class="note">"The counters are read every minute, and start from zero with each edition."</p>
