@@ -75,6 +75,27 @@ test "every table's search finds a row by whatever its cells show" {
   }
 }
 
+test "a search keeps its row while a number is typed" {
+  set_time_limit(120s)
+  tab = open_tab("/")
+  tab.click("Speed records")
+  spells = search(tab, "48,0")
+  expect spells.size == 4
+    and spells.all(it => it.starts_with("Bertha ") and it.contains(" 48,000 "))
+
+  tab.click("Wednesday, seven trucks late")
+  tab.click("Copy counters")
+  tab.type("Rows per page", "100")
+  _ = search(tab, "62,2")
+  expect tab.count(css(".records tbody tr")) == 4
+  expect tab.texts(css(".records td")).filter(it => it.contains("62,2")).sorted()
+    == ["62,210", "62,219", "62,248", "62,290"]
+
+  for typed in ["62", "62,", "62,21", "62,210", "62210"] {
+    expect search(tab, typed).any(it => it.contains(" 62,210 "))
+  }
+}
+
 test "a counter's row says how many copies were spoiled in that minute, and why" {
   tab = open_tab("/")
   tab.click("Copy counters")
