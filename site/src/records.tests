@@ -75,6 +75,41 @@ test "every table's search finds a row by whatever its cells show" {
   }
 }
 
+// Every piece of what a cell shows, and of the same without its commas.
+fn parts_of(cell: Str) -> List<Text> {
+  var parts = Set<Text>()
+  for text in [Text(cell), cell.replace(",", "")] {
+    for from in 0..text.size {
+      for to in from + 1..=text.size { parts.add(Text(text[from..to])) }
+    }
+  }
+
+  parts.keys()
+}
+
+// A row has to have every word of a search, so one search tries all of its parts. Sorting by each
+// column, up and then down, brings that column's shortest and longest figures to the top.
+test "a record is found by any part of what one of its cells shows" {
+  set_time_limit(120s)
+  tab = open_tab("/")
+  tab.click(each("Stop notices", "Copy counters", "Speed records", "Runs and pages"))
+  for header in tab.texts(css(".records th")).flat_map(it => [it, it]) {
+    tab.click(css(".records th button", text: header))
+    shown = tab.texts(css(".records tbody tr"))[0]
+    parts = row(tab, 1).split('|').list().flat_map(parts_of).join(" ")
+    expect search_at_once(tab, parts).has(shown)
+    expect search_at_once(tab, "{parts} nowhere").is_empty()
+    _ = search(tab, "")
+  }
+}
+
+fn search_at_once(tab: BrowserTab, words: Str) -> List<Text> {
+  tab.type("Search", "")
+  tab.paste("Search", words)
+  wait(1s)
+  tab.texts(css(".records tbody tr"))
+}
+
 test "a search keeps its row while a number is typed" {
   set_time_limit(120s)
   tab = open_tab("/")
