@@ -103,6 +103,8 @@ The brief leaves these open, so they're settled here.
   cause that the page charges them to. A minute with none spoiled has no cause.
 - Copies that were spoiled before the pages came are part of the wait, so their cause is "Late pages"
   or "Pages not yet due". The made-up week has none of those.
+- In every table, a search finds a row by any part of what one of its cells shows, and by a number
+  without its commas too.
 
 ## Limits
 

@@ -1,5 +1,6 @@
 // A night's records as rows to read through. Times are minutes since the shift began, so that they
-// sort across midnight. A row's `times` has them all as the clock shows them, for a search to find.
+// sort across midnight. A row's `shown` has its times and numbers as its cells show them, for a
+// search to find.
 import fields
 import ../words { clock }
 import ./minutes { holder, spoiled_for }
@@ -16,7 +17,7 @@ pub data NoticeRow {
   to: Int,
   logged: Int,
   counted: Int,
-  times: Text,
+  shown: Text,
 }
 
 pub NoticeRow is fields.Fields
@@ -25,6 +26,7 @@ pub fn notice_rows(run: Run) -> List<NoticeRow> {
   holders = List.filled_by(run.readings.size, i => holder(run, run.start + i))
   List.filled_by(run.notices.size, index => {
     notice = run.notices[index]
+    (logged, counted) = (notice.to - notice.from, holders.count(it => it == some(index)))
     NoticeRow {
       id: "{run.edition.name}-{index}",
       press: run.press.label,
@@ -33,9 +35,9 @@ pub fn notice_rows(run: Run) -> List<NoticeRow> {
       reporter: notice.reporter.label,
       from: notice.from,
       to: notice.to,
-      logged: notice.to - notice.from,
-      counted: holders.count(it => it == some(index)),
-      times: on_clock([notice.from, notice.to]),
+      logged,
+      counted,
+      shown: as_shown([notice.from, notice.to], [logged, counted]),
     }
   })
 }
@@ -51,7 +53,7 @@ pub data CounterRow {
   spoiled: Int,
   just_spoiled: Int,
   cause: Text?,
-  times: Text,
+  shown: Text,
 }
 
 pub CounterRow is fields.Fields
@@ -71,7 +73,7 @@ pub fn counter_rows(run: Run) -> List<CounterRow> {
       spoiled,
       just_spoiled: reading.spoiled,
       cause: spoiled_for(run, run.start + i).map(it => Text(it.label)),
-      times: on_clock([run.start + i + 1]),
+      shown: as_shown([run.start + i + 1], [good + spoiled, good, spoiled, reading.spoiled]),
     })
   }
 
@@ -86,7 +88,7 @@ pub data SpeedRow {
   to: Int,
   speed: Int,
   reason: Text,
-  times: Text = "",
+  shown: Text = "",
 }
 
 pub SpeedRow is fields.Fields
@@ -117,7 +119,7 @@ pub fn speed_rows(run: Run) -> List<SpeedRow> {
     }
   }
 
-  for edit row in rows { row.times = on_clock([row.from, row.to]) }
+  for edit row in rows { row.shown = as_shown([row.from, row.to], [row.speed]) }
   rows
 }
 
@@ -130,7 +132,7 @@ pub data RunRow {
   to: Int,
   pages_due: Int,
   pages_in: Int,
-  times: Text,
+  shown: Text,
 }
 
 pub RunRow is fields.Fields
@@ -145,8 +147,10 @@ pub fn run_row(run: Run) -> RunRow {
     to: run.end(),
     pages_due: run.pages_due,
     pages_in: run.pages_in,
-    times: on_clock([run.start, run.end(), run.pages_due, run.pages_in]),
+    shown: as_shown([run.start, run.end(), run.pages_due, run.pages_in], []),
   }
 }
 
-fn on_clock(minutes: [Int]) -> Text { minutes.map(clock).join(" ") }
+fn as_shown(times: [Int], numbers: [Int]) -> Text {
+  (times.map(clock) + numbers.map(number => number.with_commas())).join(" ")
+}

@@ -120,9 +120,9 @@ view Runs() {
   />
 }
 
-// A time is kept as minutes into the shift, so the search looks in the row's `times` instead.
+// A time is kept as minutes into the shift, which a search shouldn't find.
 fn time_column(field: Str, label: Str) -> Column {
-  column(field, label, cell_class: "time", searchable: false, also_shows: ["times"])
+  column(field, label, cell_class: "time", searchable: false)
 }
 
 // A table whose rows begin with their press and edition.
@@ -135,8 +135,11 @@ view Log<T: fields.Fields + Owned + Copy>(
 ) {
   var query = Query { page_size: 10 }
 
-  live all_columns =
-    [column("press", "Press", filter: true), column("edition", "Edition", filter: true)] + columns
+  // The search reads bare values, so the first column gives it the figures as they're drawn too.
+  live all_columns = [
+    column("press", "Press", filter: true, also_shows: ["shown"]),
+    column("edition", "Edition", filter: true),
+  ] + columns
   live table = data_table.table(
     rows,
     id_of,
