@@ -106,6 +106,14 @@ The brief leaves these open, so they're settled here.
 - In every table, a search finds a row by any part of what one of its cells shows, and by a number
   without its commas too.
 
+## On paper and in high contrast
+
+- Every bar, mark and legend key is printed, even with the browser's backgrounds off, and no chart or
+  timeline is cut across two sheets.
+- In high contrast they keep their colors, so that the legend still tells them apart. A picked night,
+  step or bar has a heavy outline.
+- In both, nothing is faded because it's disabled or because another bar is picked.
+
 ## Limits
 
 The page is for its made-up week, which has none of these cases.

@@ -61,6 +61,32 @@ h1, h2 { font-family: var(--font-heading); font-weight: 700; letter-spacing: -0.
   --fill: repeating-linear-gradient(135deg, var(--tone) 0 2px, var(--wash) 2px 5px);
 }
 
-@media (prefers-reduced-motion: reduce) {
+@media print, (prefers-reduced-motion: reduce) {
   * { transition: none !important; }
+}
+
+/* Bars and marks are backgrounds, which a browser only prints if it's told to. */
+@media print {
+  :root { --paper: white; print-color-adjust: exact; }
+}
+
+/* Nothing is faded where it's already harder to see. */
+@media print, (forced-colors: active) {
+  button:disabled, i { opacity: 1 !important; }
+}
+
+@media (forced-colors: active) {
+  :root { --faint: light-dark(#8d877a, #9a9da5); --yellow: light-dark(#b58500, #f5c842); }
+
+  /* Every <i> is a bar, a mark or a legend's key, and keeps the color that says what it is. */
+  i { forced-color-adjust: none; }
+
+  /* The look would fill a picked button with the highlight, which would swallow its bar. */
+  .plain[aria-pressed="true"] {
+    --foreground: CanvasText;
+    --muted-foreground: CanvasText;
+    background: Canvas !important;
+    color: CanvasText;
+    box-shadow: inset 0 0 0 3px Highlight !important;
+  }
 }

@@ -28,11 +28,11 @@ function tagMarks(within) {
   const overlap = (a, b) =>
     Math.min(a.right, b.right) - Math.max(a.left, b.left) > 1
     && Math.min(a.bottom, b.bottom) - Math.max(a.top, b.top) > 1;
-  const marks = [...document.querySelectorAll(`${within} :not(input, select, button)`)].filter(it => {
+  const marks = [...document.querySelectorAll(`${within} :not(input, select, button, td)`)].filter(it => {
     const style = getComputedStyle(it), contents = new Range();
     contents.selectNodeContents(it);
     return (style.backgroundColor !== "rgba(0, 0, 0, 0)" || style.backgroundImage !== "none")
-      && it.checkVisibility()
+      && it.offsetWidth * it.offsetHeight > 0
       && ![...contents.getClientRects()].some(box => overlap(box, it.getBoundingClientRect()));
   });
   for (const mark of marks) mark.dataset.mark = "";

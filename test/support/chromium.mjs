@@ -75,6 +75,7 @@ class Tab {
     return this.run(async selector => {
       document.querySelector(selector).click();
       await new Promise(resolve => requestAnimationFrame(() => setTimeout(resolve)));
+      for (const animation of document.getAnimations()) animation.finish();
     }, selector);
   }
 }

@@ -36,6 +36,7 @@ async function photograph(tab, name) {
 // hatching. A label can be read if its box has WCAG's contrast for small text.
 export async function tooFaint(tab, medium, marks, labels) {
   await tab.emulate({ ...medium, height: 4400 });
+  await tab.run(() => scrollTo(0, 0));
 
   // Print styles alone leave in the backgrounds that a printer drops.
   if (medium.media === "print") {
@@ -77,13 +78,17 @@ export async function tooFaint(tab, medium, marks, labels) {
   return problems.map(problem => `${problem} ${medium.name}`);
 }
 
-// The colors that each sheet of a PDF is filled with, as "r,g,b".
+// The colors that each sheet of a PDF is filled with, as "r,g,b". A sheet's drawing is in its
+// contents and in the layers that it names.
 function fillsOf(pdf) {
   const text = pdf.toString("latin1");
-  return [...text.matchAll(/\/Type \/Page\b[^]*?\/Contents (\d+) 0 R/g)].map(([, id]) => {
-    const start = text.indexOf("stream\n", text.indexOf(`\n${id} 0 obj`)) + "stream\n".length;
-    const drawing = inflateSync(pdf.subarray(start)).toString("latin1");
-    return new Set([...drawing.matchAll(/([\d.]+) ([\d.]+) ([\d.]+) rg/g)]
+  return text.match(/\/Type \/Page\b[^]*?endobj/g).map(sheet => {
+    const drawing = [...sheet.matchAll(/\/(?:Contents|X\d+) (\d+) 0 R/g)].map(([, id]) => {
+      const at = text.indexOf(`\n${id} 0 obj`), start = text.indexOf("stream\n", at) + "stream\n".length;
+      const bytes = pdf.subarray(start, text.indexOf("\nendstream", start));
+      return (text.slice(at, start).includes("/FlateDecode") ? inflateSync(bytes) : bytes).toString("latin1");
+    });
+    return new Set([...drawing.join("\n").matchAll(/([\d.]+) ([\d.]+) ([\d.]+) rg/g)]
       .map(found => found.slice(1).map(it => Math.round(it * 255)).join()));
   });
 }

@@ -1,4 +1,10 @@
-.chart { display: grid; align-content: start; --columns: 5.2rem 1fr 2.4rem 2.2rem; }
+.chart {
+  --columns: 5.2rem 1fr 2.4rem 2.2rem;
+  display: grid;
+  align-content: start;
+  break-inside: avoid;
+}
+
 .by-cause { --columns: 7rem 1fr 2.2rem; }
 
 h3 {

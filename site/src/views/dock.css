@@ -9,7 +9,7 @@
 
 .blame { margin: 0; font-size: 0.9rem; }
 
-li { display: grid; margin: 0; }
+li { display: grid; margin: 0; break-inside: avoid; }
 
 .truck {
   --tone: var(--muted-foreground);

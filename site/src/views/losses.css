@@ -8,6 +8,9 @@
   min-height: 23.5rem;
 }
 
+/* The causes stay on one sheet with their heading. */
+.overview > div { break-inside: avoid; }
+
 .empty { align-self: stretch; align-content: center; border: 1px dashed var(--faint); }
 .subject { margin: 0; font-size: 1.05rem; }
 .method { margin: 0 0 0.4rem; color: var(--muted-foreground); font-size: 0.85rem; }

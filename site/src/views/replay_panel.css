@@ -34,6 +34,7 @@ section:focus, .chosen:focus { outline: none; }
   font-size: 0.88rem;
   white-space: nowrap;
   cursor: pointer;
+  break-inside: avoid;
 }
 
 .switch:hover { background: var(--wash); }

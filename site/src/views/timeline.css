@@ -1,4 +1,4 @@
-.timeline { padding-top: 0.25rem; }
+.timeline { padding-top: 0.25rem; break-inside: avoid; }
 
 /* The margins hold the captions on the left, and the finishing times on the right. */
 .lanes {

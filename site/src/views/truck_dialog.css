@@ -5,6 +5,7 @@ h2 { margin: 0; font-size: 1.7rem; }
 .shortage, .pages-part { margin-top: 0.5rem; }
 
 .fill { margin: 0; color: var(--muted-foreground); font-size: 0.75rem; }
+.fill, .gains { break-inside: avoid; }
 .recorded { --line: var(--foreground); }
 .replayed { --line: var(--saved); }
 
@@ -33,6 +34,7 @@ figcaption span::before {
   width: 1rem;
   margin: 0 0.3rem 0.2rem 0;
   border-top: 2px solid var(--line);
+  forced-color-adjust: none;
 }
 
 .gains { display: grid; gap: 0; margin-top: 1.1rem; outline: none; }

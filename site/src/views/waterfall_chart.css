@@ -1,4 +1,4 @@
-.waterfall { display: grid; grid-template-columns: repeat(7, minmax(0, 1fr)); }
+.waterfall { display: grid; grid-template-columns: repeat(7, minmax(0, 1fr)); break-inside: avoid; }
 
 .column {
   display: grid;
@@ -41,6 +41,7 @@
   inset: auto 14% var(--base);
   height: var(--size);
   background: var(--fill, var(--tone));
+  forced-color-adjust: none;
   transition: bottom 0.35s, height 0.35s, left 0.35s, width 0.35s;
 }
 
@@ -49,6 +50,7 @@
   inset: auto 0 100%;
   font-size: 1.1rem;
   font-variant-numeric: tabular-nums;
+  forced-color-adjust: auto;
 }
 
 /* A thin line carries each bar's top back to the bar before it. */
