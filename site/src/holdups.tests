@@ -188,3 +188,11 @@ test "the names in a row of cards line up, however much each card says" {
   )
   expect tops.all(top => (top - tops[0]).abs() < 0.5)
 }
+
+test "a card's due time is clear of its truck on a small phone" {
+  tab = open_tab("/")
+  tab.resize(320, 800)
+  highmoor = ".dock li:first-child"
+  expect not tab.bounding_box(css("{highmoor} .due"))
+    .overlaps(tab.bounding_box(css("{highmoor} .cab")))
+}
