@@ -196,3 +196,16 @@ test "a card's due time is clear of its truck on a small phone" {
   expect not tab.bounding_box(css("{highmoor} .due"))
     .overlaps(tab.bounding_box(css("{highmoor} .cab")))
 }
+
+// These are the narrowest widths for each number of columns, and some common phones.
+test "nothing on a card covers anything else on it, at any width" {
+  set_time_limit(120s)
+  tab = open_tab("/")
+  tab.click("Wednesday, seven trucks late")
+  tab.click("Remove web breaks")
+  for width in [320, 344, 360, 390, 609, 993, 1249] {
+    tab.resize(width, 800)
+    boxes = tab.bounding_boxes(css(".truck > *"))
+    expect (width, boxes.count(box => boxes.count(other => other.overlaps(box)) > 1)) == (width, 0)
+  }
+}
