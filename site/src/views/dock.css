@@ -43,8 +43,15 @@ small { color: var(--muted-foreground); font-size: 0.75rem; }
 .held-up { color: var(--foreground); }
 .was { min-height: 1lh; }
 
-/* A truck drives out of its bay once it's both full and due. */
-.bay { position: relative; width: 4.8rem; margin-bottom: 0.25rem; overflow: hidden; }
+/* A truck drives out of its bay once it's both full and due. The bay leaves room for the due time. */
+.bay {
+  position: relative;
+  width: 4.8rem;
+  max-width: calc(100% - 1.95rem);
+  min-height: 1.8rem;
+  margin-bottom: 0.25rem;
+  overflow: hidden;
+}
 
 .bay:has(.gone)::before {
   content: "On the road";
@@ -55,7 +62,7 @@ small { color: var(--muted-foreground); font-size: 0.75rem; }
   font-style: italic;
 }
 
-svg { position: relative; display: block; width: 4.6rem; height: auto; }
+svg { position: relative; display: block; width: 4.6rem; max-width: 100%; height: auto; }
 svg.gone { translate: 110% 0; transition: translate 0.5s ease-in; }
 .box { fill: var(--card); stroke: var(--tone); stroke-width: 1.5; }
 .cargo, .cab { fill: var(--tone); }
@@ -72,5 +79,6 @@ circle { fill: var(--foreground); stroke: var(--card); stroke-width: 1.5; }
   .truck { padding-inline: 0.4rem; font-size: 0.78rem; }
   .due { right: 0.4rem; }
   .bay, svg { width: 3.8rem; }
+  .bay:has(.gone)::before { inset-block: 0; align-content: center; line-height: 1; }
   small, .bay:has(.gone)::before { font-size: 0.66rem; }
 }
