@@ -2,7 +2,6 @@ import time
 import ../by_hand
 import ../sample/week { make_up_week }
 import ./examples { all_of, flat_out, half_of, notice, run_of, standing }
-import ./night { Shift }
 import ./records { Minute }
 
 // A press is jammed for four minutes and prints for two. At minute 6 it begins to wash up for

@@ -3,8 +3,8 @@
 // search to find.
 import fields
 import ../words { clock }
-import ./minutes { holder, spoiled_for }
-import ./records { Run }
+import ./minutes { holder, share, spoiled_for }
+import ./records { Run, WasteCause }
 
 // `logged` is how long the notice was open, and `counted` how much of that is charged to it.
 pub data NoticeRow {
@@ -59,6 +59,26 @@ pub data CounterRow {
 pub CounterRow is fields.Fields
 
 pub fn counter_rows(run: Run) -> List<CounterRow> {
+  // Each minute has its row, and a row has a cause just if it has spoiled copies.
+  claim result.size == run.readings.size
+  claim every i, row in result {
+    row.at == run.start + i + 1
+      and row.just_spoiled == run.readings[i].spoiled
+      and (row.cause is none) == (row.just_spoiled == 0)
+  }
+
+  // The copies that the rows give a cause of spoilage are just those that it's charged with.
+  claim every i, row in result {
+    every cause: WasteCause {
+      share(run, run.start + i, cause)
+        == if row.cause is some(label) and label == cause.label {
+          row.just_spoiled * run.press.copy_ms
+        } else {
+          0
+        }
+    }
+  }
+
   var rows = List<CounterRow>(), good = 0, spoiled = 0
   for i, reading in run.readings {
     good += reading.good

@@ -1,6 +1,6 @@
 // Divides one minute of a run among the activities. Every figure on the page is a sum of these.
 import ./activities { Activity }
-import ./records { Notice, Reading, Run }
+import ./records { Notice, Reading, Run, WasteCause }
 import ./plant { Press }
 import ./tally { Tally, minute_ms }
 
@@ -98,6 +98,16 @@ fn wait_at(run: Run, minute: Int) -> Activity {
 // wait, whatever spoiled them.
 pub fn spoiled_for(run: Run, minute: Int) -> Activity? {
   require run.covers(minute)
+
+  spec spoiled_ms = run.readings[minute - run.start].spoiled * run.press.copy_ms
+  claim (result is none) == (spoiled_ms == 0)
+  claim if result is some(cause) { share(run, minute, cause) >= spoiled_ms }
+
+  // A cause of spoilage is charged with the copies that are put down to it, and with no others.
+  claim every cause: WasteCause {
+    share(run, minute, cause)
+      == if result is some(named) and named == cause { spoiled_ms } else { 0 }
+  }
 
   reading = run.reading(minute)
   if reading.spoiled == 0 { return none }

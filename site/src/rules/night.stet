@@ -209,6 +209,11 @@ pub fn Night.with_fixes(self, fixes: [Fix]) -> Outcome {
     }
   }
 
+  // Nor does any run begin sooner.
+  claim if fixes.is_empty() {
+    every at, shift in @shifts { result.lanes[at].begins_with(shift) }
+  }
+
   // No replay fills a truck whose copies were never printed.
   claim every index in 0..@trucks.size {
     result.ready[index] is none or @counters_fill(index, last_minute)
@@ -241,10 +246,15 @@ spec fn Lane.is_in_step_with(self, shift: Shift) -> Bool {
     and every i, run in shift.runs { is_in_step_with(@timelines[i], run) }
 }
 
+spec fn Lane.begins_with(self, shift: Shift) -> Bool {
+  @timelines.size == shift.runs.size
+    and every i, run in shift.runs { @timelines[i].from == run.start * minute_ms }
+}
+
 // Time that's won on one edition lets the next one on that press begin sooner.
 fn replay_shift(shift: Shift, fixes: [Fix]) -> Lane {
   claim result.replays(shift, fixes) and result.keeps_up_with(shift)
-  claim if fixes.is_empty() { result.is_in_step_with(shift) }
+  claim if fixes.is_empty() { result.is_in_step_with(shift) and result.begins_with(shift) }
 
   var timelines = List<Timeline>()
   for at, run in shift.runs {
