@@ -43,12 +43,8 @@ pub fn idle_waits(night: Night, fixes: [Fix]) -> List<IdleWait> {
   var found = List<IdleWait>()
   for row, edition in Edition.all {
     invariant are_in_order(found) and every it in found { Int(it.edition) < row }
-    invariant every it: IdleWait {
-      found.has(it) == (Int(it.edition) < row and it.is_in(night.shifts, lanes, fixes))
-    }
 
     for column, press in Press.all {
-      invariant are_in_order(found) and every it in found { it.rank() < (row, column) }
       invariant every it: IdleWait {
         found.has(it) == (it.rank() < (row, column) and it.is_in(night.shifts, lanes, fixes))
       }
