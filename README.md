@@ -21,7 +21,7 @@ everything back", Tab goes to the first cause.
 It's written in Stet, whose pages are experimental. It has been tried only in Chromium.
 
     stet run --watch    # serves it at http://127.0.0.1:8080, and needs Node 22.15 or later
-    stet test           # runs the tests
+    stet test           # runs the tests, and with --scripts also checks paper and high contrast
     stet prove          # proves the claims
     stet release        # writes the site to site/dist
 
@@ -67,9 +67,11 @@ The brief leaves these open, so they're settled here.
   followed the pages can come before them.
 - Knock-on effects stay: fixing a web break doesn't remove the slow run-up after it.
 - A replay washes up before the pages come only if the crew really did, so it may promise too little.
-  A warning beside the verdict says so just when the open night's replay has a press wait, however
+- A warning beside the verdict says so just when the open night's replay has a press wait, however
   briefly, for pages that were already in when that run really began, and no fix removes all of that
   run's wash-ups. It names each such press and edition, in the order of the edition chart's bars.
+  A run whose pages came partway through its wash-up gets no warning, though the rest of that wash-up
+  waits for them too. In the made-up week that's one minute, of Monday's Sport.
 - The shortlist tries all of each edition's late pages, half of each crew's wash-ups and plate
   changes, all of each supplier's web breaks, weak paper and creases, and all of every other cause on
   each press. Each is tried on top of the chosen fixes, over the whole week.
@@ -112,7 +114,7 @@ The brief leaves these open, so they're settled here.
   timeline is cut across two sheets.
 - In high contrast they keep their colors, so that the legend still tells them apart. A picked night,
   step or bar has a heavy outline.
-- In both, nothing is faded because it's disabled or because another bar is picked.
+- In both, a disabled button's words aren't faded, and nor are the bars beside a picked one.
 
 ## Limits
 
@@ -192,6 +194,10 @@ The order of trucks that are due together, and how full a truck is on the way, a
 Trying each cause in turn, for its "saves" figure and a truck's story, is only tested. So is which of
 the remaining causes a replayed stop or wait is drawn as.
 
+**The warning names just the presses that stand idle.** It's proved that a press and edition are
+listed just when the rule above holds for one of their runs, each once and in the editions' order,
+and that none is listed with nothing fixed. The warning's wording is only tested.
+
 **The shortlist and the headline keep their promises.** It's proved that:
 
 - Choosing a suggested fix saves just as many trucks, and minutes of lateness, as it promises.
@@ -226,7 +232,13 @@ Which press is named if two printed in that minute, or if the copies never came,
   order given above. With those of late pages, its minutes add up to the night's lateness.
 
 How many trucks late pages alone made late is only tested, as is the wording of the cards, the
-stories and the line.
+stories and the line, and when the line has its last sentence.
+
+**The counters' spoiled copies for a cause are just those that are charged to it.** It's proved that
+each minute of a run has a row with that minute's spoiled copies, that the row has a cause just if
+there are any, and that a cause of spoilage gets the time of those copies in the minutes whose rows
+name it, and no time in any other. That's before rounding. The running totals, and what a row says
+of copies that were spoiled during a wait, are only tested.
 
 **Checked as the page runs.** The proofs rest on the records making sense, and a night that breaks
 one of these is refused as it's made. A minute's copies are within its speed, and that's within the
@@ -234,17 +246,22 @@ press's top speed. No good copy comes before its pages. A press has one shift, o
 whose runs neither overlap nor leave a gap.
 
 **Where the proofs stop.** They say nothing about a call that panics, as one would on absurdly large
-numbers, about which night, filters and fixes the page passes in, or about what is drawn. The record
-tables, the lists of trucks' names, what a press is doing at a given minute and where the keyboard's
-focus goes are only tested. Page tests read back the figures, lists and drawings, and compare them
-with answers worked out by hand or by a plain second version. That version replays every night, and
-each truck on the dock has to agree with it, on its minutes and on what held it up.
+numbers, about which night, filters and fixes the page passes in, or about what is drawn. The other
+record tables, every table's search and filters, the lists of trucks' names, what a press is doing at
+a given minute and where the keyboard's focus goes are only tested. Page tests read back the figures,
+lists and drawings, and compare them with answers worked out by hand or by a plain second version.
+That version replays every night, and the warning and each truck on the dock have to agree with it, on
+a truck's minutes and on what held it up.
+
+Paper and high contrast are only tested, by the scripts in test/. They print to Letter and A4, either
+way up, and measure the marks' and labels' pixels in Chromium's own light and dark forced colors. The
+timeline's lanes, the trucks' pictures and a story's lines and their keys were only looked at.
 
 ## The code
 
 | In site/src | |
 |-|-|
-| rules/ | The records, the division of a minute, the ledger, the trucks, the fixes, the replay, the shortlist, the shortages and who's charged for them, with their claims |
+| rules/ | The records, the division of a minute, the ledger, the trucks, the fixes, the replay and its warning, the shortlist, the shortages and who's charged for them, with their claims |
 | rules/proofs/ | The longer proofs' steps |
 | sample/ | Makes up the week from fixed seeds |
 | state/ | The open night, the filters, the chosen fixes and the clock |
