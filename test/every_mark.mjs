@@ -3,6 +3,7 @@
 // across sheets. Marks and labels are found on the page, so a new one is checked without being listed.
 import assert from "node:assert/strict";
 import { withTab } from "./support/chromium.mjs";
+import { everyPaper } from "./support/printing.mjs";
 import { highContrast, notOnOneSheet, paper, report, tooFaint } from "./support/seeing.mjs";
 
 const wednesday = [".night:nth-child(5)", ".suggestion button"];
@@ -19,9 +20,6 @@ const scenes = {
 };
 
 const drawings = ".waterfall, .chart, .timeline, .fill, .gains, .night, .truck";
-
-// Letter and A4, upright and on their sides.
-const sheets = [[8.5, 11], [11, 8.5], [8.27, 11.69], [11.69, 8.27]];
 
 // A mark is a box with a background, and no words or picture on it.
 function tagMarks(within) {
@@ -50,7 +48,7 @@ await withTab(async tab => {
     const within = await tab.run(() => document.querySelector("dialog:modal") ? "dialog:modal" : "body");
     assert(await tab.run(tagMarks, within) > 0, `${scene} has no marks`);
     const found = await notOnOneSheet(tab, "[data-mark]");
-    for (const inches of sheets) {
+    for (const inches of everyPaper) {
       found.push(...await notOnOneSheet(tab, `${within} :is(${drawings})`, { inches, frame: true }));
     }
 

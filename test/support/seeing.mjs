@@ -1,5 +1,5 @@
 // Measures what reaches the screen or the paper. Each check returns what's wrong, as sentences.
-import { inflateSync } from "node:zlib";
+import { letter, print } from "./printing.mjs";
 
 // `least` is the contrast that a mark needs. Paper has the screen's pale grays and yellow.
 export const paper = { name: "on paper", media: "print", width: 740, least: 1.5 };
@@ -78,24 +78,9 @@ export async function tooFaint(tab, medium, marks, labels) {
   return problems.map(problem => `${problem} ${medium.name}`);
 }
 
-// The colors that each sheet of a PDF is filled with, as "r,g,b". A sheet's drawing is in its
-// contents and in the layers that it names.
-function fillsOf(pdf) {
-  const text = pdf.toString("latin1");
-  return text.match(/\/Type \/Page\b[^]*?endobj/g).map(sheet => {
-    const drawing = [...sheet.matchAll(/\/(?:Contents|X\d+) (\d+) 0 R/g)].map(([, id]) => {
-      const at = text.indexOf(`\n${id} 0 obj`), start = text.indexOf("stream\n", at) + "stream\n".length;
-      const bytes = pdf.subarray(start, text.indexOf("\nendstream", start));
-      return (text.slice(at, start).includes("/FlateDecode") ? inflateSync(bytes) : bytes).toString("latin1");
-    });
-    return new Set([...drawing.join("\n").matchAll(/([\d.]+) ([\d.]+) ([\d.]+) rg/g)]
-      .map(found => found.slice(1).map(it => Math.round(it * 255)).join()));
-  });
-}
-
-// Prints with the browser's defaults, so with no backgrounds. Each element is dyed a color of its
-// own, and has to turn up on just one sheet. A `frame` has no background to lose, so its dye is kept.
-export async function notOnOneSheet(tab, selector, { inches = [8.5, 11], frame = false } = {}) {
+// Each element is dyed a color of its own, and has to be printed on just one sheet. A `frame` has no
+// background to lose, so its dye is kept.
+export async function notOnOneSheet(tab, selector, { inches = letter, frame = false } = {}) {
   const names = await namesOf(tab, selector);
   const dyes = names.map((_, i) => [201, 1 + (i >> 8), i & 255].join());
   const dye = (selector, dyes, frame) => document.querySelectorAll(selector).forEach((it, i) => {
@@ -104,11 +89,10 @@ export async function notOnOneSheet(tab, selector, { inches = [8.5, 11], frame =
   });
 
   await tab.run(dye, selector, dyes, frame);
-  const { data } = await tab.send("Page.printToPDF", { paperWidth: inches[0], paperHeight: inches[1] });
+  const sheets = await print(tab, inches);
   await tab.run(dye, selector, [], false);
-  const sheets = fillsOf(Buffer.from(data, "base64"));
   return names.flatMap((name, i) => {
-    const count = sheets.filter(fills => fills.has(dyes[i])).length;
+    const count = sheets.filter(sheet => sheet.fills.has(dyes[i])).length;
     return count === 1 ? [] : [`${name} is on ${count} sheets of ${inches.join(" by ")} inches`];
   });
 }

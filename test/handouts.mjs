@@ -1,0 +1,57 @@
+#!/usr/bin/env node
+// Handouts that the morning meeting has needed, read back from their sheets.
+import { withTab } from "./support/chromium.mjs";
+import { a4, letter, overprinted, print } from "./support/printing.mjs";
+import { report } from "./support/seeing.mjs";
+
+const sunday = ".night:nth-child(2)", suggestion = ".suggestion button", atlas = ".by-press .bar-row";
+
+// Every phrase, with `y` counting on down through the sheets.
+const phrasesOf = sheets => sheets.flatMap(({ phrases }, index) =>
+  phrases.map(it => ({ ...it, y: index * 1000 + it.top })));
+
+// Each cause's figures are in its box, under its name, and the form comes after them all.
+const boxesThenForm = boxes => sheets => {
+  const phrases = phrasesOf(sheets), problems = [];
+  const form = ["OR MAKE UP A FIX", "Cause to fix", "Place"].map(text => phrases.find(it => it.text === text));
+  const heading = phrases.find(it => it.text === "REMOVE FROM THE WHOLE PLANT");
+  for (const [cause, figures] of Object.entries(boxes)) {
+    const name = phrases.find(it => it.text === cause && it.y > heading.y);
+    const under = phrases.filter(it => Math.abs(it.left - name.left) < 1 && it.y > name.y && it.y < name.y + 30)
+      .sort((a, b) => a.y - b.y);
+    const read = under.map(it => it.text).join(", ");
+    if (read !== figures) problems.push(`${cause} has "${read}"`);
+
+    // A box is 40 points high.
+    if (form.some(it => it.y < name.y + 40)) problems.push(`the form doesn't come after ${cause}'s box`);
+  }
+
+  return problems;
+};
+
+const fridaysBoxes = boxesThenForm({ "Color drift": "16 min", "Creases": "11 min" });
+const sundaysBoxes = boxesThenForm({ "Color drift": "30 min, saves 2 trucks", "Creases": "14 min, saves 2 trucks" });
+
+// Each has a name, what to click, the papers to print it on, and a check of its sheets.
+const handouts = [
+  ["Friday", [], [letter], fridaysBoxes],
+  ["Friday's replay", [suggestion], [letter], fridaysBoxes],
+  ["Sunday", [sunday], [letter, a4], sundaysBoxes],
+  ["Sunday on Atlas", [sunday, atlas], [letter], sundaysBoxes],
+];
+
+await withTab(async tab => {
+  const problems = [];
+  await tab.emulate();
+  for (const [name, clicks, papers, check] of handouts) {
+    await tab.load();
+    for (const selector of clicks) await tab.click(selector);
+    for (const inches of papers) {
+      const sheets = await print(tab, inches);
+      const found = [...overprinted(sheets), ...check(sheets)];
+      problems.push(...found.map(problem => `${name}, on ${inches.join(" by ")} inches: ${problem}`));
+    }
+  }
+
+  report(problems);
+});
