@@ -4,7 +4,8 @@ import { withTab } from "./support/chromium.mjs";
 import { a4, letter, overprinted, print } from "./support/printing.mjs";
 import { report } from "./support/seeing.mjs";
 
-const sunday = ".night:nth-child(2)", suggestion = ".suggestion button", atlas = ".by-press .bar-row";
+const sunday = ".night:nth-child(2)", tuesday = ".night:nth-child(4)";
+const suggestion = ".suggestion button", atlas = ".by-press .bar-row";
 
 // Every phrase, with `y` counting on down through the sheets.
 const phrasesOf = sheets => sheets.flatMap(({ phrases }, index) =>
@@ -32,18 +33,20 @@ const boxesThenForm = boxes => sheets => {
 const fridaysBoxes = boxesThenForm({ "Color drift": "16 min", "Creases": "11 min" });
 const sundaysBoxes = boxesThenForm({ "Color drift": "30 min, saves 2 trucks", "Creases": "14 min, saves 2 trucks" });
 
-// Each has a name, what to click, the papers to print it on, and a check of its sheets.
+// Each has a name, what to click, the papers to print it on, and any check of its own for the sheets.
 const handouts = [
   ["Friday", [], [letter], fridaysBoxes],
   ["Friday's replay", [suggestion], [letter], fridaysBoxes],
   ["Sunday", [sunday], [letter, a4], sundaysBoxes],
   ["Sunday on Atlas", [sunday, atlas], [letter], sundaysBoxes],
+  ["Tuesday's setup", [tuesday, ".column.step-setup"], [letter]],
+  ["Friday with a table's menu open", ['[aria-label="Filter by Edition"]'], [letter]],
 ];
 
 await withTab(async tab => {
   const problems = [];
   await tab.emulate();
-  for (const [name, clicks, papers, check] of handouts) {
+  for (const [name, clicks, papers, check = () => []] of handouts) {
     await tab.load();
     for (const selector of clicks) await tab.click(selector);
     for (const inches of papers) {

@@ -71,12 +71,26 @@ class Tab {
     }
   }
 
-  click(selector) {
-    return this.run(async selector => {
-      document.querySelector(selector).click();
+  async click(selector, nth = 0) {
+    await this.run((selector, nth) => document.querySelectorAll(selector)[nth].click(), selector, nth);
+    await this.settle();
+  }
+
+  // Sets a field, a select or a slider.
+  async enter(selector, value) {
+    await this.run((selector, value) => {
+      const field = document.querySelector(selector);
+      field.value = value;
+      for (const type of ["input", "change"]) field.dispatchEvent(new Event(type, { bubbles: true }));
+    }, selector, value);
+    await this.settle();
+  }
+
+  settle() {
+    return this.run(async () => {
       await new Promise(resolve => requestAnimationFrame(() => setTimeout(resolve)));
       for (const animation of document.getAnimations()) animation.finish();
-    }, selector);
+    });
   }
 }
 

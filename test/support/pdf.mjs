@@ -24,12 +24,13 @@ function compose(outer, [a, b, c, d, e, f]) {
 
 function addPhrase(sheet, letters, clip) {
   const text = letters.map(it => it.letter).join("").normalize("NFKC").trim();
-  const box = shared(boxAround(letters.filter(it => it.letter.trim()).flatMap(it => it.corners)), clip);
+  const whole = boxAround(letters.filter(it => it.letter.trim()).flatMap(it => it.corners));
+  const box = shared(whole, clip), isSliced = box.height < whole.bottom - whole.top - 1;
 
   // Words with a shadow are drawn twice in one place.
   const last = sheet.phrases.at(-1);
   const isAgain = last?.text === text && last.left === box.left && last.top === box.top;
-  if (box.width > 1 && box.height > 1 && !isAgain) sheet.phrases.push({ text, ...box });
+  if (box.width > 1 && box.height > 1 && !isAgain) sheet.phrases.push({ text, isSliced, ...box });
 }
 
 class Pdf {
@@ -129,6 +130,7 @@ class Pdf {
 
 // Each sheet has the colors that it's filled with, as "r,g,b", and its phrases. A phrase is what
 // one line has of one piece of text, with the box that shows of it, in points from the top left.
+// It's sliced if its top or its bottom doesn't show.
 export function sheetsOf(bytes) {
   const pdf = new Pdf(bytes);
   return [...pdf.text.matchAll(/\n(\d+) 0 obj\n<<\/Type \/Page\b/g)].map(([, id]) => {

@@ -18,3 +18,30 @@ export function overprinted(sheets) {
     .filter(lower => shared(lower, upper).width > 1 && shared(lower, upper).height > 0)
     .map(lower => `"${upper.text}" lies on "${lower.text}" on sheet ${index + 1}`)));
 }
+
+const wordsIn = texts => texts.flatMap(text => text.toLowerCase().match(/[\p{L}\d]+/gu) ?? []);
+
+// The words that the screen shows, apart from those of a menu or a tooltip that floats over the rest.
+export async function wordsShown(tab, within) {
+  return wordsIn(await tab.run(within => [...document.querySelectorAll(`${within} *`)]
+    .filter(it => it.checkVisibility({ visibilityProperty: true }) && !it.closest(".sr-only, [popover]"))
+    .flatMap(it => [...it.childNodes])
+    .filter(node => node.nodeType === Node.TEXT_NODE)
+    .map(node => node.data), within));
+}
+
+const wordsPrinted = sheets =>
+  wordsIn(sheets.flatMap(sheet => sheet.phrases).filter(it => !it.isSliced).map(it => it.text));
+
+// Each of `others` takes away one word.
+function without(words, others) {
+  const left = [...words];
+  for (const word of others) if (left.includes(word)) left.splice(left.indexOf(word), 1);
+  return left;
+}
+
+// Each of the words has to be printed whole, as many times as it's given.
+export function leftOut(sheets, words) {
+  const missing = without(words, wordsPrinted(sheets));
+  return missing.length === 0 ? [] : [`these words aren't printed: ${missing.join(" ")}`];
+}
