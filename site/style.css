@@ -65,9 +65,12 @@ h1, h2 { font-family: var(--font-heading); font-weight: 700; letter-spacing: -0.
   * { transition: none !important; }
 }
 
-/* Bars and marks are backgrounds, which a browser only prints if it's told to. */
 @media print {
+  /* Bars and marks are backgrounds, which a browser only prints if it's told to. */
   :root { --paper: white; print-color-adjust: exact; }
+
+  /* A menu that's left open would lie on the words behind it. */
+  [popover] { display: none; }
 }
 
 /* Nothing is faded where it's already harder to see. */

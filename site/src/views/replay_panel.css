@@ -10,7 +10,7 @@ section:focus, .chosen:focus { outline: none; }
 .levers { display: grid; grid-template-columns: 100%; gap: 1rem; }
 .stage { display: grid; grid-template-columns: 100%; gap: 0.75rem; }
 
-.switches { display: grid; gap: 2px; margin: 0; padding: 0; border: 0; }
+.switches { display: grid; gap: 2px; margin: 0; padding: 0; border: 0; break-inside: avoid; }
 
 .switches legend { margin-bottom: 0.3rem; padding: 0; }
 
@@ -34,7 +34,6 @@ section:focus, .chosen:focus { outline: none; }
   font-size: 0.88rem;
   white-space: nowrap;
   cursor: pointer;
-  break-inside: avoid;
 }
 
 .switch:hover { background: var(--wash); }
@@ -59,7 +58,7 @@ small { min-width: 2.7rem; color: var(--muted-foreground); font-size: 0.78rem; t
   font-size: 0.9rem;
 }
 
-@media (max-width: 62rem) {
+@media print, (max-width: 62rem) {
   .bench { grid-template-columns: 100%; }
   .switches { grid-template-columns: repeat(auto-fill, minmax(9.5rem, 1fr)); }
 
@@ -77,4 +76,12 @@ small { min-width: 2.7rem; color: var(--muted-foreground); font-size: 0.78rem; t
   .switch input { grid-row: 1 / 3; }
   .switch small { grid-area: 2 / 2; text-align: start; }
   .saves { grid-area: 3 / 2; font-size: 0.72rem; }
+}
+
+/* When a sheet ends in a grid inside another grid, Chromium can print what follows on top of it.
+   So on paper these are plain blocks, with margins for their gaps. */
+@media print {
+  .bench, .levers, .stage, .plans { display: block; }
+  .switches, .levers { margin-bottom: 1rem; }
+  .chosen, .plans ~ :global(:not(dialog)) { margin-top: 0.75rem; }
 }

@@ -1,3 +1,4 @@
+.shortlist { break-inside: avoid; }
 .shortlist:focus { outline: none; }
 p { margin: 0.1rem 0 0.4rem; color: var(--muted-foreground); font-size: 0.85rem; }
 ol { display: grid; gap: 2px; margin: 0; padding: 0; list-style: none; }
