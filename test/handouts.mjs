@@ -1,11 +1,12 @@
 #!/usr/bin/env node
 // Handouts that the morning meeting has needed, read back from their sheets.
 import { withTab } from "./support/chromium.mjs";
-import { a4, letter, overprinted, print } from "./support/printing.mjs";
+import { a4, blank, everyPaper, letter, onItsSide, overprinted, print } from "./support/printing.mjs";
 import { report } from "./support/seeing.mjs";
 
-const sunday = ".night:nth-child(2)", tuesday = ".night:nth-child(4)";
+const sunday = ".night:nth-child(2)", tuesday = ".night:nth-child(4)", wednesday = ".night:nth-child(5)";
 const suggestion = ".suggestion button", atlas = ".by-press .bar-row";
+const highmoor = ".dock li:first-child button", central = ".dock li:last-child button";
 
 // Every phrase, with `y` counting on down through the sheets.
 const phrasesOf = sheets => sheets.flatMap(({ phrases }, index) =>
@@ -33,6 +34,28 @@ const boxesThenForm = boxes => sheets => {
 const fridaysBoxes = boxesThenForm({ "Color drift": "16 min", "Creases": "11 min" });
 const sundaysBoxes = boxesThenForm({ "Color drift": "30 min, saves 2 trucks", "Creases": "14 min, saves 2 trucks" });
 
+const onAtMost = (most, ...texts) => sheets => {
+  const printed = phrasesOf(sheets).map(it => it.text).join(" ");
+  const problems = texts.filter(text => !printed.includes(text)).map(text => `"${text}" isn't printed`);
+  return sheets.length <= most ? problems : [...problems, `it takes ${sheets.length} sheets`];
+};
+
+const highmoorsStory = onAtMost(
+  1,
+  "18,579 Country copies from Atlas",
+  "full empty due 23:45 22:00 23:00 00:00 01:00 02:00 03:00 04:00",
+  "Remove web breaks 29 min sooner 12 min to spare",
+  "Remove plate changes 12 min sooner 5 min late",
+  "Remove wash-ups 9 min sooner 8 min late",
+  "Remove weak paper 7 min sooner 10 min late",
+  "Remove folder jams 5 min sooner 12 min late",
+  "Remove slow run-ups 5 min sooner 12 min late",
+  "Remove start-up waste 1 min sooner 16 min late",
+  "Remove creases 1 min sooner 16 min late",
+);
+const wholePage = onAtMost(Infinity, "Where Press Time Goes", "Replay Friday night", "1–10 of 26");
+const centralsStory = most => onAtMost(most, "Central", "Fixed already: The Business edition's late pages");
+
 // Each has a name, what to click, the papers to print it on, and any check of its own for the sheets.
 const handouts = [
   ["Friday", [], [letter], fridaysBoxes],
@@ -41,6 +64,12 @@ const handouts = [
   ["Sunday on Atlas", [sunday, atlas], [letter], sundaysBoxes],
   ["Tuesday's setup", [tuesday, ".column.step-setup"], [letter]],
   ["Friday with a table's menu open", ['[aria-label="Filter by Edition"]'], [letter]],
+  ["Highmoor's story", [highmoor], everyPaper, highmoorsStory],
+  ["Friday once a story is closed", [highmoor, '[aria-label="Close"]'], [letter], wholePage],
+  ["Central's story", [wednesday, suggestion, central], [letter, a4], centralsStory(1)],
+  ["Central's story", [wednesday, suggestion, central], [letter, a4].map(onItsSide), centralsStory(2)],
+  ["Friday's runs and pages", ["[role=tab]:nth-child(4)"], [a4]],
+  ["Wednesday's replay", [wednesday, suggestion], [onItsSide(a4)]],
 ];
 
 await withTab(async tab => {
@@ -51,7 +80,7 @@ await withTab(async tab => {
     for (const selector of clicks) await tab.click(selector);
     for (const inches of papers) {
       const sheets = await print(tab, inches);
-      const found = [...overprinted(sheets), ...check(sheets)];
+      const found = [...overprinted(sheets), ...blank(sheets), ...check(sheets)];
       problems.push(...found.map(problem => `${name}, on ${inches.join(" by ")} inches: ${problem}`));
     }
   }

@@ -33,6 +33,12 @@ function addPhrase(sheet, letters, clip) {
   if (box.width > 1 && box.height > 1 && !isAgain) sheet.phrases.push({ text, isSliced, ...box });
 }
 
+// Words are still in the file when a solid box has been painted over them, but they don't show.
+function paintOver(sheet, box) {
+  sheet.phrases = sheet.phrases.filter(it =>
+    it.left < box.left || it.right > box.right || it.top < box.top || it.bottom > box.bottom);
+}
+
 class Pdf {
   constructor(bytes) {
     this.bytes = bytes;
@@ -90,6 +96,7 @@ class Pdf {
       }
 
       const numbers = operands.map(Number), [x, y, width, height] = numbers;
+      const named = operands[0]?.match(/^\/[FGX](\d+)$/)?.[1];
       const at = (x, y) => move(state.matrix, x, y);
       switch (token) {
         case "q": saved.push({ ...state }); break;
@@ -99,14 +106,15 @@ class Pdf {
         case "re": path.push(at(x, y), at(x + width, y + height)); break;
         case "m": case "l": case "c": path.push(at(...numbers.slice(-2))); break;
         case "W": case "W*": state.clip = shared(state.clip, boxAround(path)); break;
-        case "n": case "S": case "f": case "f*": path = []; break;
-        case "Do": {
-          const layer = operands[0].slice("/X".length);
-          if (this.header(layer).includes("/Subtype /Form")) this.draw(layer, sheet, { ...state });
+        case "gs": state.isSeeThrough = /\/ca \.|\/SMask <</.test(this.header(named)); break;
+        case "f":
+          if (path.length === 2 && !state.isSeeThrough) paintOver(sheet, shared(boxAround(path), state.clip));
+          path = [];
           break;
-        }
+        case "n": case "S": case "f*": path = []; break;
+        case "Do": if (this.header(named).includes("/Subtype /Form")) this.draw(named, sheet, { ...state }); break;
         case "BT": letters = []; break;
-        case "Tf": [state.font, state.size] = [this.font(operands[0].slice("/F".length)), y]; break;
+        case "Tf": [state.font, state.size] = [this.font(named), y]; break;
         case "Tm": [line, cursor] = [numbers, 0]; break;
         case "Td": [line, cursor] = [compose(line, [1, 0, 0, 1, x, y]), 0]; break;
         case "Tj":

@@ -19,6 +19,11 @@ export function overprinted(sheets) {
     .map(lower => `"${upper.text}" lies on "${lower.text}" on sheet ${index + 1}`)));
 }
 
+export function blank(sheets) {
+  return sheets.flatMap(({ phrases }, index) =>
+    phrases.length > 0 ? [] : [`sheet ${index + 1} of ${sheets.length} is blank`]);
+}
+
 const wordsIn = texts => texts.flatMap(text => text.toLowerCase().match(/[\p{L}\d]+/gu) ?? []);
 
 // The words that the screen shows, apart from those of a menu or a tooltip that floats over the rest.
