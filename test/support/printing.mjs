@@ -50,3 +50,8 @@ export function leftOut(sheets, words) {
   const missing = without(words, wordsPrinted(sheets));
   return missing.length === 0 ? [] : [`these words aren't printed: ${missing.join(" ")}`];
 }
+
+export function added(sheets, words) {
+  const extra = without(wordsPrinted(sheets), words);
+  return extra.length === 0 ? [] : [`these words are printed too: ${extra.join(" ")}`];
+}
