@@ -114,6 +114,8 @@ The brief leaves these open, so they're settled here.
   timeline is cut across two sheets.
 - Every word on the page is printed, and none lies on another, wherever a sheet ends. So a table's
   menu that's left open isn't printed, though the rows that it picks are.
+- No sheet is blank. With a truck's story open, just that story is printed, and the page behind it
+  stays where it was scrolled to.
 - In high contrast they keep their colors, so that the legend still tells them apart. A picked night,
   step or bar has a heavy outline.
 - In both, a disabled button's words aren't faded, and nor are the bars beside a picked one.

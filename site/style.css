@@ -71,6 +71,12 @@ h1, h2 { font-family: var(--font-heading); font-weight: 700; letter-spacing: -0.
 
   /* A menu that's left open would lie on the words behind it. */
   [popover] { display: none; }
+
+  /* The look only paints over the page behind a dialog, which would still take all its sheets. */
+  .sheet:has(dialog:modal) { contain: strict; }
+
+  /* Space after the last words could spill onto a sheet of its own. */
+  .sheet, .part:last-child, dialog:modal { padding-bottom: 0; }
 }
 
 /* Nothing is faded where it's already harder to see. */

@@ -1,3 +1,4 @@
+import browser
 import widgets/tooltips
 import ./views/headline { Headline }
 import ./views/losses { Losses }
@@ -6,7 +7,15 @@ import ./views/record_book { RecordBook }
 import ./views/replay_panel { ReplayPanel }
 
 view Page() {
-  <div class="sheet">
+  var scrolled_to = 0.0
+
+  // Chromium scrolls the page back to fit its printout, and a story's is only a sheet or two long.
+  fn keep_place_when_printing() {
+    window.on_beforeprint(_ => @scrolled_to = window.scroll_y)
+    window.on_afterprint(_ => window.scroll_to(top: @scrolled_to, behavior: :instant))
+  }
+
+  <div class="sheet" on.mount={keep_place_when_printing()}>
     <Masthead/>
     <main>
       <Headline/>

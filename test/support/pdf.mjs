@@ -86,9 +86,9 @@ class Pdf {
   }
 
   // Follows a drawing's steps, and those of the layers that it names, onto a sheet.
-  draw(id, sheet, state) {
+  draw(id, sheet, outer) {
     const saved = [];
-    let operands = [], path = [], line, cursor, letters;
+    let state = { ...outer }, operands = [], path = [], line, cursor, letters;
     for (const [token] of this.stream(id).matchAll(/<<[^]*?>>|<\w*>|[^\s<]+/g)) {
       if (!/^[a-z]/i.test(token)) {
         operands.push(token);
@@ -106,13 +106,13 @@ class Pdf {
         case "re": path.push(at(x, y), at(x + width, y + height)); break;
         case "m": case "l": case "c": path.push(at(...numbers.slice(-2))); break;
         case "W": case "W*": state.clip = shared(state.clip, boxAround(path)); break;
-        case "gs": state.isSeeThrough = /\/ca \.|\/SMask <</.test(this.header(named)); break;
+        case "gs": state.isSeeThrough = outer.isSeeThrough || /\/ca (?!1)|\/SMask <</.test(this.header(named)); break;
         case "f":
           if (path.length === 2 && !state.isSeeThrough) paintOver(sheet, shared(boxAround(path), state.clip));
           path = [];
           break;
         case "n": case "S": case "f*": path = []; break;
-        case "Do": if (this.header(named).includes("/Subtype /Form")) this.draw(named, sheet, { ...state }); break;
+        case "Do": if (this.header(named).includes("/Subtype /Form")) this.draw(named, sheet, state); break;
         case "BT": letters = []; break;
         case "Tf": [state.font, state.size] = [this.font(named), y]; break;
         case "Tm": [line, cursor] = [numbers, 0]; break;
