@@ -261,6 +261,11 @@ Paper and high contrast are only tested, by the scripts in test/. They print to 
 way up, and measure the marks' and labels' pixels in Chromium's own light and dark forced colors. The
 timeline's lanes, the trucks' pictures and a story's lines and their keys were only looked at.
 
+They also read each word's place back from the PDFs, to find any that's missing or lies on another,
+and any blank sheet. That's for a few chosen handouts, and for eight sets of a night, filters and fixes
+that are drawn from fixed seeds. Those are printed on papers of other heights too, to move the sheets'
+ends.
+
 ## The code
 
 | In site/src | |
