@@ -112,13 +112,13 @@ The brief leaves these open, so they're settled here.
 
 - Every bar, mark and legend key is printed, even with the browser's backgrounds off, and no chart or
   timeline is cut across two sheets.
-- Every word on the page is printed, and none lies on another, wherever a sheet ends. So a table's
-  menu that's left open isn't printed, though the rows that it picks are.
-- No sheet is blank. With a truck's story open, just that story is printed, and the page behind it
-  stays where it was scrolled to.
 - In high contrast they keep their colors, so that the legend still tells them apart. A picked night,
   step or bar has a heavy outline.
 - In both, a disabled button's words aren't faded, and nor are the bars beside a picked one.
+- No words are printed on other words, wherever a sheet ends. So a table's menu that's left open isn't
+  printed, though the rows that it picks are.
+- No sheet is blank. With a truck's story open, just that story is printed, and the page behind it
+  stays where it was scrolled to.
 
 ## Limits
 
@@ -262,9 +262,9 @@ way up, and measure the marks' and labels' pixels in Chromium's own light and da
 timeline's lanes, the trucks' pictures and a story's lines and their keys were only looked at.
 
 They also read each word's place back from the PDFs, to find any that's missing or lies on another,
-and any blank sheet. That's for a few chosen handouts, and for eight sets of a night, filters and fixes
+and any blank sheet. That's for some chosen handouts, and for four sets of a night, filters and fixes
 that are drawn from fixed seeds. Those are printed on papers of other heights too, to move the sheets'
-ends.
+ends. slow/more_states.sh tries sixteen.
 
 ## The code
 

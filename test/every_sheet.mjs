@@ -6,7 +6,7 @@ import { dice, drawState, makeUpFix } from "./support/drawn.mjs";
 import { added, blank, everyPaper, leftOut, overprinted, print, wordsShown } from "./support/printing.mjs";
 import { report } from "./support/seeing.mjs";
 
-const [first = 1, last = 8] = process.argv.slice(2).map(Number);
+const [first = 5, last = 8] = process.argv.slice(2).map(Number);
 
 // A sheet is likeliest to be blank when it's only just needed. So this shortens the paper until it
 // takes one more, and then closes in on that height, to a pixel or two.

@@ -6,7 +6,7 @@ import { dice, drawState, makeUpFix } from "./support/drawn.mjs";
 import { everyPaper, leftOut, overprinted, print, wordsShown } from "./support/printing.mjs";
 import { report } from "./support/seeing.mjs";
 
-const [first = 1, last = 8] = process.argv.slice(2).map(Number);
+const [first = 5, last = 8] = process.argv.slice(2).map(Number);
 
 await withTab(async tab => {
   const problems = [];
