@@ -1,10 +1,8 @@
-import time
 import ../by_hand
 import ../sample/week { make_up_week }
 import ./examples {
-  Sketch, all_of, flat_out, half_of, north_and_south, run_of, side_by_side, standing, truck_of,
+  Sketch, all_of, flat_out, half_of, night_of, north_and_south, run_of, standing, truck_of,
 }
-import ./night { Shift }
 import ./records { Copies, Minute, Run }
 
 // Each truck's press, that press's minutes and the late pages' minutes.
@@ -24,7 +22,7 @@ fn late_pages_night() -> Night {
     truck_of("Late anyway", 3, [(:city, 2000)]),
     truck_of("On time", 11, [(:city, 1000)]),
   ]
-  side_by_side([run_of(standing(6) + flat_out(5), pages_in: 6)], fleet)
+  night_of([run_of(standing(6) + flat_out(5), pages_in: 6)], fleet)
 }
 
 test "a press answers only for the lateness that's left with its pages on time" {
@@ -38,13 +36,13 @@ test "a press answers only for the lateness that's left with its pages on time" 
 test "a press that came last only because of its pages isn't charged with another's minutes" {
   sport = run_of(standing(6) + flat_out(2), pages_in: 6, edition: :sport)
   city = run_of(flat_out(5), press: :atlas)
-  night = side_by_side([sport, city], [truck_of("Any", 3, [(:sport, 2000), (:city, 5000)])])
+  night = night_of([sport, city], [truck_of("Any", 3, [(:sport, 2000), (:city, 5000)])])
   expect divided(night, []) == [(some(:atlas), 2, 3)]
 }
 
 test "a truck that's never filled is charged no minutes" {
   fleet = [truck_of("Short", 1, [(:city, 9000)]), truck_of("Unprinted", 1, [(:sport, 1)])]
-  night = side_by_side([run_of(standing(6) + flat_out(2), pages_in: 6)], fleet)
+  night = night_of([run_of(standing(6) + flat_out(2), pages_in: 6)], fleet)
   expect divided(night, []) == [(some(:comet), 0, 0), (none, 0, 0)]
 }
 
@@ -88,8 +86,7 @@ test "a generated night's shortages and holdups agree with loading by hand" (
     truck_of("Route {i}", due, loads)
   })
 
-  shifts = [Shift { press: :atlas, runs: [sport, country] }, Shift { press: :comet, runs: [city] }]
-  check_by_hand(Night(time.Date { year: 2027, month: 1, day: 8 }, shifts, fleet), fixes)
+  check_by_hand(night_of([sport, country, city], fleet), fixes)
 }
 
 test "the most minutes come first, whatever the trucks, and ties are in the charts' order" {

@@ -1,4 +1,5 @@
-// Small runs for the rules' tests. They're on Comet, where a copy takes 60 ms.
+// Small runs, trucks and nights for the tests. A run is on Comet, where a copy takes 60 ms, unless
+// it's given another press.
 import time
 import ./activities { Cause }
 import ./fixes { Fix, Place, removal }
@@ -59,9 +60,10 @@ pub fn truck_of(route: Str, due: Minute, loads: [(Edition, Copies)]) -> Truck {
   Truck { route, due, loads: loads.map(((edition, copies)) => Load { edition, copies }) }
 }
 
-// A night on which each of these runs has a press to itself.
-pub fn side_by_side(runs: [Run], fleet: [Truck]) -> Night {
-  shifts = runs.map(run => Shift { press: run.press, runs: [run] })
+// The presses are in the order of their first runs, and each does its own runs as they're listed.
+pub fn night_of(runs: [Run], fleet: [Truck]) -> Night {
+  presses = Set.of(runs.map(run => run.press)).keys()
+  shifts = presses.map(press => Shift { press, runs: runs.filter(run => run.press == press) })
   Night(time.Date { year: 2027, month: 1, day: 8 }, shifts, fleet)
 }
 
@@ -70,7 +72,7 @@ pub fn north_and_south(sport_copies: Copies) -> Night {
   city = run_of(List.filled(10, Reading { speed: 1200, good: 1200 }), press: :atlas)
   north = truck_of("North", 2, [(:city, 6000)])
   south = truck_of("South", 4, [(:sport, sport_copies), (:city, 3600)])
-  side_by_side([run_of(flat_out(10), edition: :sport), city], [north, south])
+  night_of([run_of(flat_out(10), edition: :sport), city], [north, south])
 }
 
 type Few = Int where 0 <= it <= 12

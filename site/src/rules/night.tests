@@ -1,23 +1,14 @@
 import ./advice
-import ./examples { Sketch, flat_out, notice, removing, run_of, standing }
-import ./plant { Edition }
-import ./records { Copies, Reading }
+import ./examples { Sketch, flat_out, night_of, notice, removing, run_of, standing, truck_of }
+import ./records { Reading }
 import ./shortlist
-import ./trucks { Load }
-
-fn night_of(runs: List<Run>, loads: List<(Minute, Edition, Copies)>) -> Night {
-  fleet = loads.map(((due, edition, copies)) => {
-    Truck { route: "{due}", due, loads: [Load { edition, copies }] }
-  })
-
-  Night(time.Date { year: 2027, month: 1, day: 8 }, [Shift { press: :comet, runs }], fleet)
-}
 
 // City loses six minutes to a web break, so Sport begins at minute 10. Its pages came at minute 7.
 fn two_editions() -> Night {
   city = run_of(standing(6) + flat_out(4), notices: [notice(:web_break, 0, 6)])
   sport = run_of(flat_out(5), start: 10, pages_due: 2, pages_in: 7, edition: :sport)
-  night_of([city, sport], [(5, :city, 4000), (10, :sport, 5000)])
+  fleet = [truck_of("First", 5, [(:city, 4000)]), truck_of("Second", 10, [(:sport, 5000)])]
+  night_of([city, sport], fleet)
 }
 
 test "time won on one edition carries on to the next, as far as its pages allow" {
@@ -37,13 +28,15 @@ test "the best fix depends on what's been chosen already" {
 }
 
 test "the truck that's due first is loaded first, wherever it's listed" {
-  night = night_of([run_of(flat_out(9))], [(9, :city, 6000), (3, :city, 3000)])
+  fleet = [truck_of("Later", 9, [(:city, 6000)]), truck_of("Sooner", 3, [(:city, 3000)])]
+  night = night_of([run_of(flat_out(9))], fleet)
   expect night.trucks.map(truck => truck.due) == [3, 9]
   expect night.as_recorded().verdicts == [:on_time(0), :on_time(0)]
 }
 
 test "trucks that are due together are loaded as they're listed" {
-  night = night_of([run_of(flat_out(9))], [(8, :city, 5000), (8, :city, 1000), (8, :city, 3000)])
+  fleet = [5000, 1000, 3000].map(copies => truck_of("Any", 8, [(:city, copies)]))
+  night = night_of([run_of(flat_out(9))], fleet)
   expect night.as_recorded().ready == [some(5), some(6), some(9)]
 }
 
@@ -58,7 +51,8 @@ test "a press has one shift, whose runs neither overlap nor leave a gap" {
 
 test "a truck's gains list each cause that wins it even a minute, with the largest first" {
   notices = [notice(:wash_up, 0, 1), notice(:web_break, 1, 51), notice(:folder_jam, 51, 111)]
-  night = night_of([run_of(standing(111) + flat_out(2), notices: notices)], [(9, :city, 2000)])
+  run = run_of(standing(111) + flat_out(2), notices: notices)
+  night = night_of([run], [truck_of("Any", 9, [(:city, 2000)])])
   gains = advice.gains(advice.try_each(night, []), night.as_recorded(), 0)
   expect gains.map(gain => (gain.cause, gain.minutes, gain.ready))
     == [(:folder_jam, 60, 53), (:web_break, 50, 63), (:wash_up, 1, 112)]
@@ -82,7 +76,8 @@ test "a press is said to be losing whatever costs it most in that minute" {
 
 test "spoiled copies fill no truck" {
   half_spoiled = Reading { speed: 1000, good: 500, spoiled: 500, spoiled_by: :creases }
-  night = night_of([run_of(List.filled(6, half_spoiled))], [(4, :city, 2500), (9, :city, 1000)])
+  fleet = [truck_of("First", 4, [(:city, 2500)]), truck_of("Second", 9, [(:city, 1000)])]
+  night = night_of([run_of(List.filled(6, half_spoiled))], fleet)
   expect night.as_recorded().verdicts == [:late(1), :never_filled]
   expect night.as_recorded().late_count() == 2
 
@@ -97,7 +92,12 @@ test "a replay matches the record if nothing is fixed, and otherwise delays no t
 ) {
   city = first.run()
   sport = Run { ..second.run(start: city.end()), edition: :sport }
-  night = night_of([city, sport], [(9, :city, 600), (20, :sport, 300), (30, :sport, 700)])
+  fleet = [
+    truck_of("First", 9, [(:city, 600)]),
+    truck_of("Second", 20, [(:sport, 300)]),
+    truck_of("Third", 30, [(:sport, 700)]),
+  ]
+  night = night_of([city, sport], fleet)
   recorded = night.as_recorded()
   expect night.with_fixes([]).ready == recorded.ready
   for index, ready in night.with_fixes(fixes).ready {

@@ -1,4 +1,4 @@
-import ./examples { flat_out, north_and_south, run_of, side_by_side, standing, truck_of }
+import ./examples { flat_out, night_of, north_and_south, run_of, standing, truck_of }
 import ./night { Night }
 
 fn short_of(night: Night, index: Int) -> List<(Edition, Int, Press?)> {
@@ -19,7 +19,7 @@ test "editions that a truck got in the same minute are in the order of the chart
 
 test "a truck that's just in time is short of nothing, and one more copy makes it short of one" {
   fleet = [truck_of("First", 3, [(:city, 3000)]), truck_of("Second", 5, [(:city, 2001)])]
-  night = side_by_side([run_of(flat_out(9))], fleet)
+  night = night_of([run_of(flat_out(9))], fleet)
   expect short_of(night, 0) == []
   expect short_of(night, 1) == [(:city, 1, some(:comet))]
 }
@@ -29,13 +29,13 @@ test "an edition that's listed twice is one shortage, and an empty load is none"
     truck_of("First", 1, [(:sport, 500)]),
     truck_of("Second", 1, [(:city, 900), (:sport, 0), (:city, 800)]),
   ]
-  expect short_of(side_by_side([run_of(flat_out(9))], fleet), 1) == [(:city, 700, some(:comet))]
+  expect short_of(night_of([run_of(flat_out(9))], fleet), 1) == [(:city, 700, some(:comet))]
 }
 
 test "editions that a truck never gets come first, with no press for one that wasn't printed" {
   runs = [run_of(flat_out(9)), run_of(flat_out(2), edition: :sport, press: :atlas)]
   fleet = [truck_of("Any", 1, [(:city, 9000), (:sport, 2500), (:valley, 40)])]
-  expect short_of(side_by_side(runs, fleet), 0)
+  expect short_of(night_of(runs, fleet), 0)
     == [(:valley, 40, none), (:sport, 1500, some(:atlas)), (:city, 8000, some(:comet))]
 }
 
@@ -46,6 +46,6 @@ test "of two presses that print an edition, the one that finished the truck's lo
     run_of(flat_out(1) + standing(1) + flat_out(1), press: :atlas),
   ]
   fleet = ["First", "Second", "Third"].map(route => truck_of(route, 0, [(:city, 1000)]))
-  expect [0, 1, 2].map(index => short_of(side_by_side(runs, fleet), index)[0].2)
+  expect [0, 1, 2].map(index => short_of(night_of(runs, fleet), index)[0].2)
     == [some(:atlas), some(:comet), some(:atlas)]
 }

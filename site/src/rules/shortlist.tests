@@ -1,16 +1,11 @@
-import time
-import ./examples { all_of, flat_out, half_of, notice, run_of, standing }
+import ./examples { all_of, flat_out, half_of, night_of, notice, run_of, standing, truck_of }
 import ./fixes { Place }
-import ./night { Shift }
 import ./records { Minute, Notice }
-import ./trucks { Load, Truck }
 
 // The press stands for ten minutes and prints for one. Its trucks share that minute's copies.
-fn night_of(notices: List<Notice>, dues: [Minute]) -> Night {
+fn ten_minutes_lost(notices: List<Notice>, dues: [Minute]) -> Night {
   run = run_of(standing(10) + flat_out(1), notices: notices)
-  fleet =
-    dues.map(due => Truck { route: "{due}", due, loads: [Load { edition: :city, copies: 1 }] })
-  Night(time.Date { year: 2027, month: 1, day: 8 }, [Shift { press: :comet, runs: [run] }], fleet)
+  night_of([run], dues.map(due => truck_of("Any", due, [(:city, 1)])))
 }
 
 const comet = Place.group(:press(:comet))
@@ -28,7 +23,7 @@ test "each cause is tried only against those who could own it" {
 }
 
 test "minutes to spare aren't counted, so these tie, and come in the order of their causes" {
-  night = night_of([notice(:folder_jam, 0, 7), notice(:web_break, 7, 10)], [9])
+  night = ten_minutes_lost([notice(:folder_jam, 0, 7), notice(:web_break, 7, 10)], [9])
   expect best_fixes([night], []) == [
     Prospect { fix: all_of(:web_break, place: kestrel), trucks: 1, minutes: 2 },
     Prospect { fix: all_of(:folder_jam, place: comet), trucks: 1, minutes: 2 },
@@ -36,14 +31,14 @@ test "minutes to spare aren't counted, so these tie, and come in the order of th
 }
 
 test "trucks rank before minutes, and a fix that only wins minutes isn't listed" {
-  jammed = night_of([notice(:folder_jam, 0, 9), notice(:wash_up, 9, 10)], [2])
-  broken = night_of([notice(:web_break, 0, 2), notice(:mailroom_jam, 2, 10)], [10, 9])
+  jammed = ten_minutes_lost([notice(:folder_jam, 0, 9), notice(:wash_up, 9, 10)], [2])
+  broken = ten_minutes_lost([notice(:web_break, 0, 2), notice(:mailroom_jam, 2, 10)], [10, 9])
   expect best_fixes([jammed, broken], []).map(it => (it.fix.cause, it.trucks, it.minutes))
     == [(:web_break, 2, 3), (:mailroom_jam, 2, 3), (:folder_jam, 1, 9)]
 }
 
 test "a fix isn't offered if as large a one covers its runs already" {
-  night = night_of([notice(:wash_up, 0, 10)], [6, 1, 0])
+  night = ten_minutes_lost([notice(:wash_up, 0, 10)], [6, 1, 0])
   expect best_fixes([night], []).map(it => it.fix) == [half_of(:wash_up, place: marsh)]
   for chosen in [half_of(:wash_up, place: comet), all_of(:wash_up, place: marsh)] {
     expect best_fixes([night], [chosen]).is_empty()

@@ -1,19 +1,10 @@
-import time
-import ../rules/examples { Sketch, flat_out, north_and_south, run_of, standing }
+import ../rules/examples { Sketch, flat_out, night_of, north_and_south, run_of, standing, truck_of }
 import ../rules/fixes { Fix }
-import ../rules/night { Night, Shift }
-import ../rules/records { Copies, Run }
-import ../rules/trucks { Load }
-
-// A night of one run, whose trucks each want this many of its copies.
-fn night_of(run: Run, loads: [Copies]) -> Night {
-  fleet =
-    loads.map(copies => Truck { route: "Any", due: 9, loads: [Load { edition: :city, copies }] })
-  Night(time.Date { year: 2027, month: 1, day: 8 }, [Shift { press: :comet, runs: [run] }], fleet)
-}
+import ../rules/night { Night }
 
 test "a truck whose copies were never all printed ends the night with just those that were" {
-  short = night_of(run_of(flat_out(5)), [4000, 4000])
+  fleet = ["First", "Second"].map(route => truck_of(route, 9, [(:city, 4000)]))
+  short = night_of([run_of(flat_out(5))], fleet)
   expect [0, 1].map(index => cargo_percent(short.as_recorded(), short.trucks, index, none))
     == [100.0, 25.0]
 }
@@ -27,7 +18,7 @@ test "a truck is drawn full just when it's ready, at any minute or with the whol
   fixes: List<Fix>,
   minute: EarlyMinute?,
 ) {
-  drawn = night_of(sketch.run(), loads.map(load => Copies(load)))
+  drawn = night_of([sketch.run()], loads.map(load => truck_of("Any", 9, [(:city, load)])))
   outcome = drawn.with_fixes(fixes)
   for index, ready in outcome.ready {
     is_ready = ready is some(first) and first <= (minute else first)
@@ -47,7 +38,8 @@ test "the line gives each press that made a truck late, with the most minutes fi
 }
 
 test "late pages are in the line even if they made no truck late by themselves" {
-  expect line_for(night_of(run_of(standing(1) + flat_out(10), pages_in: 1), [10_000])) == [
+  run = run_of(standing(1) + flat_out(10), pages_in: 1)
+  expect line_for(night_of([run], [truck_of("Any", 9, [(:city, 10_000)])])) == [
     "Comet made one truck late, by 1 minute.",
     "Late pages added 1 minute, which no press is charged with.",
     "A press's minutes are those that would be left with every edition's pages on time, so fixing the press alone may not win them back.",
