@@ -1,7 +1,7 @@
 import test_tabs { css, open_tab }
 import ./by_hand
+import ./days { Day, night_on, open_night, open_on }
 import ./rules/activities { Step }
-import ./sample/week { make_up_week }
 
 with test_tabs
 
@@ -18,8 +18,7 @@ test "the page opens on Friday, with its late trucks and its minutes" {
 }
 
 test "Thursday's and the week's run-ups aren't stops, though some notices were closed late" {
-  tab = open_tab("/")
-  tab.click("Thursday, three trucks late")
+  tab = open_on(:thursday)
   expect tab.texts(css(".waterfall .bar")) == ["1,041", "0", "120", "130", "101", "40", "650"]
   tab.click("Whole week")
   expect tab.texts(css(".waterfall .bar")) == ["7,094", "297", "763", "767", "460", "269", "4,538"]
@@ -31,12 +30,20 @@ test "Thursday's and the week's run-ups aren't stops, though some notices were c
   }
 }
 
+test "the nights' buttons are in order, each with its date" {
+  tab = open_tab("/")
+  expect tab.texts(css(".night")) == ["Sat 2", "Sun 3", "Mon 4", "Tue 5", "Wed 6", "Thu 7", "Fri 8"]
+  for day in Day.all {
+    open_night(tab, day)
+    expect tab.texts(css(".night[aria-pressed=true]"))[0].ends_with(" {day.date}")
+  }
+}
+
 test "every night's waterfall matches its records, and adds up to its scheduled time" {
   tab = open_tab("/")
-  for day, night in make_up_week() {
-    tab.click(
-      css(".night", text: "{["Sat", "Sun", "Mon", "Tue", "Wed", "Thu", "Fri"][day]} {day + 2}")
-    )
+  for day in Day.all {
+    open_night(tab, day)
+    night = night_on(day)
     shown = tab.texts(css(".waterfall .bar"))
     scheduled = night.runs().sum(run => run.readings.size)
     expect by_hand.number(shown[0]) == scheduled
@@ -75,21 +82,19 @@ test "the waterfall's percentages line up, though a step's name takes two lines"
 test "a night on which nothing was late says so" {
   tab = open_tab("/")
   expect tab.count(css(".night .late")) == 20
-  tab.click("Tuesday, no trucks late")
+  open_night(tab, :tuesday)
   expect tab.texts(css(".lead h2")) == ["Every truck left on time on Tuesday night"]
 }
 
 test "a night on which no pages were late says so" {
-  tab = open_tab("/")
-  tab.click("Thursday, three trucks late")
-  expect by_hand.minutes(make_up_week()[5].runs(), :waiting) == 0.0
+  tab = open_on(:thursday)
+  expect by_hand.minutes(night_on(:thursday).runs(), :waiting) == 0.0
   expect tab.texts(css(".deck"))[0].ends_with("and never waited for pages.")
 }
 
 test "the page fits a phone, a tablet and a laptop, with a replay showing" {
   set_time_limit(120s)
-  tab = open_tab("/")
-  tab.click("Wednesday, seven trucks late")
+  tab = open_on(:wednesday)
   tab.click("Remove web breaks")
   tab.type("Cause to fix", "Late pages")
   tab.type("Place", "Business")

@@ -5,9 +5,6 @@ import ./rules/fixes { Fix }
 import ./rules/night { Night }
 import ./rules/plant { Edition, Press }
 import ./rules/records { Run }
-import ./sample/week { make_up_week }
-
-pub fn friday_runs() -> List<Run> { make_up_week()[6].runs() }
 
 pub fn minutes(runs: [Run], step: Step) -> F64 {
   var sum = 0.0

@@ -1,4 +1,5 @@
 import test_tabs { BrowserTab, css, open_tab }
+import ./days { Day, open_night, open_on }
 import ./reading { add_fix, results, warned_of, warning }
 import ./rules/activities { causes }
 import ./rules/plant { Edition, Press }
@@ -6,16 +7,15 @@ import ./rules/plant { Edition, Press }
 with test_tabs
 
 fn replay_wednesday() -> BrowserTab {
-  tab = open_tab("/")
-  tab.click("Wednesday, seven trucks late")
+  tab = open_on(:wednesday)
   tab.click("Replay without the Business edition's late pages")
   tab
 }
 
 // What the warning names on each night, from Saturday to Friday.
 fn each_night(tab: BrowserTab) -> List<List<(Press, Edition)>> {
-  List.filled_by(7, day => {
-    tab.click(css(".night:nth-child({day + 1})"))
+  Day.all.map(day => {
+    open_night(tab, day)
     warned_of(tab)
   })
 }

@@ -1,5 +1,6 @@
 import test_tabs { BrowserTab, css, open_tab }
 import ./by_hand
+import ./days { night_on, open_night, open_on }
 import ./rules/activities { Step }
 import ./rules/plant { Crew, Edition, Press, Supplier }
 import ./rules/records { Run }
@@ -22,7 +23,7 @@ fn check_chart(tab: BrowserTab, chart: Str, groups: List<List<Run>>, step: Step,
 
 test "clicking a step filters all four charts, and each adds up to that step" {
   tab = open_tab("/")
-  runs = by_hand.friday_runs()
+  runs = night_on(:friday).runs()
   for i, step in Step.all {
     click_step(tab, step.label)
     total = tab.texts(css(".waterfall .bar"))[i + 1]
@@ -144,15 +145,14 @@ test "bars filter the week's waterfall together, until they're cleared" {
   for i, step in Step.all { expect by_hand.agrees(shown[i + 1], runs, step) }
 
   tab.click("Clear filters")
-  tab.click("Friday, three trucks late")
+  open_night(tab, :friday)
   expect tab.texts(css(".waterfall .bar"))[0] == "1,010"
 }
 
 test "a filter that matches nothing on another night says so, and can be taken away" {
-  tab = open_tab("/")
-  tab.click("Thursday, three trucks late")
+  tab = open_on(:thursday)
   click_bar(tab, "Lindqvist")
-  tab.click("Friday, three trucks late")
+  open_night(tab, :friday)
   expect tab.is_visible("No run matches all of these filters. Take one away to see its minutes.")
   tab.click("Stop filtering by Lindqvist")
   expect tab.texts(css(".waterfall .bar"))[0] == "1,010"

@@ -1,21 +1,15 @@
 import test_tabs { BrowserTab, css, open_tab }
 import ./by_hand
+import ./days { Day, night_on, open_night, open_on }
 import ./reading { add_fix, check_dock, listed_fixes, results, verdict, week_saves }
 import ./rules/activities { causes }
 import ./rules/examples { all_of, half_of }
 import ./rules/fixes { Fix }
-import ./sample/week { make_up_week }
 
 with test_tabs
 
-fn open_wednesday() -> BrowserTab {
-  tab = open_tab("/")
-  tab.click("Wednesday, seven trucks late")
-  tab
-}
-
 test "halving a crew's plate changes speeds up just the press that it ran" {
-  tab = open_wednesday()
+  tab = open_on(:wednesday)
   add_fix(tab, "Half", "Marsh", "Plate changes")
   expect listed_fixes(tab) == ["Half of Marsh's plate changes"]
   expect results(tab, ["Westgate", "Elm Park", "Stadium", "Two Rivers", "Central"])
@@ -29,7 +23,7 @@ test "halving a crew's plate changes speeds up just the press that it ran" {
 }
 
 test "two halves don't make a whole, and choosing a cause and place again replaces its size" {
-  tab = open_wednesday()
+  tab = open_on(:wednesday)
   routes: List<Text> = ["Airport", "Old Town", "Stadium"]
   for place in ["Kestrel Mill", "Atlas"] {
     add_fix(tab, "Half", place, "Web breaks")
@@ -94,14 +88,14 @@ test "fixes stay from night to night, agree with a replay by hand, and go back s
     add_fix(tab, fix.size.label, fix.place.label(), fix.cause.label)
   }
 
-  for day, night in make_up_week() {
-    tab.click(css(".night:nth-child({day + 1})"))
-    check_dock(tab, night, fixes)
+  for day in Day.all {
+    open_night(tab, day)
+    check_dock(tab, night_on(day), fixes)
   }
 
   expect verdict(tab).starts_with("With these 5 fixes, ")
   tab.click("Put back half of the Sport edition's late pages")
-  check_dock(tab, make_up_week()[6], fixes[1..])
+  check_dock(tab, night_on(:friday), fixes[1..])
   expect listed_fixes(tab).size == 4
   tab.click("Put everything back")
   expect listed_fixes(tab).is_empty() and tab.count(css(".replayed")) == 0
@@ -109,7 +103,7 @@ test "fixes stay from night to night, agree with a replay by hand, and go back s
 
 test "each cause's figure, and a truck's story, are on top of the chosen fixes" {
   set_time_limit(120s)
-  (tab, wednesday) = (open_wednesday(), make_up_week()[4])
+  (tab, wednesday) = (open_on(:wednesday), night_on(:wednesday))
   add_fix(tab, "Half", "Marsh", "Plate changes")
   chosen: List<Fix> = [half_of(:plate_change, place: :group(:crew(:marsh)))]
   before = by_hand.delays(wednesday, chosen)

@@ -1,4 +1,5 @@
 import test_tabs { BrowserTab, css, open_tab }
+import ./days { Day, open_night, open_on }
 import ./reading { blame_line, caveat, held_up, results }
 
 with test_tabs
@@ -30,8 +31,7 @@ fn check_thursday(tab: BrowserTab) {
 
 test "Bertha held up Thursday's three trucks, and just one without Kestrel Mill's weak paper" {
   set_time_limit(120s)
-  tab = open_tab("/")
-  tab.click("Thursday, three trucks late")
+  tab = open_on(:thursday)
   check_thursday(tab)
 
   tab.type("Cause to fix", "Weak paper")
@@ -51,8 +51,7 @@ test "Bertha held up Thursday's three trucks, and just one without Kestrel Mill'
 
 test "Bertha held up Monday's two trucks, and just one without its folder jams" {
   set_time_limit(120s)
-  tab = open_tab("/")
-  tab.click("Monday, two trucks late")
+  tab = open_on(:monday)
   expect blame_line(tab) == ["Bertha made two trucks late, by 72 minutes in all."]
   expect shortage(tab, "Millbrook")
     == "At 02:45 it was still short of 16,784 Valley copies from Bertha."
@@ -85,8 +84,7 @@ test "Atlas held up two of Friday's trucks, and late pages the third" {
 // Central is 34 minutes late for Comet's Sport, and 3 for Atlas's City once the pages are on time.
 test "a truck that would be late anyway is divided between late pages and a press" {
   set_time_limit(120s)
-  tab = open_tab("/")
-  tab.click("Wednesday, seven trucks late")
+  tab = open_on(:wednesday)
   presses =
     "Atlas made three trucks late, by 32 minutes in all. Comet made one truck late, by 4 minutes."
   expect blame_line(tab) == [
@@ -130,19 +128,18 @@ test "the line stays for late pages alone, and goes once the replay saves every 
 test "the line has its caveat on just the nights when it charges both a press and late pages" {
   set_time_limit(120s)
   tab = open_tab("/")
-  var nights = List<Text>()
-  for night in tab.texts(css(".night")) {
-    tab.click(css(".night", text: night))
-    if blame_line(tab).any(line => line.ends_with(caveat)) { nights.push(night) }
+  var days = List<Day>()
+  for day in Day.all {
+    open_night(tab, day)
+    if blame_line(tab).any(line => line.ends_with(caveat)) { days.push(day) }
   }
 
-  expect nights == ["Sun 3", "Wed 6", "Fri 8"]
+  expect days == [:sunday, :wednesday, :friday]
 }
 
 test "fixing Atlas's wash-ups on Sunday clears it of minutes that it doesn't win back" {
   set_time_limit(120s)
-  tab = open_tab("/")
-  tab.click("Sunday, four trucks late")
+  tab = open_on(:sunday)
   expect blame_line(tab) == [
     "Atlas made two trucks late, by 9 minutes in all. "
       + "Late pages made two trucks late and added 15 minutes, which no press is charged with. "
@@ -159,8 +156,7 @@ test "fixing Atlas's wash-ups on Sunday clears it of minutes that it doesn't win
 
 test "nothing held up a truck on Tuesday" {
   set_time_limit(120s)
-  tab = open_tab("/")
-  tab.click("Tuesday, no trucks late")
+  tab = open_on(:tuesday)
   expect held_up(tab) == [] and blame_line(tab) == []
   expect tab.texts(css(".truck .route")).map(route => shortage(tab, route)) == List.filled(12, "")
 }
@@ -168,8 +164,7 @@ test "nothing held up a truck on Tuesday" {
 // Wednesday has the longest line, cards and story.
 test "the cards, the line and a story all fit a phone" {
   set_time_limit(120s)
-  tab = open_tab("/")
-  tab.click("Wednesday, seven trucks late")
+  tab = open_on(:wednesday)
   for width in [320, 360, 768, 1280] {
     tab.resize(width, 800)
     for part in ["html", ".dock", ".blame"] { expect not tab.overflows_horizontally(css(part)) }
@@ -182,7 +177,7 @@ test "the cards, the line and a story all fit a phone" {
 test "the names in a row of cards line up, however much each card says" {
   tab = open_tab("/")
   tab.resize(1280, 800)
-  tab.click("Wednesday, seven trucks late")
+  open_night(tab, :wednesday)
   tops = ["Highmoor", "Elm Park", "Airport"].map(
     route => tab.bounding_box(css(".truck .route", text: route)).y
   )
@@ -200,8 +195,7 @@ test "a card's due time is clear of its truck on a small phone" {
 // These are the narrowest widths for each number of columns, and some common phones.
 test "nothing on a card covers anything else on it, at any width" {
   set_time_limit(120s)
-  tab = open_tab("/")
-  tab.click("Wednesday, seven trucks late")
+  tab = open_on(:wednesday)
   tab.click("Remove web breaks")
   for width in [320, 344, 360, 390, 609, 993, 1249] {
     tab.resize(width, 800)

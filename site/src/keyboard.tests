@@ -1,4 +1,5 @@
 import test_tabs { BrowserTab, css, open_tab }
+import ./days { Day, open_night }
 
 with test_tabs
 
@@ -25,9 +26,9 @@ test "putting everything back doesn't scroll the page" {
 
 // Lindqvist's crew had Friday off, so its bar is disabled as soon as it's no longer chosen.
 fn choose_crew_without_runs(tab: BrowserTab) {
-  tab.click("Thursday, three trucks late")
+  open_night(tab, :thursday)
   tab.click(css(".bar-row .label", text: "Lindqvist"))
-  tab.click("Friday, three trucks late")
+  open_night(tab, :friday)
 }
 
 test "dropping a filter whose bar has no runs leaves the focus in that chart" {
@@ -47,7 +48,7 @@ fn open_scene(scene: Scene) -> BrowserTab {
   tab = open_tab("/")
   tab.click("Replay without Kestrel Mill's web breaks")
   match scene {
-    :replaying => tab.focus(css(".night:first-child"))
+    :replaying => tab.focus(Day.saturday.label)
     :filter_without_runs => choose_crew_without_runs(tab)
     :truck_story => tab.click(css(".route", text: "Airport"))
   }

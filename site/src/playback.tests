@@ -1,4 +1,5 @@
 import test_tabs { BrowserTab, css, open_tab, wait }
+import ./days { open_night, open_on }
 
 with test_tabs
 
@@ -19,8 +20,7 @@ test "the slider shows what each press was doing, as recorded or in the replay" 
 }
 
 test "a press that's running up isn't shown as stopped, though its notice is still open" {
-  tab = open_tab("/")
-  tab.click("Thursday, three trucks late")
+  tab = open_on(:thursday)
   tab.type("Time of night", "59")
   expect now(tab)[2] == "Bertha: folder jams"
   tab.type("Time of night", "60")
@@ -74,7 +74,7 @@ test "a second removal starts the replay over, and another night or the slider s
   wait(1s)
   expect tab.value("Time of night") == "200"
   tab.click("Play")
-  tab.click("Monday, two trucks late")
+  open_night(tab, :monday)
   wait(1s)
   expect tab.is_visible("Play") and now(tab).is_empty()
 }

@@ -1,5 +1,6 @@
 import test_tabs { BrowserTab, css, open_tab, wait }
 import ./by_hand
+import ./days { night_on, open_night, open_on }
 
 with test_tabs
 
@@ -14,14 +15,14 @@ test "a notice that overlaps another, or the wait for pages, is counted only for
   expect row(tab, 8) == "Atlas|Country|Folder jams|Crew|22:59|23:06|7|5"
 
   // What's counted is the waterfall's setup, web breaks and folder jams.
-  logged = by_hand.friday_runs().sum(run => run.notices.sum(notice => notice.to - notice.from))
+  logged = night_on(:friday).runs().sum(run => run.notices.sum(notice => notice.to - notice.from))
   expect tab.texts(css(".note b")) == ["{logged} min", "{112 + 63 + 36} min"]
 }
 
 test "the counters end at their edition's totals" {
   tab = open_tab("/")
   tab.click("Copy counters")
-  city = by_hand.friday_runs()[1].readings
+  city = night_on(:friday).runs().filter(run => run.edition == :city).flat_map(run => run.readings)
   (good, spoiled) = (city.sum(it => it.good), city.sum(it => it.spoiled))
   expect row(tab, 1)
     == "Atlas|City|04:03|{(good + spoiled).with_commas()}|{good.with_commas()}|{spoiled.with_commas()}|249|Creases"
@@ -40,7 +41,7 @@ test "runs are in order across midnight, and follow the night that's open" {
   tab.click("Runs and pages")
   expect row(tab, 3) == "Comet|Business|Okafor|Kestrel Mill|22:00|00:33|22:00|22:53"
   expect row(tab, 7).starts_with("Comet|Sport|")
-  tab.click("Thursday, three trucks late")
+  open_night(tab, :thursday)
   expect row(tab, 1).starts_with("Atlas|Country|Lindqvist|")
 }
 
@@ -51,8 +52,7 @@ fn search(tab: BrowserTab, words: Str) -> List<Text> {
 }
 
 test "a notice that's closed late isn't counted once copies are coming off the press" {
-  tab = open_tab("/")
-  tab.click("Thursday, three trucks late")
+  tab = open_on(:thursday)
   expect tab.texts(css(".note b")) == ["324 min", "244 min"]
   expect search(tab, "22:51") == ["Bertha Coast Folder jams Crew 22:51 23:01 10 0"]
 }
@@ -118,7 +118,7 @@ test "a search keeps its row while a number is typed" {
   expect spells.size == 4
     and spells.all(it => it.starts_with("Bertha ") and it.contains(" 48,000 "))
 
-  tab.click("Wednesday, seven trucks late")
+  open_night(tab, :wednesday)
   tab.click("Copy counters")
   tab.type("Rows per page", "100")
   _ = search(tab, "62,2")

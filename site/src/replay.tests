@@ -1,8 +1,8 @@
 import test_tabs { css, open_tab }
+import ./days { Day, night_on, open_night, open_on }
 import ./reading { check_dock, listed_fixes, results, verdict }
 import ./rules/activities { causes }
 import ./rules/examples { removing }
-import ./sample/week { make_up_week }
 
 with test_tabs
 
@@ -37,8 +37,7 @@ test "pages that come on time still leave the wash-up to do" {
 
 // Bertha's crew closed its folder jam a minute after the press had begun to run up again.
 test "a notice that was closed late doesn't save a truck" {
-  tab = open_tab("/")
-  tab.click("Thursday, three trucks late")
+  tab = open_on(:thursday)
   tab.click("Remove folder jams")
   tab.click("Remove unlogged stops")
   expect results(tab, ["Saltmarsh", "Port Ellery"]) == ["1 min late", "2 min late"]
@@ -48,8 +47,7 @@ test "a notice that was closed late doesn't save a truck" {
 }
 
 test "removing slow run-ups also wins those that began under an open notice" {
-  tab = open_tab("/")
-  tab.click("Thursday, three trucks late")
+  tab = open_on(:thursday)
   routes: List<Text> = ["Saltmarsh", "Port Ellery", "Millbrook"]
   expect results(tab, routes) == ["14 min late", "15 min late", "11 min late"]
   tab.click("Remove slow run-ups")
@@ -68,11 +66,11 @@ test "removing plate changes and slow run-ups saves all of Friday's trucks" {
 
 test "on every night, the dock agrees with a replay by hand, as more and more is removed" {
   set_time_limit(240s)
-  (tab, week) = (open_tab("/"), make_up_week())
+  (tab, week) = (open_tab("/"), Map.of(Day.all, day => (day, night_on(day))))
   for count in 0..=causes.size {
     if count > 0 { tab.click("Remove {causes[count - 1].label.lower_ascii()}") }
     for day, night in week {
-      tab.click(css(".night:nth-child({day + 1})"))
+      open_night(tab, day)
       check_dock(tab, night, removing(causes[..count]))
     }
   }
@@ -80,9 +78,8 @@ test "on every night, the dock agrees with a replay by hand, as more and more is
 
 test "each cause saves just as many trucks as it says" {
   set_time_limit(240s)
-  tab = open_tab("/")
-  tab.click("Wednesday, seven trucks late")
-  wednesday = make_up_week()[4]
+  tab = open_on(:wednesday)
+  wednesday = night_on(:wednesday)
   for i, cause in causes {
     promised = tab.texts(css(".switch:nth-of-type({i + 1}) .saves"))
     tab.click("Remove {cause.label.lower_ascii()}")
@@ -126,15 +123,15 @@ test "a removal carries over to other nights, and the week's count is theirs add
   tab = open_tab("/")
   tab.click("Remove web breaks")
   var saved = 0
-  for day in 1..=7 {
-    tab.click(css(".night:nth-child({day})"))
-    expect tab.count(css(".night:nth-child({day}) .saved")) == tab.count(css(".truck.fate-saved"))
+  for day in Day.all {
+    open_night(tab, day)
+    expect tab.count(css(".night[aria-pressed=true] .saved")) == tab.count(css(".truck.fate-saved"))
     saved += tab.count(css(".truck.fate-saved"))
   }
 
   expect tab.texts(css(".week"))
     == ["Over the whole week, 20 trucks left late. This would have saved {saved} of them."]
-  tab.click("Tuesday, no trucks late")
+  open_night(tab, :tuesday)
   expect verdict(tab) == "Every truck had its copies on time, so there are none to save."
   expect tab.count(css(".suggestion")) == 0
 }
@@ -145,10 +142,10 @@ test "each switch gives its cause's minutes, and a night's tooltip counts what's
   expect minutes[..5] == ["53 min", "51 min", "61 min", "63 min", "36 min"]
   expect minutes.sum(text => text.strip_suffix(" min")?.to_int() else 0) == 1010 - 647
   tab.click("Remove web breaks")
-  expect tab.attribute("Friday, three trucks late", "data-tip")
+  expect tab.attribute(Day.friday.label, "data-tip")
     == some("Three trucks late, and the replay saves 2")
 
   // The switches follow the night that's open, and no pages were late on Thursday.
-  tab.click("Thursday, three trucks late")
+  open_night(tab, :thursday)
   expect tab.texts(css(".switch small"))[0] == "0 min"
 }

@@ -1,4 +1,5 @@
 import test_tabs { BrowserTab, css, open_tab }
+import ./days { Day, open_night, open_on }
 import ./reading { listed_fixes, results, week_saves }
 import ./sample/week { make_up_week }
 import ./words
@@ -33,7 +34,7 @@ test "the shortlist has the week's five best fixes, whichever night is open" {
   expect rows(tab) == with_nothing_chosen
   expect tab.texts(css("{first_row} > :not(svg)"))
     == ["Kestrel Mill's web breaks", "saves 9 trucks", "225 min less lateness"]
-  tab.click("Tuesday, no trucks late")
+  open_night(tab, :tuesday)
   expect rows(tab) == with_nothing_chosen
 }
 
@@ -71,8 +72,8 @@ fn night_lateness(tab: BrowserTab) -> Int {
 
 fn week_lateness(tab: BrowserTab) -> Int {
   var minutes = 0
-  for day in 1..=7 {
-    tab.click(css(".night:nth-child({day})"))
+  for day in Day.all {
+    open_night(tab, day)
     minutes += night_lateness(tab)
   }
 
@@ -109,12 +110,11 @@ test "a row can be pressed and put back by keyboard, and the focus stays in the 
 // Thursday's runner-up saves as many trucks and 35 minutes, and on Saturday three fixes tie.
 test "the headline has the open night's best fix, and its replay keeps the promise" {
   (day, fix, trucks, minutes) = each(
-    (1, "the Business edition's late pages", 1, 5),
-    (5, "the Business edition's late pages", 3, 107),
-    (6, "Kestrel Mill's weak paper", 2, 36),
+    (Day.saturday, "the Business edition's late pages", 1, 5),
+    (Day.wednesday, "the Business edition's late pages", 3, 107),
+    (Day.thursday, "Kestrel Mill's weak paper", 2, 36),
   )
-  tab = open_tab("/")
-  tab.click(css(".night:nth-child({day})"))
+  tab = open_on(day)
   lateness = night_lateness(tab)
   tab.click("Remove web breaks")
   expect tab.texts(css(".suggestion p")) == [

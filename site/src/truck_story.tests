@@ -1,8 +1,8 @@
 import test_tabs { BrowserTab, css, open_tab }
 import ./by_hand
+import ./days { night_on }
 import ./rules/activities { causes }
 import ./rules/examples { removing }
-import ./sample/week { make_up_week }
 
 with test_tabs
 
@@ -51,7 +51,7 @@ test "in a replay, a story lists just what each further cause would win" {
   tab.click(css(".gain .cause", text: "Remove web breaks"))
 
   // Airport is the sixth truck.
-  friday = make_up_week()[6]
+  friday = night_on(:friday)
   delay = by_hand.delays(friday, removing([:web_break]))[5].1
   won = causes.map(cause => delay - by_hand.delays(friday, removing([:web_break, cause]))[5].1)
   expect tab.texts(css(".gain .won"))
