@@ -1,6 +1,7 @@
 import test_tabs { css, open_tab }
 import ./by_hand
 import ./days { Day, night_on, open_night, open_on }
+import ./reading { add_fix }
 import ./rules/activities { Step }
 
 with test_tabs
@@ -96,9 +97,7 @@ test "the page fits a phone, a tablet and a laptop, with a replay showing" {
   set_time_limit(120s)
   tab = open_on(:wednesday)
   tab.click("Remove web breaks")
-  tab.type("Cause to fix", "Late pages")
-  tab.type("Place", "Business")
-  tab.click("Add this fix")
+  add_fix(tab, "Half", "Business", "Late pages")
   tab.type("Time of night", "200")
   for width in [320, 360, 768, 1024, 1280, 1440] {
     tab.resize(width, 800)

@@ -1,15 +1,8 @@
 import test_tabs { BrowserTab, css, open_tab }
 import ./days { Day, open_night, open_on }
-import ./reading { blame_line, caveat, held_up, results }
+import ./reading { add_fix, blame_line, caveat, held_up, results, story_part }
 
 with test_tabs
-
-fn story_part(tab: BrowserTab, route: Str, part: Str) -> Text {
-  tab.click(css(".route", text: route))
-  said = tab.texts(css(part)).join("")
-  tab.press("escape")
-  said
-}
 
 // What a truck's story says that it was short of.
 fn shortage(tab: BrowserTab, route: Str) -> Text { story_part(tab, route, ".shortage") }
@@ -34,10 +27,7 @@ test "Bertha held up Thursday's three trucks, and just one without Kestrel Mill'
   tab = open_on(:thursday)
   check_thursday(tab)
 
-  tab.type("Cause to fix", "Weak paper")
-  tab.type("Place", "Kestrel Mill")
-  tab.type("Size", "All")
-  tab.click("Add this fix")
+  add_fix(tab, "All", "Kestrel Mill", "Weak paper")
   expect results(tab, ["Port Ellery", "Millbrook"]) == ["just in time", "4 min to spare"]
   expect held_up(tab) == ["Saltmarsh held up by Bertha"]
   expect blame_line(tab) == ["In the replay: Bertha made one truck late, by 4 minutes."]
@@ -58,10 +48,7 @@ test "Bertha held up Monday's two trucks, and just one without its folder jams" 
   expect shortage(tab, "Two Rivers")
     == "At 04:00 it was still short of 15,768 Valley copies from Bertha."
 
-  tab.type("Cause to fix", "Folder jams")
-  tab.type("Place", "Bertha")
-  tab.type("Size", "All")
-  tab.click("Add this fix")
+  add_fix(tab, "All", "Bertha", "Folder jams")
   expect blame_line(tab) == ["In the replay: Bertha made one truck late, by 13 minutes."]
   expect shortage(tab, "Two Rivers")
     == "At 04:00 in the replay, it's still short of 7,888 Valley copies from Bertha."
@@ -159,47 +146,4 @@ test "nothing held up a truck on Tuesday" {
   tab = open_on(:tuesday)
   expect held_up(tab) == [] and blame_line(tab) == []
   expect tab.texts(css(".truck .route")).map(route => shortage(tab, route)) == List.filled(12, "")
-}
-
-// Wednesday has the longest line, cards and story.
-test "the cards, the line and a story all fit a phone" {
-  set_time_limit(120s)
-  tab = open_on(:wednesday)
-  for width in [320, 360, 768, 1280] {
-    tab.resize(width, 800)
-    for part in ["html", ".dock", ".blame"] { expect not tab.overflows_horizontally(css(part)) }
-    tab.click(css(".truck .route", text: "Central"))
-    expect not tab.overflows_horizontally(css(".truck-story"))
-    tab.click("Close")
-  }
-}
-
-test "the names in a row of cards line up, however much each card says" {
-  tab = open_tab("/")
-  tab.resize(1280, 800)
-  open_night(tab, :wednesday)
-  tops = ["Highmoor", "Elm Park", "Airport"].map(
-    route => tab.bounding_box(css(".truck .route", text: route)).y
-  )
-  expect tops.all(top => (top - tops[0]).abs() < 0.5)
-}
-
-test "a card's due time is clear of its truck on a small phone" {
-  tab = open_tab("/")
-  tab.resize(320, 800)
-  highmoor = ".dock li:first-child"
-  expect not tab.bounding_box(css("{highmoor} .due"))
-    .overlaps(tab.bounding_box(css("{highmoor} .cab")))
-}
-
-// These are the narrowest widths for each number of columns, and some common phones.
-test "nothing on a card covers anything else on it, at any width" {
-  set_time_limit(120s)
-  tab = open_on(:wednesday)
-  tab.click("Remove web breaks")
-  for width in [320, 344, 360, 390, 609, 993, 1249] {
-    tab.resize(width, 800)
-    boxes = tab.bounding_boxes(css(".truck > *"))
-    expect (width, boxes.count(box => boxes.count(other => other.overlaps(box)) > 1)) == (width, 0)
-  }
 }

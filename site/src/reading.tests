@@ -43,6 +43,14 @@ pub fn held_up(tab: BrowserTab) -> List<Text> {
   cards
 }
 
+// Opens a truck's story, reads one part of it, and closes it.
+pub fn story_part(tab: BrowserTab, route: Str, part: Str) -> Text {
+  tab.click(css(".route", text: route))
+  said = tab.texts(css(part)).join("")
+  tab.press("escape")
+  said
+}
+
 // What the line ends with if it charges both a press and late pages.
 pub const caveat = "A press's minutes are those that would be left with every edition's pages on time, so fixing the press alone may not win them back."
 
