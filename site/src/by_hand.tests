@@ -143,18 +143,29 @@ pub fn loaded(night: Night, fixes: [Fix]) -> List<Loaded> {
   found
 }
 
-// Each truck's route and the minutes by which it's late, which are negative if it's early.
-pub fn delays(night: Night, fixes: [Fix]) -> List<(Text, Int)> {
-  loaded(night, fixes).map(it => (it.route, it.delay))
+// The routes of the trucks that are late.
+pub fn late_routes(trucks: [Loaded]) -> List<Text> {
+  trucks.filter(truck => truck.delay > 0).map(truck => truck.route)
 }
 
-// For each truck, the press that held it up, that press's minutes and the late pages' minutes.
-pub fn blamed(night: Night, fixes: [Fix]) -> List<(Press?, Int, Int)> {
-  really = delays(night, fixes)
+// The minutes by which one truck is late, which are negative if it's early.
+pub fn delay_of(route: Str, trucks: [Loaded]) -> Int {
+  trucks.first_where(truck => truck.route == route)?.delay else panic("There's no such truck.")
+}
+
+// The press that held up a truck, and how many of its minutes go to that press and to late pages.
+pub data Blamed { press: Press?, press_minutes: Int, pages_minutes: Int }
+
+pub fn blamed(night: Night, fixes: [Fix]) -> List<Blamed> {
+  really = loaded(night, fixes)
   pages_on_time = loaded(night, fixes + [Fix { cause: :late_pages, place: :plant, size: :whole }])
   List.filled_by(really.size, i => {
     still_late = max(0, pages_on_time[i].delay)
-    (pages_on_time[i].missing.first()?.press, still_late, max(0, really[i].1) - still_late)
+    Blamed {
+      press: pages_on_time[i].missing.first()?.press,
+      press_minutes: still_late,
+      pages_minutes: max(0, really[i].delay) - still_late,
+    }
   })
 }
 

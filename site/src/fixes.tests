@@ -106,18 +106,18 @@ test "each cause's figure, and a truck's story, are on top of the chosen fixes" 
   (tab, wednesday) = (open_on(:wednesday), night_on(:wednesday))
   add_fix(tab, "Half", "Marsh", "Plate changes")
   chosen: List<Fix> = [half_of(:plate_change, place: :group(:crew(:marsh)))]
-  before = by_hand.delays(wednesday, chosen)
-  after = causes.map(cause => by_hand.delays(wednesday, chosen + [all_of(cause)]))
-  for i, delays in after {
-    saved = before.count(truck => truck.1 > 0) - delays.count(truck => truck.1 > 0)
+  before = by_hand.loaded(wednesday, chosen)
+  after = causes.map(cause => by_hand.loaded(wednesday, chosen + [all_of(cause)]))
+  for i, trucks in after {
+    saved = by_hand.late_routes(before).size - by_hand.late_routes(trucks).size
     expect tab.texts(css(".switch:nth-of-type({i + 1}) .saves"))
       == if saved == 0 { [] } else { ["saves {saved.with_noun("more truck", "more trucks")}"] }
   }
 
-  // Elm Park is the fifth truck.
   tab.click(css(".route", text: "Elm Park"))
   expect tab.texts(css(".story"))[0].ends_with("In the replay, it's full at 01:25 (10 min late).")
-  won = after.map(delays => before[4].1 - delays[4].1).filter(it => it > 0)
+  delay = by_hand.delay_of("Elm Park", before)
+  won = after.map(trucks => delay - by_hand.delay_of("Elm Park", trucks)).filter(it => it > 0)
   expect tab.texts(css(".gain .won")) == won.sorted().reversed().map(it => "{it} min sooner")
   tab.click(css(".removed button", text: "Half of Marsh's plate changes"))
   expect tab.count(css(".removed")) == 0 and tab.count(css(".replayed")) == 0

@@ -1,6 +1,6 @@
 // Chooses fixes and reads the replay's results off the page, for the page tests.
 import test_tabs { BrowserTab, css }
-import ./by_hand
+import ./by_hand { Blamed }
 import ./rules/fixes { Fix }
 import ./rules/night { Night }
 import ./rules/plant { Edition, Press }
@@ -61,33 +61,33 @@ pub fn listed_fixes(tab: BrowserTab) -> List<Text> { tab.texts(css(".chosen li")
 // How many trucks the page says that the chosen fixes save over the week.
 pub fn week_saves(tab: BrowserTab) -> Int {
   (_, rest) = tab.texts(css(".week"))[0].cut_text("This would have saved ")
-  by_hand.number((rest else return 0).cut(' ').0)
+  (figure, _) = (rest else return 0).cut(' ')
+  by_hand.number(figure)
 }
 
 pub fn check_dock(tab: BrowserTab, night: Night, fixes: [Fix]) {
-  (recorded, replayed) = (by_hand.delays(night, []), by_hand.delays(night, fixes))
-  expect tab.texts(css(".truck .route")) == replayed.map(truck => truck.0)
-  expect tab.texts(css(".truck .result")) == replayed.map(((_, delay)) => {
-    if delay > 0 {
-      "{delay} min late"
-    } else if delay < 0 {
-      "{-delay} min to spare"
+  (recorded, replayed) = (by_hand.loaded(night, []), by_hand.loaded(night, fixes))
+  expect tab.texts(css(".truck .route")) == replayed.map(truck => truck.route)
+  expect tab.texts(css(".truck .result")) == replayed.map(truck => {
+    if truck.delay > 0 {
+      "{truck.delay} min late"
+    } else if truck.delay < 0 {
+      "{-truck.delay} min to spare"
     } else {
       "just in time"
     }
   })
 
-  was_late = recorded.filter(truck => truck.1 > 0).map(truck => truck.0)
-  still_late = replayed.filter(truck => truck.1 > 0).map(truck => truck.0)
+  (was_late, still_late) = (by_hand.late_routes(recorded), by_hand.late_routes(replayed))
   expect tab.texts(css(".truck.fate-late .route")) == still_late
   expect tab.texts(css(".truck.fate-saved .route")) == was_late.filter(it => not still_late.has(it))
   check_blame(tab, by_hand.blamed(night, fixes))
   expect warned_of(tab) == by_hand.idle_presses(night, fixes)
 }
 
-fn check_blame(tab: BrowserTab, blamed: [(Press?, Int, Int)]) {
-  expect tab.texts(css(".truck .held-up")) == blamed.map(((held_by, _, pages_minutes)) => {
-    match (held_by, pages_minutes > 0) {
+fn check_blame(tab: BrowserTab, blamed: [Blamed]) {
+  expect tab.texts(css(".truck .held-up")) == blamed.map(truck => {
+    match (truck.press, truck.pages_minutes > 0) {
       (some(press), true) => "held up by {press.label} and late pages"
       (some(press), false) => "held up by {press.label}"
       (none, true) => "held up by late pages"
@@ -98,13 +98,18 @@ fn check_blame(tab: BrowserTab, blamed: [(Press?, Int, Int)]) {
   // Each sentence before the caveat names somebody, and has their minutes as its one figure.
   var charged = List<(Text, Int)>()
   for press in Press.all {
-    its_own = blamed.filter(it => it.0 == some(press))
-    if not its_own.is_empty() { charged.push((press.label, its_own.sum(it => it.1))) }
+    its_own = blamed.filter(it => it.press == some(press))
+    if not its_own.is_empty() {
+      charged.push((press.label, its_own.sum(it => it.press_minutes)))
+    }
   }
 
-  charged.sort_by(it => -it.1)
-  has_both = not charged.is_empty() and blamed.any(it => it.2 > 0)
-  if blamed.any(it => it.2 > 0) { charged.push(("Late pages", blamed.sum(it => it.2))) }
+  charged.sort_by(((_, minutes)) => -minutes)
+  has_both = not charged.is_empty() and blamed.any(it => it.pages_minutes > 0)
+  if blamed.any(it => it.pages_minutes > 0) {
+    charged.push(("Late pages", blamed.sum(it => it.pages_minutes)))
+  }
+
   var sentences = blame_line(tab).flat_map(line => line.split_text(". ").list().map(it => Text(it)))
   if has_both { expect sentences.pop() == some(caveat) }
   expect sentences.size == charged.size

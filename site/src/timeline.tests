@@ -41,7 +41,8 @@ test "the replay's dots and the playhead stand at their own minutes" {
   tab = open_tab("/")
   tab.click("Remove web breaks")
   tab.type("Time of night", "300")
-  expect span_of(tab, ".playhead").0 == 300
+  (playhead, _) = span_of(tab, ".playhead")
+  expect playhead == 300
 
   // Highmoor is the first late truck, and the replay has it ready at minute 93.
   (from, to) = span_of(tab, ".press + .late-truck .dot")

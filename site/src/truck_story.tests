@@ -50,10 +50,13 @@ test "in a replay, a story lists just what each further cause would win" {
   tab = open_truck("Airport")
   tab.click(css(".gain .cause", text: "Remove web breaks"))
 
-  // Airport is the sixth truck.
   friday = night_on(:friday)
-  delay = by_hand.delays(friday, removing([:web_break]))[5].1
-  won = causes.map(cause => delay - by_hand.delays(friday, removing([:web_break, cause]))[5].1)
+  before = by_hand.loaded(friday, removing([:web_break]))
+  won = causes.map(cause => {
+    after = by_hand.loaded(friday, removing([:web_break, cause]))
+    by_hand.delay_of("Airport", before) - by_hand.delay_of("Airport", after)
+  })
+
   expect tab.texts(css(".gain .won"))
     == won.filter(it => it > 0).sorted().reversed().map(it => "{it} min sooner")
 }

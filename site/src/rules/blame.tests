@@ -5,14 +5,15 @@ import ./examples {
 }
 import ./records { Copies, Minute, Run }
 
-// Each truck's press, that press's minutes and the late pages' minutes.
-fn divided(night: Night, fixes: [Fix]) -> List<(Press?, Int, Int)> {
-  holdups(night, fixes).map(it => (it.press, it.press_minutes, it.pages_minutes))
+fn held_by(press: Press?, press_minutes: Int = 0, pages_minutes: Int = 0) -> Holdup {
+  Holdup { press, press_minutes, pages_minutes }
 }
 
 test "a truck is held up by the press of its first shortage" {
-  expect divided(north_and_south(9000), []) == [(some(:atlas), 3, 0), (some(:comet), 5, 0)]
-  expect divided(north_and_south(8000), []) == [(some(:atlas), 3, 0), (some(:atlas), 4, 0)]
+  expect holdups(north_and_south(9000), [])
+    == [held_by(Press.atlas, press_minutes: 3), held_by(Press.comet, press_minutes: 5)]
+  expect holdups(north_and_south(8000), [])
+    == [held_by(Press.atlas, press_minutes: 3), held_by(Press.atlas, press_minutes: 4)]
 }
 
 // Comet's pages are six minutes late. The trucks are full at minutes 8, 10 and 11.
@@ -27,27 +28,38 @@ fn late_pages_night() -> Night {
 
 test "a press answers only for the lateness that's left with its pages on time" {
   night = late_pages_night()
-  expect divided(night, []) == [(none, 0, 6), (some(:comet), 1, 6), (none, 0, 0)]
-  expect divided(night, [half_of(:late_pages)])
-    == [(none, 0, 3), (some(:comet), 1, 3), (none, 0, 0)]
-  expect divided(night, [all_of(:late_pages)]) == [(none, 0, 0), (some(:comet), 1, 0), (none, 0, 0)]
+  expect holdups(night, []) == [
+    held_by(none, pages_minutes: 6),
+    held_by(Press.comet, press_minutes: 1, pages_minutes: 6),
+    held_by(none),
+  ]
+  expect holdups(night, [half_of(:late_pages)]) == [
+    held_by(none, pages_minutes: 3),
+    held_by(Press.comet, press_minutes: 1, pages_minutes: 3),
+    held_by(none),
+  ]
+  expect holdups(night, [all_of(:late_pages)])
+    == [held_by(none), held_by(Press.comet, press_minutes: 1), held_by(none)]
 }
 
 test "a press that came last only because of its pages isn't charged with another's minutes" {
   sport = run_of(standing(6) + flat_out(2), pages_in: 6, edition: :sport)
   city = run_of(flat_out(5), press: :atlas)
   night = night_of([sport, city], [truck_of("Any", 3, [(:sport, 2000), (:city, 5000)])])
-  expect divided(night, []) == [(some(:atlas), 2, 3)]
+  expect holdups(night, []) == [held_by(Press.atlas, press_minutes: 2, pages_minutes: 3)]
 }
 
 test "a truck that's never filled is charged no minutes" {
   fleet = [truck_of("Short", 1, [(:city, 9000)]), truck_of("Unprinted", 1, [(:sport, 1)])]
   night = night_of([run_of(standing(6) + flat_out(2), pages_in: 6)], fleet)
-  expect divided(night, []) == [(some(:comet), 0, 0), (none, 0, 0)]
+  expect holdups(night, []) == [held_by(Press.comet), held_by(none)]
 }
 
 fn check_by_hand(night: Night, fixes: [Fix]) {
-  expect divided(night, fixes) == by_hand.blamed(night, fixes)
+  expect holdups(night, fixes) == by_hand.blamed(night, fixes).map(it => {
+    Holdup { press: it.press, press_minutes: it.press_minutes, pages_minutes: it.pages_minutes }
+  })
+
   replayed = night.with_fixes(fixes)
   for index, truck in by_hand.loaded(night, fixes) {
     expect shortages_of(replayed, night.trucks, index)
@@ -68,13 +80,15 @@ type Part = Int where 0 <= it <= 4
 // Atlas prints Sport and then Country, and Comet prints City. Up to four trucks each carry up to a
 // quarter of every edition, so that they're all filled.
 test "a generated night's shortages and holdups agree with loading by hand" (
-  sketches: (Sketch, Sketch, Sketch),
+  sport_sketch: Sketch,
+  country_sketch: Sketch,
+  city_sketch: Sketch,
   orders: List<(Due, Part, Part, Part)>,
   fixes: List<Fix>,
 ) {
-  sport = Run { ..sketches.0.run(), press: :atlas, edition: :sport }
-  country = Run { ..sketches.1.run(start: sport.end()), press: :atlas, edition: :country }
-  city = sketches.2.run()
+  sport = Run { ..sport_sketch.run(), press: :atlas, edition: :sport }
+  country = Run { ..country_sketch.run(start: sport.end()), press: :atlas, edition: :country }
+  city = city_sketch.run()
   fleet = List.filled_by(min(orders.size, 4), i => {
     (due, of_sport, of_country, of_city) = orders[i]
     loads = [(sport, of_sport), (country, of_country), (city, of_city)].map(

@@ -53,7 +53,8 @@ fn load_by_hand(made: [(Bool, Small, Small)], wanted: [(Small, Small)]) -> List<
   var room = wanted.map(((city, sport)) => [Int(city), Int(sport)])
   var full_at: List<Minute?> = List.filled(wanted.size, none)
   for minute in 0..=20 {
-    for (is_sport, at, copies) in made.filter(batch => batch.1 == minute) {
+    for (is_sport, at, copies) in made {
+      if at != minute { continue }
       var left: Int = copies
       for edit space in room {
         taken = min(left, space[Int(is_sport)])
