@@ -1,12 +1,9 @@
 #!/usr/bin/env node
 // No sheet is blank, wherever the last one ends, and an open story is all that's printed.
-// To try more states of the page, give the first seed and the last.
 import { withTab } from "./support/chromium.mjs";
-import { dice, drawState, makeUpFix } from "./support/drawn.mjs";
+import { drawState, seeds } from "./support/drawn.mjs";
 import { added, blank, everyPaper, leftOut, overprinted, print, wordsShown } from "./support/printing.mjs";
 import { report } from "./support/seeing.mjs";
-
-const [first = 5, last = 8] = process.argv.slice(2).map(Number);
 
 // A sheet is likeliest to be blank when it's only just needed. So this shortens the paper until it
 // takes one more, and then closes in on that height, to a pixel or two.
@@ -32,15 +29,14 @@ async function blankWhenJustNeeded(tab, [width, height]) {
 await withTab(async tab => {
   const problems = [];
   await tab.emulate();
-  for (let seed = first; seed <= last; seed++) {
-    const roll = dice(seed), inches = everyPaper[seed % everyPaper.length];
+  for (const seed of seeds) {
+    const inches = everyPaper[seed % everyPaper.length];
     const note = (what, found) =>
       problems.push(...found.map(problem => `Seed ${seed}'s ${what}, on ${inches.join(" by ")} inches: ${problem}`));
-    await drawState(tab, roll);
+    const roll = await drawState(tab, seed);
 
-    // Now and then, the page ends with an empty table, or the story with many lines of fixes.
+    // Now and then, the page ends with an empty table.
     if (seed % 3 === 0) await tab.enter(".table-toolbar > input", "no such");
-    if (seed % 8 === 0) for (let count = 0; count < 30; count++) await makeUpFix(tab, roll);
     note("page", await blankWhenJustNeeded(tab, inches));
 
     await tab.run(() => document.querySelector(".dock").scrollIntoView());

@@ -1,22 +1,15 @@
 #!/usr/bin/env node
 // Every word that the screen shows is printed whole, and none lies on another, wherever a sheet ends.
-// To try more states of the page, give the first seed and the last.
 import { withTab } from "./support/chromium.mjs";
-import { dice, drawState, makeUpFix } from "./support/drawn.mjs";
+import { drawState, seeds } from "./support/drawn.mjs";
 import { everyPaper, leftOut, overprinted, print, wordsShown } from "./support/printing.mjs";
 import { report } from "./support/seeing.mjs";
-
-const [first = 5, last = 8] = process.argv.slice(2).map(Number);
 
 await withTab(async tab => {
   const problems = [];
   await tab.emulate();
-  for (let seed = first; seed <= last; seed++) {
-    const roll = dice(seed);
-    await drawState(tab, roll);
-
-    // Now and then, the chosen fixes take many lines.
-    if (seed % 8 === 0) for (let count = 0; count < 30; count++) await makeUpFix(tab, roll);
+  for (const seed of seeds) {
+    const roll = await drawState(tab, seed);
     const words = await wordsShown(tab, "body");
 
     // Other fonts would end the sheets elsewhere, and so does a paper of another height.

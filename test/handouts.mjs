@@ -1,12 +1,11 @@
 #!/usr/bin/env node
 // Handouts that the morning meeting has needed, read back from their sheets.
 import { withTab } from "./support/chromium.mjs";
+import { central, highmoor, night, suggestion, wednesdaysReplay } from "./support/controls.mjs";
 import { a4, blank, everyPaper, letter, onItsSide, overprinted, print } from "./support/printing.mjs";
 import { report } from "./support/seeing.mjs";
 
-const sunday = ".night:nth-child(2)", tuesday = ".night:nth-child(4)", wednesday = ".night:nth-child(5)";
-const suggestion = ".suggestion button", atlas = ".by-press .bar-row";
-const highmoor = ".dock li:first-child button", central = ".dock li:last-child button";
+const atlas = ".by-press .bar-row";
 
 // Every phrase, with `y` counting on down through the sheets.
 const phrasesOf = sheets => sheets.flatMap(({ phrases }, index) =>
@@ -60,16 +59,16 @@ const centralsStory = most => onAtMost(most, "Central", "Fixed already: The Busi
 const handouts = [
   ["Friday", [], [letter], fridaysBoxes],
   ["Friday's replay", [suggestion], [letter], fridaysBoxes],
-  ["Sunday", [sunday], [letter, a4], sundaysBoxes],
-  ["Sunday on Atlas", [sunday, atlas], [letter], sundaysBoxes],
-  ["Tuesday's setup", [tuesday, ".column.step-setup"], [letter]],
+  ["Sunday", [night("Sunday")], [letter, a4], sundaysBoxes],
+  ["Sunday on Atlas", [night("Sunday"), atlas], [letter], sundaysBoxes],
+  ["Tuesday's setup", [night("Tuesday"), ".column.step-setup"], [letter]],
   ["Friday with a table's menu open", ['[aria-label="Filter by Edition"]'], [letter]],
   ["Highmoor's story", [highmoor], everyPaper, highmoorsStory],
   ["Friday once a story is closed", [highmoor, '[aria-label="Close"]'], [letter], wholePage],
-  ["Central's story", [wednesday, suggestion, central], [letter, a4], centralsStory(1)],
-  ["Central's story", [wednesday, suggestion, central], [letter, a4].map(onItsSide), centralsStory(2)],
+  ["Central's story", [...wednesdaysReplay, central], [letter, a4], centralsStory(1)],
+  ["Central's story", [...wednesdaysReplay, central], [letter, a4].map(onItsSide), centralsStory(2)],
   ["Friday's runs and pages", ["[role=tab]:nth-child(4)"], [a4]],
-  ["Wednesday's replay", [wednesday, suggestion], [onItsSide(a4)]],
+  ["Wednesday's replay", wednesdaysReplay, [onItsSide(a4)]],
 ];
 
 await withTab(async tab => {

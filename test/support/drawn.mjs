@@ -1,7 +1,12 @@
 // Puts the page in a state that's drawn from a seed: any night, with any filters and fixes.
+import { suggestion } from "./controls.mjs";
+
+// The gate has time for four. To try more, give a script the first seed and the last.
+const [first = 5, last = 8] = process.argv.slice(2).map(Number);
+export const seeds = Array.from({ length: last - first + 1 }, (_, i) => first + i);
 
 // Returns a function that draws a whole number below its argument.
-export function dice(seed) {
+function dice(seed) {
   let state = seed;
   return below => {
     state = (state + 0x9e3779b9) | 0;
@@ -21,14 +26,14 @@ async function chooseAny(tab, roll, selector) {
   if (choices.length > 0) await tab.enter(selector, choices[roll(choices.length)]);
 }
 
-export async function makeUpFix(tab, roll) {
+async function makeUpFix(tab, roll) {
   for (const nth of [1, 2, 3]) await chooseAny(tab, roll, `.fix-form label:nth-of-type(${nth}) select`);
   await tab.click(".fix-form > button");
 }
 
 // Each step, with the most times that it's taken.
 const steps = [
-  [1, (tab, roll) => clickAny(tab, roll, ".suggestion button")],
+  [1, (tab, roll) => clickAny(tab, roll, suggestion)],
   [1, (tab, roll) => clickAny(tab, roll, ".segmented button")],
   [1, (tab, roll) => clickAny(tab, roll, ".waterfall button")],
   [3, (tab, roll) => clickAny(tab, roll, ".bar-row:enabled")],
@@ -47,10 +52,16 @@ const steps = [
   }],
 ];
 
-export async function drawState(tab, roll) {
+// Returns the seed's dice, for whatever else a script draws.
+export async function drawState(tab, seed) {
+  const roll = dice(seed);
   await tab.load();
   await clickAny(tab, roll, ".night");
   for (const [most, step] of steps) {
     for (let times = roll(most + 1); times > 0; times--) await step(tab, roll);
   }
+
+  // Now and then, the chosen fixes take many lines, on the page and in a story.
+  if (seed % 8 === 0) for (let count = 0; count < 30; count++) await makeUpFix(tab, roll);
+  return roll;
 }
