@@ -1,6 +1,6 @@
 // What a plant could do about a cause of loss, and how much of that cause is then left in a run.
 import ./activities { Activity, Cause, causes }
-import ./ledger { Dimension, Group }
+import ./groups { Dimension, Group }
 import ./records { Run }
 
 pub type Place = plant | group(Group)

@@ -1,6 +1,7 @@
 // Adds up each run's minutes. A run is rounded to whole minutes just once, here, so every chart is
 // a sum of the same whole numbers and agrees with every other.
 import ./activities { Activity, Step }
+import ./groups { Dimension, Group }
 import ./minutes { divide, share }
 import ./plant { Crew, Edition, Press, Supplier }
 import ./records { Run }
@@ -87,50 +88,6 @@ fn tally_of(run: Run) -> Tally {
   }
 
   tally
-}
-
-// The ways in which runs can be grouped.
-pub table Dimension | label: Str {
-  press             | "Press"
-  edition           | "Edition"
-  crew              | "Crew"
-  supplier          | "Paper supplier"
-}
-
-// One group of runs, such as those of one crew.
-pub type Group = press(Press) | edition(Edition) | crew(Crew) | supplier(Supplier)
-
-pub fn Dimension.groups(self) -> List<Group> {
-  claim every group: Group {
-    result.count(it => it == group) == if group.dimension() == self { 1 } else { 0 }
-  }
-
-  claim every group in result { group.dimension() == self }
-
-  match self {
-    :press => Press.all.map(press => Group.press(press))
-    :edition => Edition.all.map(edition => Group.edition(edition))
-    :crew => Crew.all.map(crew => Group.crew(crew))
-    :supplier => Supplier.all.map(supplier => Group.supplier(supplier))
-  }
-}
-
-pub fn Group.dimension(self) -> Dimension {
-  match self {
-    :press(_) => :press
-    :edition(_) => :edition
-    :crew(_) => :crew
-    :supplier(_) => :supplier
-  }
-}
-
-pub fn Group.label(self) -> Text {
-  match self {
-    :press(press) => press.label
-    :edition(edition) => edition.label
-    :crew(crew) => crew.label
-    :supplier(supplier) => supplier.label
-  }
 }
 
 fn Account.is_in(self, group: Group) -> Bool {
@@ -221,12 +178,4 @@ fn total_of(accounts: [Account], group: Group) -> GroupTotal {
 // What an account adds to a group's bar.
 spec fn Account.minutes_for(self, group: Group, activity: Activity) -> Int {
   if @matches([group]) { @minutes.of(activity) } else { 0 }
-}
-
-// Chooses a group in place of any other in its dimension, or drops it if it's chosen already.
-pub fn toggled(chosen: [Group], group: Group) -> List<Group> {
-  claim result.has(group) == not chosen.has(group)
-
-  others = chosen.filter(other => other.dimension() != group.dimension())
-  if chosen.has(group) { others } else { others + [group] }
 }

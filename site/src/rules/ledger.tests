@@ -59,12 +59,6 @@ test "each dimension's groups add up to the whole" (runs: List<(Sketch, Edition,
   }
 }
 
-test "choosing a group replaces the other in its dimension, and choosing it again drops it" {
-  chosen = toggled([:press(:atlas), :crew(:marsh)], :press(:comet))
-  expect chosen == [:crew(:marsh), :press(:comet)]
-  expect toggled(chosen, :crew(:marsh)) == [:press(:comet)]
-}
-
 test "pages that beat their deadline cost waiting time, but aren't late" {
   run = run_of(standing(4) + flat_out(2), start: 10, pages_due: 20, pages_in: 14)
   minutes = Account(run).minutes

@@ -1,7 +1,7 @@
 // Tries the fixes that somebody could own, and ranks them by the trucks that they'd save.
 import ./activities { Cause, causes }
 import ./fixes { Fix, Portion, choose }
-import ./ledger { Dimension }
+import ./groups { Dimension }
 import ./night { Night }
 
 const row_limit = 5

@@ -1,6 +1,7 @@
 // What the waterfall and its charts are narrowed to.
 import ../rules/focus { Focus }
-import ../rules/ledger { Group }
+import ../rules/groups { Group, toggled }
+import ../rules/ledger
 import ./nights
 
 pub var focus = Focus.press_losses
@@ -28,7 +29,7 @@ pub fn toggle_focus(chosen: Focus) {
   }
 }
 
-pub fn toggle_group(group: Group) { @groups = ledger.toggled(@groups, group) }
+pub fn toggle_group(group: Group) { @groups = toggled(@groups, group) }
 
 pub fn show_whole_week(is_wanted: Bool) { @is_whole_week = is_wanted }
 

@@ -1,6 +1,7 @@
 // Bar charts of the minutes that are in focus.
 import ../rules/activities { Step }
-import ../rules/ledger { Dimension, GroupTotal }
+import ../rules/groups { Dimension }
+import ../rules/ledger { GroupTotal }
 import ../rules/tally { Tally }
 import ../state/filters
 import ../words { percent }

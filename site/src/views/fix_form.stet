@@ -2,7 +2,7 @@
 import icons { Icon }
 import ../rules/activities { Cause, causes }
 import ../rules/fixes { Fix, Place, Portion, places_for }
-import ../rules/ledger { Dimension }
+import ../rules/groups { Dimension }
 import ../state/what_if
 
 pub view FixForm() {

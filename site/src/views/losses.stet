@@ -1,7 +1,7 @@
 // The waterfall, and the charts that it filters.
 import icons { Icon }
 import ../rules/focus { Focus }
-import ../rules/ledger { Dimension }
+import ../rules/groups { Dimension }
 import ../state/filters
 import ../state/nights
 import ../words
