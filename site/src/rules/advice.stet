@@ -1,7 +1,8 @@
 // Tries out replays, to find what removing each cause would win.
 import ./activities { Cause, causes }
 import ./fixes { Fix, choose, removal }
-import ./night { Night, Outcome }
+import ./loading { Outcome }
+import ./night { Night }
 import ./records { Minute }
 
 // How the trucks would fare if one more cause were removed.

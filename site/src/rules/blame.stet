@@ -1,7 +1,8 @@
 // Who held up each late truck. Waiting for late pages is never blamed on a press, so a press
 // answers only for the lateness that would be left if all the pages had come on time.
 import ./fixes { Fix, choose, removal }
-import ./night { Night, Outcome, fixing_more_delays_no_truck }
+import ./loading { Outcome }
+import ./night { Night, fixing_more_delays_no_truck }
 import ./plant { Press }
 import ./shortages { shortages_of }
 

@@ -2,8 +2,10 @@
 // that never had to wait for its pages stands idle if it's free before they come, and washes up
 // after.
 import ./fixes { Fix, cuts_in, is_fixed }
-import ./night { Lane, Night, Shift }
+import ./lanes { Lane }
+import ./night { Night }
 import ./plant { Edition, Press }
+import ./records { Shift }
 
 // A press that stands idle in a replay, and the edition whose pages it's waiting for.
 pub data IdleWait { press: Press, edition: Edition }

@@ -3,9 +3,9 @@
 import time
 import ./activities { Cause }
 import ./fixes { Fix, Place, removal }
-import ./night { Night, Shift }
+import ./night { Night }
 import ./plant { Edition, Press }
-import ./records { Copies, Minute, Notice, Reading, Run, SlowCause, StopCause, WasteCause }
+import ./records { Copies, Minute, Notice, Reading, Run, Shift, SlowCause, StopCause, WasteCause }
 import ./trucks { Load, Truck }
 
 pub fn standing(minutes: Size) -> List<Reading> { List.filled(minutes, Reading {}) }

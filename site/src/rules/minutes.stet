@@ -1,7 +1,7 @@
 // Divides one minute of a run among the activities. Every figure on the page is a sum of these.
 import ./activities { Activity }
-import ./records { Notice, Reading, Run, WasteCause }
 import ./plant { Press }
+import ./records { Notice, Reading, Run, WasteCause }
 import ./tally { Tally, minute_ms }
 
 // The rule itself: how many of a minute's milliseconds are an activity's.

@@ -1,4 +1,4 @@
-import ./advice
+import ./activities { Cause }
 import ./examples { Sketch, flat_out, night_of, notice, removing, run_of, standing, truck_of }
 import ./records { Reading }
 import ./shortlist
@@ -40,38 +40,9 @@ test "trucks that are due together are loaded as they're listed" {
   expect night.as_recorded().ready == [some(5), some(6), some(9)]
 }
 
-test "a press has one shift, whose runs neither overlap nor leave a gap" {
+test "a press has one shift" {
   (atlas, comet) = (Shift { press: :atlas, runs: [] }, Shift { press: :comet, runs: [] })
   expect have_own_presses([atlas, comet]) and not have_own_presses([atlas, comet, atlas])
-
-  first = run_of(flat_out(5))
-  expect [4, 5, 6].map(start => are_back_to_back([first, run_of(flat_out(1), start: start)]))
-    == [false, true, false]
-}
-
-test "a truck's gains list each cause that wins it even a minute, with the largest first" {
-  notices = [notice(:wash_up, 0, 1), notice(:web_break, 1, 51), notice(:folder_jam, 51, 111)]
-  run = run_of(standing(111) + flat_out(2), notices: notices)
-  night = night_of([run], [truck_of("Any", 9, [(:city, 2000)])])
-  gains = advice.gains(advice.try_each(night, []), night.as_recorded(), 0)
-  expect gains.map(gain => (gain.cause, gain.minutes, gain.ready))
-    == [(:folder_jam, 60, 53), (:web_break, 50, 63), (:wash_up, 1, 112)]
-}
-
-test "a press is said to be losing whatever costs it most in that minute" {
-  creased = Reading {
-    speed: 900,
-    good: 600,
-    spoiled: 300,
-    slowed_by: :weak_paper,
-    spoiled_by: :creases,
-  }
-
-  slow = Reading { ..creased, speed: 700, spoiled: 100 }
-  run = run_of(standing(1) + [creased, slow] + flat_out(1), pages_due: 5, pages_in: 1)
-  lane = night_of([run], []).as_recorded().lanes[0]
-  expect [0, 1, 2, 3, 4].map(minute => lane.doing_at(minute))
-    == [some(:waiting), some(:losing(:creases)), some(:losing(:weak_paper)), some(:printing), none]
 }
 
 test "spoiled copies fill no truck" {

@@ -70,3 +70,25 @@ pub fn Run.reading(self, minute: Int) -> Reading {
 
   @readings[minute - @start]
 }
+
+// A press is scheduled from the start of the shift until its last copy, with no gap between runs.
+pub data Shift { press: Press, runs: List<Run> }
+  where runs.all(run => run.press == press) and are_back_to_back(runs)
+
+fn are_back_to_back(runs: [Run]) -> Bool {
+  claim result == every i, run in runs {
+    run.start == if i == 0 { 0 } else { runs[i - 1].end() }
+  }
+
+  var free_at = 0
+  for run in runs {
+    if run.start != free_at { return false }
+    free_at = run.end()
+  }
+
+  true
+}
+
+pub spec fn Shift.end(self) -> Int {
+  if @runs.is_empty() { 0 } else { @runs[@runs.size - 1].end() }
+}

@@ -1,5 +1,6 @@
 // What a truck was still short of at its due time.
-import ./night { Lane, Outcome, on_lanes, on_timeline }
+import ./lanes { Lane, on_lanes }
+import ./loading { Outcome }
 import ./plant { Edition, Press }
 import ./records { Minute, last_minute }
 import ./tally { minute_ms }

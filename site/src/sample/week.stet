@@ -1,9 +1,9 @@
 // A made-up week at the plant. A seed always gives the same night.
 import random
 import time
-import ../rules/night { Night, Shift }
+import ../rules/night { Night }
 import ../rules/plant { Crew, Press, Supplier }
-import ../rules/records { Run }
+import ../rules/records { Run, Shift }
 import ./plan
 import ./pressroom { Booking }
 

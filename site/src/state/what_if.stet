@@ -3,8 +3,8 @@ import ../rules/activities { Cause }
 import ../rules/advice
 import ../rules/blame
 import ../rules/caution
+import ../rules/fates { fates_of }
 import ../rules/fixes { Fix, removal }
-import ../rules/night
 import ../rules/shortlist { best_fixes }
 import ./nights
 import ./playback
@@ -22,7 +22,7 @@ pub live replayed_week = if @is_replaying {
 
 pub live week_fates = List.filled_by(
   @replayed_week.size,
-  day => night.fates(nights.recorded_week[day], @replayed_week[day]),
+  day => fates_of(nights.recorded_week[day], @replayed_week[day]),
 )
 
 pub live replayed = @replayed_week[nights.day]

@@ -1,6 +1,6 @@
 // The night's trucks, in the order in which they're due.
 import ../rules/blame { Holdup, Summary }
-import ../rules/night { Outcome }
+import ../rules/loading { Outcome }
 import ../rules/records { last_minute }
 import ../rules/trucks { Truck }
 import ../state/nights

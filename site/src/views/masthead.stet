@@ -1,4 +1,4 @@
-import ../rules/night { Outcome }
+import ../rules/loading { Outcome }
 import ../state/filters
 import ../state/nights
 import ../state/playback

@@ -2,6 +2,7 @@
 import icons { Icon }
 import ../rules/advice { Trial }
 import ../rules/caution { IdleWait }
+import ../rules/fates { routes_with }
 import ../rules/fixes { Fix }
 import ../rules/ledger
 import ../state/nights
@@ -88,8 +89,8 @@ view Chosen() {
 }
 
 view Verdict() {
-  live saved = nights.night.routes_with(what_if.fates, :saved)
-  live late = nights.night.routes_with(what_if.fates, :late)
+  live saved = routes_with(nights.night.trucks, what_if.fates, :saved)
+  live late = routes_with(nights.night.trucks, what_if.fates, :late)
   live supposing = supposition(what_if.chosen)
 
   <div class="verdict" role="status">

@@ -1,7 +1,7 @@
 // The presses and the late trucks, on one clock.
 import ../rules/activities { Step }
-import ../rules/night { Lane, Shift }
-import ../rules/records { Minute }
+import ../rules/lanes { Lane }
+import ../rules/records { Minute, Shift }
 import ../rules/tally { minute_ms }
 import ../state/nights
 import ../state/playback

@@ -1,6 +1,6 @@
 // The controls that move the timeline's clock, and what each press is doing at that minute.
 import icons { Icon }
-import ../rules/night { Lane }
+import ../rules/lanes { Lane }
 import ../state/nights
 import ../state/playback
 import ../state/what_if

@@ -3,7 +3,7 @@ import icons { Icon }
 import widgets/dialog
 import ../rules/advice { Gain }
 import ../rules/blame { Holdup }
-import ../rules/night { Outcome }
+import ../rules/loading { Outcome }
 import ../rules/shortages { Shortage, shortages_of }
 import ../rules/trucks { Truck }
 import ../state/nights
