@@ -96,7 +96,8 @@ pub spec fn goes_as_far(more: [Fix], fewer: [Fix]) -> Bool {
   every fix in fewer { more.has(fix) or more.has(Fix { ..fix, size: :whole }) }
 }
 
-// What some fixes come to in one run. A cause that's in both lists is removed.
+// What some fixes come to in one run. A replay works this out once for each run, so that it needn't
+// go through all the fixes for every minute. A cause that's in both lists is removed.
 pub data Cuts { removed: List<Cause>, halved: List<Cause> }
 
 pub spec fn Cuts.are_for(self, run: Run, fixes: [Fix]) -> Bool {

@@ -180,7 +180,8 @@ pub fn replay(run: Run, from: Int, fixes: [Fix]) -> Timeline {
     }
 
     begins = if minute >= run.pages_in { max(clock, pages_at) } else { clock }
-    spent = what_remains(run, minute, fixes, cuts)
+    proof remains_follow_the_rule(run, minute, fixes, cuts)
+    spent = what_remains(run, minute, cuts)
     clock = begins + spent.total()
     stretches.push(Stretch { from: begins, to: clock, spent, good: run.reading(minute).good })
   }
@@ -196,48 +197,18 @@ fn pages_ms(run: Run, cuts: Cuts) -> Int {
 
 // The work that's still to be done in a minute. Fixing one stop, or the wait for pages, wins no
 // more than the notices that were open behind it allow.
-fn what_remains(run: Run, minute: Int, fixes: [Fix], cuts: Cuts) -> Tally {
+fn what_remains(run: Run, minute: Int, cuts: Cuts) -> Tally {
   require run.covers(minute)
-  proved require cuts.are_for(run, fixes)
-  claim result.total() == kept_ms(run, minute, fixes)
-  claim every activity: Activity {
-    if is_fixed(activity, :whole, run, fixes) { result.of(activity) == 0 }
-  }
-
-  claim result.total() <= minute_ms
-  claim if fixes.is_empty() and minute >= run.pages_in { result.total() == minute_ms }
-  claim result.total() >= run.reading(minute).good * run.press.copy_ms
-  claim if minute < run.pages_in or run.reading(minute).good + run.reading(minute).spoiled == 0 {
-    every notice in run.notices {
-      not notice.is_open(minute) or result.total() >= left_of(minute_ms, notice.cause, run, fixes)
-    }
-  }
-
-  claim if is_running(run, minute) {
-    every activity: Activity {
-      result.of(activity) == kept_share(run, minute, activity, fixes)
-    }
-  }
 
   if minute < run.pages_in or holder(run, minute) is not none {
-    return what_holds_up(run, minute, fixes, cuts)
+    return what_holds_up(run, minute, cuts)
   }
 
-  kept = divide(run, minute).without(cuts.removed, halved: cuts.halved)
-  prove every it: Activity { kept.of(it) == kept_share(run, minute, it, fixes) }
-  prove if fixes.is_empty() { cuts.removed.is_empty() and cuts.halved.is_empty() }
-  proof activities_add_up(kept)
-  kept
+  divide(run, minute).with_cuts(cuts)
 }
 
 // What's left of a stop or a wait goes to the first of the open notices that keep the most.
-fn what_holds_up(run: Run, minute: Int, fixes: [Fix], cuts: Cuts) -> Tally {
-  proved require cuts.are_for(run, fixes)
-  claim result.total() == held_ms(run, minute, fixes)
-  claim every activity: Activity {
-    if is_fixed(activity, :whole, run, fixes) { result.of(activity) == 0 }
-  }
-
+fn what_holds_up(run: Run, minute: Int, cuts: Cuts) -> Tally {
   standing = run.notices.filter(notice => not cuts.removed.has(notice.cause))
   unfixed = standing.filter(notice => not cuts.halved.has(notice.cause))
   if first_open(unfixed, minute) is some(index) {

@@ -1,4 +1,5 @@
-import ./activities { Activity, Cause, Step }
+import ./activities { Activity, Step }
+import ./fixes { Cuts }
 
 // Time is divided in milliseconds, since a copy takes a whole number of them on every press.
 pub const minute_ms = 60_000
@@ -54,14 +55,13 @@ pub fn Tally.plus(self, other: Tally) -> Tally {
   Tally { amounts: List.filled_by(activity_count, i => @amounts[i] + other.amounts[i]) }
 }
 
-// The same tally with no time for the causes in `dropped`, and half, rounded up, for any others in
-// `halved`.
-pub fn Tally.without(self, dropped: [Cause], halved: [Cause] = []) -> Tally {
+// The same tally with no time for the removed causes, and half, rounded up, for the halved ones.
+pub fn Tally.with_cuts(self, cuts: Cuts) -> Tally {
   claim every activity: Activity {
     result.of(activity)
-      == if dropped.any(cause => cause == activity) {
+      == if cuts.removed.any(cause => cause == activity) {
         0
-      } else if halved.any(cause => cause == activity) {
+      } else if cuts.halved.any(cause => cause == activity) {
         (@of(activity) + 1) / 2
       } else {
         @of(activity)
@@ -69,11 +69,11 @@ pub fn Tally.without(self, dropped: [Cause], halved: [Cause] = []) -> Tally {
   }
 
   claim result.total() <= @total()
-  claim if dropped.is_empty() and halved.is_empty() { result.total() == @total() }
+  claim if cuts.removed.is_empty() and cuts.halved.is_empty() { result.total() == @total() }
 
   var kept = self
-  for cause in halved { kept.amounts[Int(cause)] = (@of(cause) + 1) / 2 }
-  for cause in dropped { kept.amounts[Int(cause)] = 0 }
+  for cause in cuts.halved { kept.amounts[Int(cause)] = (@of(cause) + 1) / 2 }
+  for cause in cuts.removed { kept.amounts[Int(cause)] = 0 }
   kept
 }
 

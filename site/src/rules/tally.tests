@@ -5,7 +5,7 @@ test "a step is the sum of its activities" {
   tally.add(:folder_jam, 5)
   tally.add(:late_pages, 30)
   expect Step.all.map(step => tally.of_step(step)) == [30, 0, 12, 0, 0, 0]
-  expect tally.without([:web_break]).total() == 35
+  expect tally.with_cuts(Cuts { removed: [:web_break], halved: [] }).total() == 35
 }
 
 test "three thirds of a minute round to one minute, and not to none" {

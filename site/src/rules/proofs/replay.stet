@@ -1,6 +1,50 @@
 // The steps behind the claims in replay.stet.
 part of replay
 
+// The code works from a run's cuts, and the rule from the fixes that they were made from.
+proof fn remains_follow_the_rule(run: Run, minute: Int, fixes: [Fix], cuts: Cuts) {
+  require run.covers(minute), cuts.are_for(run, fixes)
+
+  spec kept = what_remains(run, minute, cuts)
+  claim kept.total() == kept_ms(run, minute, fixes)
+  claim every activity: Activity {
+    if is_fixed(activity, :whole, run, fixes) { kept.of(activity) == 0 }
+  }
+
+  claim kept.total() <= minute_ms
+  claim if fixes.is_empty() and minute >= run.pages_in { kept.total() == minute_ms }
+  claim kept.total() >= run.reading(minute).good * run.press.copy_ms
+  claim if minute < run.pages_in or run.reading(minute).good + run.reading(minute).spoiled == 0 {
+    every notice in run.notices {
+      not notice.is_open(minute) or kept.total() >= left_of(minute_ms, notice.cause, run, fixes)
+    }
+  }
+
+  claim if is_running(run, minute) {
+    every activity: Activity {
+      kept.of(activity) == kept_share(run, minute, activity, fixes)
+    }
+  }
+
+  if is_running(run, minute) {
+    prove every it: Activity { kept.of(it) == kept_share(run, minute, it, fixes) }
+    prove if fixes.is_empty() { cuts.removed.is_empty() and cuts.halved.is_empty() }
+    activities_add_up(kept)
+  } else {
+    stop_follows_the_rule(run, minute, fixes, cuts)
+  }
+}
+
+proof fn stop_follows_the_rule(run: Run, minute: Int, fixes: [Fix], cuts: Cuts) {
+  require cuts.are_for(run, fixes)
+
+  spec kept = what_holds_up(run, minute, cuts)
+  claim kept.total() == held_ms(run, minute, fixes)
+  claim every activity: Activity {
+    if is_fixed(activity, :whole, run, fixes) { kept.of(activity) == 0 }
+  }
+}
+
 proof fn less_is_kept(run: Run, minute: Int, fewer: [Fix], more: [Fix]) {
   require run.covers(minute), goes_as_far(more, fewer)
   claim kept_ms(run, minute, more) <= kept_ms(run, minute, fewer)
