@@ -77,7 +77,9 @@ pub fn replay_shift(shift: Shift, fixes: [Fix]) -> Lane {
     }
 
     free_at = timelines.last()?.to else 0
-    timelines.push(replay.replay(run, free_at, fixes))
+    timeline = replay.replay(run, free_at, fixes)
+    proof replay.never_falls_behind(run, fixes, timeline)
+    timelines.push(timeline)
   }
 
   Lane { press: shift.press, timelines }

@@ -1,4 +1,4 @@
-// The steps behind the claims in replay.stet.
+// The steps behind the claims in replay.stet and replay_theorems.stet.
 part of replay
 
 // The code works from a run's cuts, and the rule from the fixes that they were made from.
@@ -11,15 +11,6 @@ proof fn remains_follow_the_rule(run: Run, minute: Int, fixes: [Fix], cuts: Cuts
     if is_fixed(activity, :whole, run, fixes) { kept.of(activity) == 0 }
   }
 
-  claim kept.total() <= minute_ms
-  claim if fixes.is_empty() and minute >= run.pages_in { kept.total() == minute_ms }
-  claim kept.total() >= run.reading(minute).good * run.press.copy_ms
-  claim if minute < run.pages_in or run.reading(minute).good + run.reading(minute).spoiled == 0 {
-    every notice in run.notices {
-      not notice.is_open(minute) or kept.total() >= left_of(minute_ms, notice.cause, run, fixes)
-    }
-  }
-
   claim if is_running(run, minute) {
     every activity: Activity {
       kept.of(activity) == kept_share(run, minute, activity, fixes)
@@ -28,7 +19,6 @@ proof fn remains_follow_the_rule(run: Run, minute: Int, fixes: [Fix], cuts: Cuts
 
   if is_running(run, minute) {
     prove every it: Activity { kept.of(it) == kept_share(run, minute, it, fixes) }
-    prove if fixes.is_empty() { cuts.removed.is_empty() and cuts.halved.is_empty() }
     activities_add_up(kept)
   } else {
     stop_follows_the_rule(run, minute, fixes, cuts)
@@ -42,6 +32,32 @@ proof fn stop_follows_the_rule(run: Run, minute: Int, fixes: [Fix], cuts: Cuts) 
   claim kept.total() == held_ms(run, minute, fixes)
   claim every activity: Activity {
     if is_fixed(activity, :whole, run, fixes) { kept.of(activity) == 0 }
+  }
+}
+
+proof fn kept_is_bounded(run: Run, minute: Int, fixes: [Fix]) {
+  require run.covers(minute)
+
+  spec kept = kept_ms(run, minute, fixes)
+  claim run.reading(minute).good * run.press.copy_ms <= kept <= minute_ms
+  claim if fixes.is_empty() and minute >= run.pages_in { kept == minute_ms }
+
+  spec divided = divide(run, minute)
+  activities_add_up(divided)
+  prove Activity.all.sum(it => share(run, minute, it)) == minute_ms
+  prove every it: Activity {
+    0 <= kept_share(run, minute, it, fixes) <= share(run, minute, it)
+  }
+}
+
+proof fn ends_in_order(run: Run, fixes: [Fix], timeline: Timeline, first: Int, last: Int) {
+  require is_replay_of(timeline, run, timeline.from, fixes), 0 <= first <= last <= run.readings.size
+  claim free_after(timeline.stretches, first, timeline.from)
+    <= free_after(timeline.stretches, last, timeline.from)
+
+  if first < last {
+    ends_in_order(run, fixes, timeline, first, last - 1)
+    kept_is_bounded(run, run.start + last - 1, fixes)
   }
 }
 
