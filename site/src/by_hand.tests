@@ -158,7 +158,8 @@ pub data Blamed { press: Press?, press_minutes: Int, pages_minutes: Int }
 
 pub fn blamed(night: Night, fixes: [Fix]) -> List<Blamed> {
   really = loaded(night, fixes)
-  pages_on_time = loaded(night, fixes + [Fix { cause: :late_pages, place: :plant, size: :whole }])
+  pages_on_time =
+    loaded(night, fixes + [Fix { cause: :late_pages, place: :plant, size: :all_of_it }])
   List.filled_by(really.size, i => {
     still_late = max(0, pages_on_time[i].delay)
     Blamed {

@@ -119,6 +119,6 @@ test "each cause's figure, and a truck's story, are on top of the chosen fixes" 
   delay = by_hand.delay_of("Elm Park", before)
   won = after.map(trucks => delay - by_hand.delay_of("Elm Park", trucks)).filter(it => it > 0)
   expect tab.texts(css(".gain .won")) == won.sorted().reversed().map(it => "{it} min sooner")
-  tab.click(css(".removed button", text: "Half of Marsh's plate changes"))
-  expect tab.count(css(".removed")) == 0 and tab.count(css(".replayed")) == 0
+  tab.click(css(".fixed-already button", text: "Half of Marsh's plate changes"))
+  expect tab.count(css(".fixed-already")) == 0 and tab.count(css(".replayed")) == 0
 }

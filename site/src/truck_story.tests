@@ -34,7 +34,7 @@ test "a truck's story gives its load, its times and what would have helped most"
 test "a cause can be removed and put back from the story, and the dock follows" {
   tab = open_truck("Elm Park")
   tab.double_click(css(".gain .cause", text: "Remove late pages"))
-  expect tab.texts(css(".removed button")) == ["Late pages"]
+  expect tab.texts(css(".fixed-already button")) == ["Late pages"]
   expect tab.texts(css(".story"))[0]
     .ends_with("In the replay, it's full at 00:52 (23 min to spare).")
   expect (full_at(tab, "recorded"), full_at(tab, "replayed")) == (some(217), some(172))

@@ -53,8 +53,8 @@ table wait_words(late: Int, not_due: Int) -> Text {
 
 // What a fix takes away, as in "half of Marsh's plate changes".
 pub fn fix(named: Fix) -> Text {
-  portion = if named.size == :half { "half of " } else { "" }
-  "{portion}{whose(named.place)} {named.cause.label.lower_ascii()}"
+  half_of = if named.size == :half { "half of " } else { "" }
+  "{half_of}{whose(named.place)} {named.cause.label.lower_ascii()}"
 }
 
 table whose(place: Place) -> Text {

@@ -18,7 +18,7 @@ spec fn IdleWait.is_in(self, shifts: [Shift], lanes: [Lane], fixes: [Fix]) -> Bo
       (run.press, run.edition) == (@press, @edition)
         and lanes[at].timelines[i].from < lanes[at].timelines[i].pages_at
         and run.pages_in <= run.start
-        and not is_fixed(:wash_up, :whole, run, fixes)
+        and not is_fixed(:wash_up, :all_of_it, run, fixes)
     }
   }
 }

@@ -18,7 +18,7 @@ pub fn notice(cause: StopCause, from: Minute, to: Minute) -> Notice { Notice { c
 
 pub fn removing(removed: [Cause]) -> List<Fix> { removed.map(removal) }
 
-pub fn all_of(cause: Cause, place: Place = :plant) -> Fix { Fix { cause, place, size: :whole } }
+pub fn all_of(cause: Cause, place: Place = :plant) -> Fix { Fix { cause, place, size: :all_of_it } }
 
 pub fn half_of(cause: Cause, place: Place = :plant) -> Fix { Fix { cause, place, size: :half } }
 

@@ -13,12 +13,13 @@ pub fn Place.label(self) -> Text {
   if self is :group(group) { group.label() } else { "Whole plant" }
 }
 
-pub table Portion | label: Str {
-  whole           | "All"
+// How much of its cause a fix takes away. A case named `all` would hide the list `FixSize.all`.
+pub table FixSize | label: Str {
+  all_of_it       | "All"
   half            | "Half"
 }
 
-pub data Fix { cause: Cause, place: Place, size: Portion } where can_fix(cause, place)
+pub data Fix { cause: Cause, place: Place, size: FixSize } where can_fix(cause, place)
 
 // A press, a crew or a paper mill can't make the pages come sooner.
 table can_fix(cause: Cause, place: Place) -> Bool {
@@ -30,7 +31,7 @@ table can_fix(cause: Cause, place: Place) -> Bool {
 pub fn places_for(cause: Cause) -> List<Place> { places.filter(place => can_fix(cause, place)) }
 
 // All of a cause, for the whole plant, which is what ticking it chooses.
-pub fn removal(cause: Cause) -> Fix { Fix { cause, place: :plant, size: :whole } }
+pub fn removal(cause: Cause) -> Fix { Fix { cause, place: :plant, size: :all_of_it } }
 
 pub fn Fix.covers(self, run: Run) -> Bool {
   // The claims about fixes all call this, so it's held to the run's own four labels.
@@ -62,8 +63,8 @@ pub fn choose(chosen: [Fix], fix: Fix) -> List<Fix> {
       }
   }
 
-  // Unless that halves a fix which was whole, it adds one or enlarges one.
-  claim if fix.size == :whole or not chosen.has(Fix { ..fix, size: :whole }) {
+  // Unless that halves a fix of all of it, it adds one or enlarges one.
+  claim if fix.size == :all_of_it or not chosen.has(Fix { ..fix, size: :all_of_it }) {
     goes_as_far(result, chosen)
   }
 
@@ -76,7 +77,7 @@ pub fn choose(chosen: [Fix], fix: Fix) -> List<Fix> {
 // The rule itself: what's left of some time that an activity took in a run. Only the largest fix
 // counts, however many cover the run, and half a millisecond goes against it.
 pub spec fn left_of(ms: Int, activity: Activity, run: Run, fixes: [Fix]) -> Int {
-  if is_fixed(activity, :whole, run, fixes) {
+  if is_fixed(activity, :all_of_it, run, fixes) {
     0
   } else if is_fixed(activity, :half, run, fixes) {
     ms - ms / 2
@@ -85,7 +86,7 @@ pub spec fn left_of(ms: Int, activity: Activity, run: Run, fixes: [Fix]) -> Int 
   }
 }
 
-pub spec fn is_fixed(activity: Activity, size: Portion, run: Run, fixes: [Fix]) -> Bool {
+pub spec fn is_fixed(activity: Activity, size: FixSize, run: Run, fixes: [Fix]) -> Bool {
   any fix in fixes {
     fix.cause == activity and fix.size == size and fix.covers(run)
   }
@@ -93,7 +94,7 @@ pub spec fn is_fixed(activity: Activity, size: Portion, run: Run, fixes: [Fix]) 
 
 // Each fix in `fewer` is in `more` too, or has been enlarged there.
 pub spec fn goes_as_far(more: [Fix], fewer: [Fix]) -> Bool {
-  every fix in fewer { more.has(fix) or more.has(Fix { ..fix, size: :whole }) }
+  every fix in fewer { more.has(fix) or more.has(Fix { ..fix, size: :all_of_it }) }
 }
 
 // What some fixes come to in one run. A replay works this out once for each run, so that it needn't
@@ -102,7 +103,7 @@ pub data Cuts { removed: List<Cause>, halved: List<Cause> }
 
 pub spec fn Cuts.are_for(self, run: Run, fixes: [Fix]) -> Bool {
   every cause: Cause {
-    @removed.has(cause) == is_fixed(cause, :whole, run, fixes)
+    @removed.has(cause) == is_fixed(cause, :all_of_it, run, fixes)
       and @halved.has(cause) == is_fixed(cause, :half, run, fixes)
   }
 }
@@ -110,10 +111,10 @@ pub spec fn Cuts.are_for(self, run: Run, fixes: [Fix]) -> Bool {
 pub fn cuts_in(run: Run, fixes: [Fix]) -> Cuts {
   claim result.are_for(run, fixes)
 
-  Cuts { removed: fixed_causes(:whole, run, fixes), halved: fixed_causes(:half, run, fixes) }
+  Cuts { removed: fixed_causes(:all_of_it, run, fixes), halved: fixed_causes(:half, run, fixes) }
 }
 
-fn fixed_causes(size: Portion, run: Run, fixes: [Fix]) -> List<Cause> {
+fn fixed_causes(size: FixSize, run: Run, fixes: [Fix]) -> List<Cause> {
   claim every cause: Cause { result.has(cause) == is_fixed(cause, size, run, fixes) }
 
   causes.filter(cause => {

@@ -3,10 +3,10 @@
 // search to find.
 import fields
 import ../words { clock }
-import ./minutes { holder, share, spoiled_for }
+import ./minutes { counted_notice, share, spoiled_for }
 import ./records { Run, WasteCause }
 
-// `logged` is how long the notice was open, and `counted` how much of that is charged to it.
+// `logged` is how long the notice was open, and `counted` how much of that is counted for it.
 pub data NoticeRow {
   id: Text,
   press: Text,
@@ -23,10 +23,10 @@ pub data NoticeRow {
 pub NoticeRow is fields.Fields
 
 pub fn notice_rows(run: Run) -> List<NoticeRow> {
-  holders = List.filled_by(run.readings.size, i => holder(run, run.start + i))
+  counted_notices = List.filled_by(run.readings.size, i => counted_notice(run, run.start + i))
   List.filled_by(run.notices.size, index => {
     notice = run.notices[index]
-    (logged, counted) = (notice.to - notice.from, holders.count(it => it == some(index)))
+    (logged, counted) = (notice.to - notice.from, counted_notices.count(it => it == some(index)))
     NoticeRow {
       id: "{run.edition.name}-{index}",
       press: run.press.label,

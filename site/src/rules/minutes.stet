@@ -59,7 +59,9 @@ pub fn divide(run: Run, minute: Int) -> Tally {
 
   // However many notices are open, a minute is counted once, and all of it is counted.
   claim result.total() == minute_ms
-  claim if holder(run, minute) is some(index) { result.of(run.notices[index].cause) == minute_ms }
+  claim if counted_notice(run, minute) is some(index) {
+    result.of(run.notices[index].cause) == minute_ms
+  }
 
   // Until the pages are in, the whole minute is theirs, whatever else was wrong with the press.
   claim result.waiting() == if minute < run.pages_in { minute_ms } else { 0 }
@@ -86,7 +88,10 @@ pub fn divide(run: Run, minute: Int) -> Tally {
   }
 
   if minute < run.pages_in { return Tally.only(wait_at(run, minute), minute_ms) }
-  if holder(run, minute) is some(index) { return Tally.only(run.notices[index].cause, minute_ms) }
+  if counted_notice(run, minute) is some(index) {
+    return Tally.only(run.notices[index].cause, minute_ms)
+  }
+
   divide_reading(run.reading(minute), run.press)
 }
 
@@ -114,9 +119,9 @@ pub fn spoiled_for(run: Run, minute: Int) -> Activity? {
   if minute < run.pages_in { some(wait_at(run, minute)) } else { some(reading.spoiled_by) }
 }
 
-// The index of the notice that a minute is charged to, which is the open one that opened first. The
-// counters are trusted over the notices, so there's none if any copy came off the press.
-pub fn holder(run: Run, minute: Int) -> Int? {
+// The index of the notice that a minute is counted for, which is the open one that opened first.
+// The counters are trusted over the notices, so there's none if any copy came off the press.
+pub fn counted_notice(run: Run, minute: Int) -> Int? {
   require run.covers(minute)
   claim (result is none)
     == (minute < run.pages_in

@@ -2,7 +2,7 @@
 // order, as soon as it can be, but nothing that followed the pages can come before them.
 import ./activities { Activity }
 import ./fixes { Cuts, Fix, cuts_in, goes_as_far, is_fixed, left_of }
-import ./minutes { divide, first_open, holder, is_running, running_share, share }
+import ./minutes { divide, first_open, counted_notice, is_running, running_share, share }
 import ./plant { Edition }
 import ./records { Copies, Run }
 import ./tally { Tally, activities_add_up, minute_ms }
@@ -79,15 +79,15 @@ fn pages_ms(run: Run, cuts: Cuts) -> Int {
 fn what_remains(run: Run, minute: Int, cuts: Cuts) -> Tally {
   require run.covers(minute)
 
-  if minute < run.pages_in or holder(run, minute) is not none {
-    return what_holds_up(run, minute, cuts)
+  if minute < run.pages_in or counted_notice(run, minute) is not none {
+    return what_remains_of_stop(run, minute, cuts)
   }
 
   divide(run, minute).with_cuts(cuts)
 }
 
 // What's left of a stop or a wait goes to the first of the open notices that keep the most.
-fn what_holds_up(run: Run, minute: Int, cuts: Cuts) -> Tally {
+fn what_remains_of_stop(run: Run, minute: Int, cuts: Cuts) -> Tally {
   standing = run.notices.filter(notice => not cuts.removed.has(notice.cause))
   unfixed = standing.filter(notice => not cuts.halved.has(notice.cause))
   if first_open(unfixed, minute) is some(index) {

@@ -124,7 +124,7 @@ test "adding or enlarging a fix never makes a copy later" (
 ) {
   run = sketch.run()
   fewer = replay(run, 0, fixes)
-  for larger in [fixes + [more], choose(fixes, Fix { ..more, size: :whole })] {
+  for larger in [fixes + [more], choose(fixes, Fix { ..more, size: :all_of_it })] {
     for i, stretch in replay(run, 0, larger).stretches {
       expect stretch.to <= fewer.stretches[i].to
     }

@@ -49,7 +49,7 @@ spec fn kept_ms(run: Run, minute: Int, fixes: [Fix]) -> Int {
   if is_running(run, minute) {
     Activity.all.sum(it => kept_share(run, minute, it, fixes))
   } else {
-    held_ms(run, minute, fixes)
+    kept_stop_ms(run, minute, fixes)
   }
 }
 
@@ -57,13 +57,13 @@ spec fn kept_share(run: Run, minute: Int, activity: Activity, fixes: [Fix]) -> I
   left_of(share(run, minute, activity), activity, run, fixes)
 }
 
-spec fn held_ms(run: Run, minute: Int, fixes: [Fix]) -> Int {
-  if is_held_for(minute_ms, run, minute, fixes) { return minute_ms }
-  if is_held_for(minute_ms / 2, run, minute, fixes) { minute_ms / 2 } else { 0 }
+spec fn kept_stop_ms(run: Run, minute: Int, fixes: [Fix]) -> Int {
+  if some_notice_keeps(minute_ms, run, minute, fixes) { return minute_ms }
+  if some_notice_keeps(minute_ms / 2, run, minute, fixes) { minute_ms / 2 } else { 0 }
 }
 
 // Some notice that's open keeps this much of the minute.
-spec fn is_held_for(ms: Int, run: Run, minute: Int, fixes: [Fix]) -> Bool {
+spec fn some_notice_keeps(ms: Int, run: Run, minute: Int, fixes: [Fix]) -> Bool {
   any notice in run.notices {
     notice.is_open(minute) and left_of(minute_ms, notice.cause, run, fixes) == ms
   }
@@ -73,7 +73,7 @@ spec fn is_held_for(ms: Int, run: Run, minute: Int, fixes: [Fix]) -> Bool {
 spec fn is_all_accounted_for(timeline: Timeline, run: Run, fixes: [Fix]) -> Bool {
   every stretch in timeline.stretches {
     stretch.spent.total() == stretch.to - stretch.from and every activity: Activity {
-      if is_fixed(activity, :whole, run, fixes) { stretch.spent.of(activity) == 0 }
+      if is_fixed(activity, :all_of_it, run, fixes) { stretch.spent.of(activity) == 0 }
     }
   }
 }

@@ -118,7 +118,7 @@ pub proof fn halves_do_not_add_up(run: Run, fixes: [Fix], timeline: Timeline) {
 
 // What the fixes take of the waterfall's figures for one minute. Of a wait, that's the part after
 // the fixed pages have come.
-spec fn charged_ms(run: Run, minute: Int, fixes: [Fix]) -> Int {
+spec fn fixed_ms(run: Run, minute: Int, fixes: [Fix]) -> Int {
   if minute < run.pages_in {
     return ((minute + 1) * minute_ms - pages_come(run, fixes)).clamp(0, minute_ms)
   }
@@ -126,24 +126,24 @@ spec fn charged_ms(run: Run, minute: Int, fixes: [Fix]) -> Int {
   Activity.all.sum(it => share(run, minute, it) - kept_share(run, minute, it, fixes))
 }
 
-spec fn charged_until(run: Run, until: Int, fixes: [Fix]) -> Int {
-  range_list(run.start, until).sum(minute => charged_ms(run, minute, fixes))
+spec fn fixed_until(run: Run, until: Int, fixes: [Fix]) -> Int {
+  range_list(run.start, until).sum(minute => fixed_ms(run, minute, fixes))
 }
 
-// Beyond any head start, a run never wins more time than was charged to what's been fixed.
+// Beyond any head start, a run never wins more time than was lost to what's been fixed.
 pub proof fn wins_no_more_than_was_lost(run: Run, fixes: [Fix], timeline: Timeline) {
   require is_replay_of(timeline, run, timeline.from, fixes), timeline.from <= run.start * minute_ms
 
   spec head_start = run.start * minute_ms - timeline.from
-  claim run.end() * minute_ms - timeline.to <= head_start + charged_until(run, run.end(), fixes)
+  claim run.end() * minute_ms - timeline.to <= head_start + fixed_until(run, run.end(), fixes)
 
   wins_so_far(run, fixes, timeline, run.readings.size)
 }
 
 // Fixing one cause takes no other's loss with it. Once the pages are in, a minute in which the
 // counters moved keeps the time of its good copies, and of any spoilage or slow running that wasn't
-// removed, whatever notices were open.
-pub proof fn keeps_what_was_not_removed(run: Run, fixes: [Fix], timeline: Timeline, i: Int) {
+// fixed, whatever notices were open.
+pub proof fn keeps_what_was_not_fixed(run: Run, fixes: [Fix], timeline: Timeline, i: Int) {
   require is_replay_of(timeline, run, timeline.from, fixes)
   require 0 <= i < run.readings.size, run.start + i >= run.pages_in
   require run.readings[i].good + run.readings[i].spoiled > 0

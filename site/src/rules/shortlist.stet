@@ -1,17 +1,17 @@
 // Tries the fixes that somebody could own, and ranks them by the trucks that they'd save.
 import ./activities { Cause, causes }
-import ./fixes { Fix, Portion, choose }
+import ./fixes { Fix, FixSize, choose }
 import ./groups { Dimension }
 import ./night { Night }
 
 const row_limit = 5
 
 // Who could fix a cause, and how much of it.
-table owner(cause: Cause) -> (Dimension, Portion) {
-  :late_pages                           => (:edition, :whole)
+table owner(cause: Cause) -> (Dimension, FixSize) {
+  :late_pages                           => (:edition, :all_of_it)
   :wash_up or :plate_change             => (:crew, :half)
-  :web_break or :weak_paper or :creases => (:supplier, :whole)
-  else                                  => (:press, :whole)
+  :web_break or :weak_paper or :creases => (:supplier, :all_of_it)
+  else                                  => (:press, :all_of_it)
 }
 
 // These are in the order of the causes, and then of the charts' bars, which is what settles a tie.

@@ -1,14 +1,14 @@
 // Makes up any fix, from its cause, its place and its size.
 import icons { Icon }
 import ../rules/activities { Cause, causes }
-import ../rules/fixes { Fix, Place, Portion, places_for }
+import ../rules/fixes { Fix, Place, FixSize, places_for }
 import ../rules/groups { Dimension }
 import ../state/what_if
 
 pub view FixForm() {
   var cause: Cause = :web_break
   var place = Place.plant
-  var size = Portion.half
+  var size = FixSize.half
   live places = places_for(@cause)
 
   fn set_cause(chosen: Cause) {
@@ -48,7 +48,7 @@ pub view FixForm() {
     <label>
       "Size"
       <select value={edit @size}>
-        for choice in Portion.all { <option value={choice.name}>{choice.label}</option> }
+        for choice in FixSize.all { <option value={choice.name}>{choice.label}</option> }
       </select>
     </label>
     <button><Icon name={icons.plus}/>"Add this fix"</button>

@@ -43,14 +43,16 @@ pub fn outline(all_blocks: [Block]) -> Text {
   all_blocks.map(it => "M{it.from} {it.top}H{it.to}V{it.bottom}H{it.from}z").join("")
 }
 
-// A row for each notice, so that those which overlap are drawn one above another.
-pub fn notice_rows(notices: [Notice]) -> List<(Notice, Int)> {
-  var placed = List<(Notice, Int)>()
+pub data StackedNotice { notice: Notice, level: Int }
+
+// A level for each notice, so that those which overlap are drawn one above another.
+pub fn stack_notices(notices: [Notice]) -> List<StackedNotice> {
+  var stacked = List<StackedNotice>()
   for notice in notices.sorted_by(it => it.from) {
-    var row = 0
-    while placed.any(((other, its_row)) => its_row == row and other.to > notice.from) { row += 1 }
-    placed.push((notice, row))
+    var level = 0
+    while stacked.any(it => it.level == level and it.notice.to > notice.from) { level += 1 }
+    stacked.push(StackedNotice { notice, level })
   }
 
-  placed
+  stacked
 }

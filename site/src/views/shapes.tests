@@ -20,10 +20,10 @@ test "in a replay, work that's done before the pages come isn't drawn as the pre
   expect outline(blocks(timelines, :setup)) == "M120 0H300V100H120z"
 }
 
-test "notices share a row only if they don't overlap" {
+test "notices share a level only if they don't overlap" {
   notices = [
     notice(:web_break, 0, 5), notice(:web_break, 1, 6), notice(:folder_jam, 4, 7),
     notice(:folder_jam, 5, 9),
   ]
-  expect notice_rows(notices).map(placed => placed.1) == [0, 1, 2, 0]
+  expect stack_notices(notices).map(it => it.level) == [0, 1, 2, 0]
 }

@@ -93,14 +93,14 @@ view PressLane(lane: Lane, caption: Str, ...div) {
 
 view Notices(shift: Shift) {
   <div class="notices" aria-hidden="true">
-    for index, (notice, row) in shapes.notice_rows(shift.runs.flat_map(run => run.notices))
-        key index {
+    for index, stacked in shapes.stack_notices(shift.runs.flat_map(run => run.notices)) key index {
+      notice = stacked.notice
       <i
         class="step-{notice.cause.step.name}"
         data-tip="{notice.cause.label}, {words.clock(notice.from)} to {words.clock(notice.to)} ({notice.reporter.label})"
         style.left="{across(notice.from)}%"
         style.width="{across(notice.to - notice.from)}%"
-        style.bottom="{row * 4}px"
+        style.bottom="{stacked.level * 4}px"
       ></i>
     }
   </div>

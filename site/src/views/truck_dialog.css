@@ -56,7 +56,7 @@ h3 { margin: 0 0 0.3rem; font-size: 0.75rem; letter-spacing: 0.06em; text-transf
 .track i { display: block; height: 0.7rem; background: var(--fill, var(--tone)); }
 .gain b { color: var(--late); }
 .gain b.on-time { color: var(--saved); }
-.removed { margin-top: 0.6rem; font-size: 0.85rem; }
+.fixed-already { margin-top: 0.6rem; font-size: 0.85rem; }
 
 @media (max-width: 38rem) {
   .gain { grid-template-columns: 1fr 7rem; padding-block: 0.3rem; }

@@ -53,7 +53,7 @@ pub view TruckDialog(index: Int, on.close) {
         <p class="muted">"No one cause would have won it a minute."</p>
       }
       if what_if.is_replaying {
-        <div class="row removed">"Fixed already:" <ChosenFixes/></div>
+        <div class="row fixed-already">"Fixed already:" <ChosenFixes/></div>
       }
     </div>
   </dialog.Dialog>

@@ -8,7 +8,7 @@ proof fn remains_follow_the_rule(run: Run, minute: Int, fixes: [Fix], cuts: Cuts
   spec kept = what_remains(run, minute, cuts)
   claim kept.total() == kept_ms(run, minute, fixes)
   claim every activity: Activity {
-    if is_fixed(activity, :whole, run, fixes) { kept.of(activity) == 0 }
+    if is_fixed(activity, :all_of_it, run, fixes) { kept.of(activity) == 0 }
   }
 
   claim if is_running(run, minute) {
@@ -28,10 +28,10 @@ proof fn remains_follow_the_rule(run: Run, minute: Int, fixes: [Fix], cuts: Cuts
 proof fn stop_follows_the_rule(run: Run, minute: Int, fixes: [Fix], cuts: Cuts) {
   require cuts.are_for(run, fixes)
 
-  spec kept = what_holds_up(run, minute, cuts)
-  claim kept.total() == held_ms(run, minute, fixes)
+  spec kept = what_remains_of_stop(run, minute, cuts)
+  claim kept.total() == kept_stop_ms(run, minute, fixes)
   claim every activity: Activity {
-    if is_fixed(activity, :whole, run, fixes) { kept.of(activity) == 0 }
+    if is_fixed(activity, :all_of_it, run, fixes) { kept.of(activity) == 0 }
   }
 }
 
@@ -75,7 +75,7 @@ proof fn as_much_is_kept(run: Run, minute: Int, fixes: [Fix], others: [Fix]) {
   claim kept_ms(run, minute, fixes) == kept_ms(run, minute, others)
 
   prove every it: Activity {
-    is_fixed(it, :whole, run, fixes) == is_fixed(it, :whole, run, others)
+    is_fixed(it, :all_of_it, run, fixes) == is_fixed(it, :all_of_it, run, others)
       and is_fixed(it, :half, run, fixes) == is_fixed(it, :half, run, others)
   }
 
@@ -109,27 +109,27 @@ proof fn wins_so_far(run: Run, fixes: [Fix], timeline: Timeline, count: Int) {
 
   spec until = run.start + count
   spec free_at = free_after(timeline.stretches, count, timeline.from)
-  spec charged = charged_until(run, until, fixes)
-  claim free_at >= timeline.from and charged >= 0
+  spec fixed = fixed_until(run, until, fixes)
+  claim free_at >= timeline.from and fixed >= 0
   claim if until <= run.pages_in {
-    charged >= until * minute_ms - max(run.start * minute_ms, pages_come(run, fixes))
+    fixed >= until * minute_ms - max(run.start * minute_ms, pages_come(run, fixes))
   }
 
-  claim if until > run.pages_in { timeline.from + count * minute_ms - free_at <= charged }
+  claim if until > run.pages_in { timeline.from + count * minute_ms - free_at <= fixed }
 
   if count > 0 {
     wins_so_far(run, fixes, timeline, count - 1)
-    kept_or_charged(run, until - 1, fixes)
+    kept_or_fixed(run, until - 1, fixes)
   }
 }
 
-// Once the pages are in, whatever a minute loses was charged to a fixed cause.
-proof fn kept_or_charged(run: Run, minute: Int, fixes: [Fix]) {
+// Once the pages are in, whatever a minute loses belonged to a fixed cause.
+proof fn kept_or_fixed(run: Run, minute: Int, fixes: [Fix]) {
   require run.covers(minute)
 
-  spec charged = charged_ms(run, minute, fixes)
-  claim charged >= 0 and kept_ms(run, minute, fixes) >= 0
-  claim if minute >= run.pages_in { kept_ms(run, minute, fixes) + charged >= minute_ms }
+  spec fixed = fixed_ms(run, minute, fixes)
+  claim fixed >= 0 and kept_ms(run, minute, fixes) >= 0
+  claim if minute >= run.pages_in { kept_ms(run, minute, fixes) + fixed >= minute_ms }
 
   prove every it: Activity { share(run, minute, it) >= 0 }
   spec divided = divide(run, minute)
@@ -142,9 +142,9 @@ proof fn kept_or_charged(run: Run, minute: Int, fixes: [Fix]) {
         == first.sum(it => share(run, minute, it))
           - first.sum(it => kept_share(run, minute, it, fixes))
     }
-  } else if minute >= run.pages_in and holder(run, minute) is some(index) {
+  } else if minute >= run.pages_in and counted_notice(run, minute) is some(index) {
     cause = run.notices[index].cause
     prove share(run, minute, cause) == minute_ms
-    prove charged >= minute_ms - left_of(minute_ms, cause, run, fixes)
+    prove fixed >= minute_ms - left_of(minute_ms, cause, run, fixes)
   }
 }
