@@ -171,7 +171,7 @@ pub fn blamed(night: Night, fixes: [Fix]) -> List<Blamed> {
 }
 
 // Each press that waits for pages which it really had from the start, with a wash-up still to do.
-pub fn idle_presses(night: Night, fixes: [Fix]) -> List<(Press, Edition)> {
+pub fn idle_waits(night: Night, fixes: [Fix]) -> List<(Press, Edition)> {
   bundles = bundles_with(night, fixes)
   var idle = List<(Press, Edition)>()
   for edition in Edition.all {

@@ -16,11 +16,11 @@ pub fn add_fix(tab: BrowserTab, size: Str, place: Str, cause: Str) {
 
 pub fn verdict(tab: BrowserTab) -> Text { tab.texts(css(".tonight")).join("") }
 
-pub fn warning(tab: BrowserTab) -> List<Text> { tab.texts(css(".verdict .caution")) }
+pub fn idle_wait_note(tab: BrowserTab) -> List<Text> { tab.texts(css(".verdict .idle-waits")) }
 
-// The presses and editions that the warning names, in its order.
-pub fn warned_of(tab: BrowserTab) -> List<(Press, Edition)> {
-  said = warning(tab).join("").words().list().map(word => word.lower_ascii())
+// The presses and editions of the idle waits that the page names, in its order.
+pub fn idle_waits_named(tab: BrowserTab) -> List<(Press, Edition)> {
+  said = idle_wait_note(tab).join("").words().list().map(word => word.lower_ascii())
   (presses, editions) = (said.filter_map(Press.from_name), said.filter_map(Edition.from_name))
   expect presses.size == editions.size and presses.is_empty() == said.is_empty()
   List.filled_by(presses.size, i => (presses[i], editions[i]))
@@ -82,7 +82,7 @@ pub fn check_dock(tab: BrowserTab, night: Night, fixes: [Fix]) {
   expect tab.texts(css(".truck.fate-late .route")) == still_late
   expect tab.texts(css(".truck.fate-saved .route")) == was_late.filter(it => not still_late.has(it))
   check_blame(tab, by_hand.blamed(night, fixes))
-  expect warned_of(tab) == by_hand.idle_presses(night, fixes)
+  expect idle_waits_named(tab) == by_hand.idle_waits(night, fixes)
 }
 
 fn check_blame(tab: BrowserTab, blamed: [Blamed]) {

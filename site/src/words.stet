@@ -2,7 +2,7 @@
 import time
 import ./rules/fixes { Fix, Place, removal }
 import ./rules/tally { Tally }
-import ./rules/trucks { Verdict }
+import ./rules/trucks { TruckResult }
 
 const shift_start = 22 * 60
 
@@ -35,7 +35,7 @@ pub fn saves(count: Int, is_more: Bool = false) -> Text {
   "saves {count}{if is_more { " more" } else { "" }} {if count == 1 { "truck" } else { "trucks" }}"
 }
 
-pub table verdict(outcome: Verdict) -> Text {
+pub table truck_result(its_result: TruckResult) -> Text {
   :on_time(0)     => "just in time"
   :on_time(spare) => "{spare} min to spare"
   :late(delay)    => "{delay} min late"

@@ -14,19 +14,19 @@ pub fn holdups(night: Night, chosen: [Fix]) -> List<Holdup> {
   claim result.size == night.trucks.size
 
   // Each minute of a truck's lateness is charged once, and nothing held up one that's on time.
-  claim every i, verdict in night.with_fixes(chosen).verdicts {
+  claim every i, truck_result in night.with_fixes(chosen).results {
     result[i].press_minutes >= 0
       and result[i].pages_minutes >= 0
       and result[i].press_minutes + result[i].pages_minutes
-        == (if verdict is :late(delay) { delay } else { 0 })
-      and if verdict is :on_time(_) { result[i].press is none }
+        == (if truck_result is :late(delay) { delay } else { 0 })
+      and if truck_result is :on_time(_) { result[i].press is none }
   }
 
   // A press gets just the minutes that punctual pages would leave, and no truck that they'd save.
   spec no_late_pages = night.with_fixes(choose(chosen, removal(:late_pages)))
-  claim every i, verdict in no_late_pages.verdicts {
-    result[i].press_minutes == verdict.minutes_late()
-      and if verdict is :on_time(_) { result[i].press is none }
+  claim every i, truck_result in no_late_pages.results {
+    result[i].press_minutes == truck_result.minutes_late()
+      and if truck_result is :on_time(_) { result[i].press is none }
   }
 
   // That press is the one behind the first shortage, and no press's minutes go without a name.
@@ -42,11 +42,11 @@ pub fn holdups(night: Night, chosen: [Fix]) -> List<Holdup> {
 }
 
 fn holdup_of(night: Night, replayed: Outcome, punctual: Outcome, index: Int) -> Holdup {
-  press_minutes = punctual.verdicts[index].minutes_late()
+  press_minutes = punctual.results[index].minutes_late()
   Holdup {
     press: shortages_of(punctual, night.trucks, index).first()?.press,
     press_minutes,
-    pages_minutes: replayed.verdicts[index].minutes_late() - press_minutes,
+    pages_minutes: replayed.results[index].minutes_late() - press_minutes,
   }
 }
 

@@ -1,28 +1,28 @@
 // How each truck fares in a replay, compared with the real night.
 import ./loading { Outcome }
-import ./trucks { Truck, Verdict }
+import ./trucks { Truck, TruckResult }
 
 pub type Fate = on_time | saved | late
 
 pub fn fates_of(recorded: Outcome, replayed: Outcome) -> List<Fate> {
-  require replayed.verdicts.size == recorded.verdicts.size
-  claim result.size == recorded.verdicts.size
+  require replayed.results.size == recorded.results.size
+  claim result.size == recorded.results.size
 
   // A truck is only saved if it was late, and is late just if the replay has it late.
   claim every i, its_fate in result {
     (was_on_time, is_on_time) =
-      (recorded.verdicts[i] is :on_time(_), replayed.verdicts[i] is :on_time(_))
+      (recorded.results[i] is :on_time(_), replayed.results[i] is :on_time(_))
     (its_fate == :saved) == (is_on_time and not was_on_time)
       and (its_fate == :late) == not is_on_time
   }
 
   List.filled_by(
-    recorded.verdicts.size,
-    index => fate(recorded.verdicts[index], replayed.verdicts[index]),
+    recorded.results.size,
+    index => fate(recorded.results[index], replayed.results[index]),
   )
 }
 
-table fate(recorded: Verdict, replayed: Verdict) -> Fate {
+table fate(recorded: TruckResult, replayed: TruckResult) -> Fate {
   :on_time(_) | :on_time(_) => :on_time
   _           | :on_time(_) => :saved
   _           | _           => :late

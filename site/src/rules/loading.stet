@@ -4,24 +4,24 @@ import ./plant { Edition }
 import ./records { Minute, last_minute }
 import ./replay { Timeline }
 import ./tally { minute_ms }
-import ./trucks { Batch, Output, Truck, Verdict, existing, has_whole_load, is_verdict_on }
+import ./trucks { Batch, Output, Truck, TruckResult, existing, has_whole_load, is_result_of }
 
-// `ready` and `verdicts` have an item for each of the night's trucks.
+// `ready` and `results` have an item for each of the night's trucks.
 pub data Outcome {
   lanes: List<Lane>,
   outputs: List<Output>,
   ready: List<Minute?>,
-  verdicts: List<Verdict>,
+  results: List<TruckResult>,
 }
 
 pub fn Outcome.late_count(self) -> Int {
-  claim result == @verdicts.count(verdict => verdict is :late(_) | :never_filled)
+  claim result == @results.count(it => it is :late(_) | :never_filled)
 
-  @verdicts.count(verdict => verdict is not :on_time(_))
+  @results.count(it => it is not :on_time(_))
 }
 
 // The trucks' minutes of lateness, added up. One that's never filled adds none, in any replay.
-pub fn Outcome.lateness(self) -> Int { @verdicts.sum(verdict => verdict.minutes_late()) }
+pub fn Outcome.lateness(self) -> Int { @results.sum(it => it.minutes_late()) }
 
 pub spec fn Outcome.is_ready_by(self, index: Int, minute: Int) -> Bool {
   @ready.get(index) is some(some(first)) and first <= minute
@@ -39,10 +39,10 @@ pub spec fn are_made_on(outputs: [Output], lanes: [Lane]) -> Bool {
 // the first minute when it has its whole load.
 pub spec fn Outcome.loads_truly(self, fleet: [Truck]) -> Bool {
   @ready.size == fleet.size
-    and @verdicts.size == fleet.size
+    and @results.size == fleet.size
     and are_made_on(@outputs, @lanes)
     and every index, truck in fleet {
-      is_verdict_on(@verdicts[index], truck, @ready[index]) and every minute in 0..=last_minute {
+      is_result_of(@results[index], truck, @ready[index]) and every minute in 0..=last_minute {
         @is_ready_by(index, minute) == has_whole_load(@outputs, fleet, index, minute)
       }
     }
@@ -53,8 +53,8 @@ pub fn outcome_of(take lanes: List<Lane>, fleet: [Truck]) -> Outcome {
 
   outputs = outputs_of(lanes)
   ready = List.filled_by(fleet.size, index => trucks.ready_at(outputs, fleet, index))
-  verdicts = List.filled_by(fleet.size, index => fleet[index].verdict(ready[index]))
-  Outcome { lanes, outputs, ready, verdicts }
+  results = List.filled_by(fleet.size, index => fleet[index].result_if_ready(ready[index]))
+  Outcome { lanes, outputs, ready, results }
 }
 
 fn outputs_of(lanes: [Lane]) -> List<Output> {

@@ -13,11 +13,10 @@ fn two_editions() -> Night {
 
 test "time won on one edition carries on to the next, as far as its pages allow" {
   night = two_editions()
-  expect night.as_recorded().verdicts == [:late(5), :late(5)]
-  expect night.with_fixes(removing([:web_break])).verdicts == [:on_time(1), :late(2)]
-  expect night.with_fixes(removing([:late_pages])).verdicts == [:late(5), :late(5)]
-  expect night.with_fixes(removing([:web_break, :late_pages])).verdicts
-    == [:on_time(1), :on_time(1)]
+  expect night.as_recorded().results == [:late(5), :late(5)]
+  expect night.with_fixes(removing([:web_break])).results == [:on_time(1), :late(2)]
+  expect night.with_fixes(removing([:late_pages])).results == [:late(5), :late(5)]
+  expect night.with_fixes(removing([:web_break, :late_pages])).results == [:on_time(1), :on_time(1)]
 }
 
 test "the best fix depends on what's been chosen already" {
@@ -31,7 +30,7 @@ test "the truck that's due first is loaded first, wherever it's listed" {
   fleet = [truck_of("Later", 9, [(:city, 6000)]), truck_of("Sooner", 3, [(:city, 3000)])]
   night = night_of([run_of(flat_out(9))], fleet)
   expect night.trucks.map(truck => truck.due) == [3, 9]
-  expect night.as_recorded().verdicts == [:on_time(0), :on_time(0)]
+  expect night.as_recorded().results == [:on_time(0), :on_time(0)]
 }
 
 test "trucks that are due together are loaded as they're listed" {
@@ -49,7 +48,7 @@ test "spoiled copies fill no truck" {
   half_spoiled = Reading { speed: 1000, good: 500, spoiled: 500, spoiled_by: :creases }
   fleet = [truck_of("First", 4, [(:city, 2500)]), truck_of("Second", 9, [(:city, 1000)])]
   night = night_of([run_of(List.filled(6, half_spoiled))], fleet)
-  expect night.as_recorded().verdicts == [:late(1), :never_filled]
+  expect night.as_recorded().results == [:late(1), :never_filled]
   expect night.as_recorded().late_count() == 2
 
   // The last of the first truck's copies comes at two and a half minutes, which counts as three.

@@ -62,7 +62,7 @@ pub fn shortages_of(outcome: Outcome, fleet: [Truck], index: Int) -> List<Shorta
 
   // A truck is short of something just when it's late, and never of more than it carries.
   claim if outcome.loads_truly(fleet) {
-    result.is_empty() == (outcome.verdicts[index] is :on_time(_))
+    result.is_empty() == (outcome.results[index] is :on_time(_))
   }
 
   claim every it in result { 0 < it.copies <= carried(fleet[index], it.edition) }
@@ -87,7 +87,7 @@ pub fn shortages_of(outcome: Outcome, fleet: [Truck], index: Int) -> List<Shorta
   }
 
   // So the first is one that a late truck waited for until it was full.
-  claim if outcome.loads_truly(fleet) and outcome.verdicts[index] is :late(delay) {
+  claim if outcome.loads_truly(fleet) and outcome.results[index] is :late(delay) {
     result[0].got_at is some(minute)
       and minute == fleet[index].due + delay
       and result[0].press is not none

@@ -181,24 +181,25 @@ pub fn percent_full(outputs: [Output], trucks: [Truck], index: Int, minute: Int)
   100.0 * F64(aboard(outputs, trucks, index, minute)) / F64(whole_load)
 }
 
-pub type Verdict = on_time(spare: Int) | late(minutes: Int) | never_filled
+// What a truck's card says of it.
+pub type TruckResult = on_time(spare: Int) | late(minutes: Int) | never_filled
 
 // A truck that's never filled has no minutes to count.
-pub fn Verdict.minutes_late(self) -> Int {
+pub fn TruckResult.minutes_late(self) -> Int {
   if self is :late(delay) { delay } else { 0 }
 }
 
-// `verdict` says truly how far from its due time a truck was ready, and on which side.
-pub spec fn is_verdict_on(verdict: Verdict, truck: Truck, ready: Minute?) -> Bool {
-  match verdict {
+// `truck_result` says truly how far from its due time a truck was ready, and on which side.
+pub spec fn is_result_of(truck_result: TruckResult, truck: Truck, ready: Minute?) -> Bool {
+  match truck_result {
     :on_time(spare) => spare >= 0 and ready is some(minute) and minute + spare == truck.due
     :late(delay) => delay > 0 and ready is some(minute) and minute == truck.due + delay
     :never_filled => ready is none
   }
 }
 
-pub fn Truck.verdict(self, ready: Minute?) -> Verdict {
-  claim is_verdict_on(result, self, ready)
+pub fn Truck.result_if_ready(self, ready: Minute?) -> TruckResult {
+  claim is_result_of(result, self, ready)
   claim (result is :on_time(_)) == (ready is some(minute) and minute <= @due)
 
   minute = ready else return :never_filled

@@ -41,9 +41,9 @@ test "a truck doesn't wait for an edition that it carries none of" {
 
 test "a truck that's ready in the minute that it's due is on time" {
   due_at_ten = truck_of("Any", 10, [(:city, 1)])
-  expect due_at_ten.verdict(some(10)) == :on_time(0)
-  expect due_at_ten.verdict(some(11)) == :late(1)
-  expect due_at_ten.verdict(none) == :never_filled
+  expect due_at_ten.result_if_ready(some(10)) == :on_time(0)
+  expect due_at_ten.result_if_ready(some(11)) == :late(1)
+  expect due_at_ten.result_if_ready(none) == :never_filled
 }
 
 type Small = Int where 0 <= it <= 20

@@ -1,10 +1,10 @@
 // The fixes that have been chosen, and the nights as they'd have gone with them.
 import ../rules/activities { Cause }
-import ../rules/advice
 import ../rules/blame
-import ../rules/caution
+import ../rules/cause_trials
 import ../rules/fates { fates_of }
 import ../rules/fixes { Fix, removal }
+import ../rules/idle_waits { idle_waits_in }
 import ../rules/shortlist { best_fixes }
 import ./nights
 import ./playback
@@ -28,8 +28,8 @@ pub live week_fates = List.filled_by(
 pub live replayed = @replayed_week[nights.day]
 pub live fates = @week_fates[nights.day]
 pub live holdups = blame.holdups(nights.night, @chosen)
-pub live idle_waits = caution.idle_waits(nights.night, @chosen)
-pub live trials = advice.try_each(nights.night, @chosen)
+pub live idle_waits = idle_waits_in(nights.night, @chosen)
+pub live trials = cause_trials.try_each(nights.night, @chosen)
 pub live shortlist = best_fixes(nights.week, @chosen)
 
 pub fn is_removed(cause: Cause) -> Bool { @chosen.has(removal(cause)) }

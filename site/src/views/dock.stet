@@ -53,8 +53,8 @@ fn summary_sentences(summary: Summary) -> List<Text> {
 }
 
 view TruckCard(index: Int, truck: Truck, ...button) {
-  live recorded = nights.recorded.verdicts[index]
-  live replayed = what_if.replayed.verdicts[index]
+  live recorded = nights.recorded.results[index]
+  live replayed = what_if.replayed.results[index]
   live percent_full = cargo_percent(what_if.replayed, nights.night.trucks, index, playback.minute)
   live has_left = playback.minute is some(now)
     and what_if.replayed.ready[index] is some(ready)
@@ -64,10 +64,10 @@ view TruckCard(index: Int, truck: Truck, ...button) {
     <span class="bay"><TruckPicture percent_full={@percent_full} class.gone={@has_left}/></span>
     <small class="due">"due " <br/> {words.clock(truck.due)}</small>
     <b class="route">{truck.route}</b>
-    <span class="result">{words.verdict(@replayed)}</span>
+    <span class="result">{words.truck_result(@replayed)}</span>
     <small class="held-up">{holdup_words(what_if.holdups[index])}</small>
     <small class="was">
-      if @recorded != @replayed { "was {words.verdict(@recorded)}" }
+      if @recorded != @replayed { "was {words.truck_result(@recorded)}" }
     </small>
   </button>
 }

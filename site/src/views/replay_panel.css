@@ -51,7 +51,7 @@ small { min-width: 2.7rem; color: var(--muted-foreground); font-size: 0.78rem; t
 .late { color: var(--late); }
 .saved { color: var(--saved); }
 
-.verdict .caution {
+.verdict .idle-waits {
   margin-block: 0.3rem;
   padding-inline-start: 0.5rem;
   border-inline-start: 4px solid var(--yellow);

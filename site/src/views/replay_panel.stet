@@ -1,9 +1,9 @@
 // The night played again, with the fixes that are chosen.
 import icons { Icon }
-import ../rules/advice { Trial }
-import ../rules/caution { IdleWait }
+import ../rules/cause_trials { Trial }
 import ../rules/fates { routes_with }
 import ../rules/fixes { Fix }
+import ../rules/idle_waits { IdleWait }
 import ../rules/ledger
 import ../state/nights
 import ../state/what_if
@@ -109,7 +109,7 @@ view Verdict() {
       }
     </p>
     if not what_if.idle_waits.is_empty() {
-      <p class="caution">
+      <p class="idle-waits">
         "This replay may promise too little, since a crew could wash up while it waits. "
         "It has {idle_words(what_if.idle_waits)}, and wash up only once they come."
       </p>

@@ -1,8 +1,8 @@
 // One truck's night: how it filled, and what would have had it ready sooner.
 import icons { Icon }
 import widgets/dialog
-import ../rules/advice { Gain }
 import ../rules/blame { Holdup }
+import ../rules/cause_trials { Gain }
 import ../rules/loading { Outcome }
 import ../rules/shortages { Shortage, shortages_of }
 import ../rules/trucks { Truck }
@@ -13,7 +13,7 @@ import ./chosen_fixes { ChosenFixes }
 
 pub view TruckDialog(index: Int, on.close) {
   live truck = nights.night.trucks[index]
-  live gains = advice.gains(what_if.trials, what_if.replayed, index)
+  live gains = cause_trials.gains(what_if.trials, what_if.replayed, index)
   live shortages = shortages_of(what_if.replayed, nights.night.trucks, index)
 
   <dialog.Dialog class="truck-story" aria-label="{@truck.route} truck" on.close={on.close()}>
@@ -85,7 +85,7 @@ fn pages_words(holdup: Holdup) -> Text? {
 
 fn ready_words(outcome: Outcome, index: Int) -> Text {
   minute = outcome.ready[index] else return "never filled"
-  "full at {words.clock(minute)} ({words.verdict(outcome.verdicts[index])})"
+  "full at {words.clock(minute)} ({words.truck_result(outcome.results[index])})"
 }
 
 // The copies aboard, through the night. A unit across is a minute, and the whole load is 100 high.
@@ -131,12 +131,12 @@ fn fill_points(outcome: Outcome, index: Int) -> Text {
 }
 
 view GainRow(gain: Gain, truck: Truck, largest: Int) {
-  live verdict = truck.verdict(some(gain.ready))
+  live truck_result = truck.result_if_ready(some(gain.ready))
 
   <button class="plain gain step-{gain.cause.step.name}" on.click={what_if.toggle(gain.cause)}>
     <span class="cause">"Remove {gain.cause.label.lower_ascii()}"</span>
     <span class="track"><i style.width="{percent(gain.minutes, largest)}%"></i></span>
     <span class="won">"{gain.minutes} min sooner"</span>
-    <b class.on-time={@verdict is :on_time(_)}>{words.verdict(@verdict)}</b>
+    <b class.on-time={@truck_result is :on_time(_)}>{words.truck_result(@truck_result)}</b>
   </button>
 }

@@ -29,7 +29,7 @@ spec fn are_in_order(waits: [IdleWait]) -> Bool {
   every i in 1..waits.size { waits[i - 1].rank() < waits[i].rank() }
 }
 
-pub fn idle_waits(night: Night, fixes: [Fix]) -> List<IdleWait> {
+pub fn idle_waits_in(night: Night, fixes: [Fix]) -> List<IdleWait> {
   // Each is listed once, in the order of the edition chart's bars.
   spec replayed = night.with_fixes(fixes)
   claim every wait: IdleWait {
@@ -38,7 +38,7 @@ pub fn idle_waits(night: Night, fixes: [Fix]) -> List<IdleWait> {
 
   claim are_in_order(result)
 
-  // The night as it happened is never called cautious.
+  // The night as it happened has none.
   claim if fixes.is_empty() { result.is_empty() }
 
   lanes = night.with_fixes(fixes).lanes

@@ -1,4 +1,5 @@
-// Tries out replays, to find what removing each cause would win.
+// Tries removing each cause from the whole plant, for the figures beside the causes' boxes and the
+// rows of a truck's story. The fixes that the page suggests come from shortlist.stet.
 import ./activities { Cause, causes }
 import ./fixes { Fix, choose, removal }
 import ./loading { Outcome }
