@@ -1,8 +1,6 @@
 // A night's records as rows to read through. Times are minutes since the shift began, so that they
-// sort across midnight. A row's `shown` has its times and numbers as its cells show them, for a
-// search to find.
+// sort across midnight.
 import fields
-import ../words { clock }
 import ./minutes { counted_notice, share, spoiled_for }
 import ./records { Run, WasteCause }
 
@@ -17,7 +15,6 @@ pub data NoticeRow {
   to: Int,
   logged: Int,
   counted: Int,
-  shown: Text,
 }
 
 pub NoticeRow is fields.Fields
@@ -37,7 +34,6 @@ pub fn notice_rows(run: Run) -> List<NoticeRow> {
       to: notice.to,
       logged,
       counted,
-      shown: as_shown([notice.from, notice.to], [logged, counted]),
     }
   })
 }
@@ -53,7 +49,6 @@ pub data CounterRow {
   spoiled: Int,
   just_spoiled: Int,
   cause: Text?,
-  shown: Text,
 }
 
 pub CounterRow is fields.Fields
@@ -93,7 +88,6 @@ pub fn counter_rows(run: Run) -> List<CounterRow> {
       spoiled,
       just_spoiled: reading.spoiled,
       cause: spoiled_for(run, run.start + i).map(it => Text(it.label)),
-      shown: as_shown([run.start + i + 1], [good + spoiled, good, spoiled, reading.spoiled]),
     })
   }
 
@@ -101,15 +95,7 @@ pub fn counter_rows(run: Run) -> List<CounterRow> {
 }
 
 // A spell at one speed, in copies an hour.
-pub data SpeedRow {
-  press: Text,
-  edition: Text,
-  from: Int,
-  to: Int,
-  speed: Int,
-  reason: Text,
-  shown: Text = "",
-}
+pub data SpeedRow { press: Text, edition: Text, from: Int, to: Int, speed: Int, reason: Text }
 
 pub SpeedRow is fields.Fields
 
@@ -139,7 +125,6 @@ pub fn speed_rows(run: Run) -> List<SpeedRow> {
     }
   }
 
-  for edit row in rows { row.shown = as_shown([row.from, row.to], [row.speed]) }
   rows
 }
 
@@ -152,7 +137,6 @@ pub data RunRow {
   to: Int,
   pages_due: Int,
   pages_in: Int,
-  shown: Text,
 }
 
 pub RunRow is fields.Fields
@@ -167,10 +151,5 @@ pub fn run_row(run: Run) -> RunRow {
     to: run.end(),
     pages_due: run.pages_due,
     pages_in: run.pages_in,
-    shown: as_shown([run.start, run.end(), run.pages_due, run.pages_in], []),
   }
-}
-
-fn as_shown(times: [Int], numbers: [Int]) -> Text {
-  (times.map(clock) + numbers.map(number => number.with_commas())).join(" ")
 }

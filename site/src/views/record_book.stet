@@ -1,10 +1,9 @@
 // The records that everything else on the page is worked out from.
-import fields
-import extra/data_table { Column, Query, column }
 import widgets/tabs
 import ../rules/logs
 import ../state/nights
 import ../words
+import ./log_table { LogTable, number_column, text_column, time_column }
 
 table Book | label: Str {
   notices  | "Stop notices"
@@ -46,12 +45,12 @@ pub view RecordBook() {
 view Notices() {
   live rows = nights.night.runs().flat_map(logs.notice_rows)
   live columns = [
-    column("cause", "Cause", filter: true),
-    column("reporter", "Reported by"),
+    text_column("cause", "Cause", filter: true),
+    text_column("reporter", "Reported by"),
     time_column("from", "Opened"),
     time_column("to", "Closed"),
-    column("logged", "Minutes logged"),
-    column("counted", "Minutes counted"),
+    number_column("logged", "Minutes logged"),
+    number_column("counted", "Minutes counted"),
   ]
 
   <p class="note">
@@ -59,21 +58,21 @@ view Notices() {
     <b>{words.minutes(@rows.sum(row => row.counted))}</b>
     " are counted. The rest overlap an earlier notice, fall in a wait for pages, or run on after copies, good or spoiled, were coming off the press."
   </p>
-  <Log rows={@rows} id_of={row => row.id} columns={@columns} label="Stop notices" sort="from"/>
+  <LogTable rows={@rows} id_of={row => row.id} columns={@columns} label="Stop notices" sort="from"/>
 }
 
 view Counters() {
   live columns = [
     time_column("at", "Read at"),
-    column("printed", "Printed"),
-    column("good", "Good"),
-    column("spoiled", "Spoiled"),
-    column("just_spoiled", "Spoiled that minute"),
-    column("cause", "Why", filter: true),
+    number_column("printed", "Printed"),
+    number_column("good", "Good"),
+    number_column("spoiled", "Spoiled"),
+    number_column("just_spoiled", "Spoiled that minute"),
+    text_column("cause", "Why", filter: true),
   ]
 
   <p class="note">"The counters are read every minute, and start from zero with each edition."</p>
-  <Log
+  <LogTable
     rows={nights.night.runs().flat_map(logs.counter_rows)}
     id_of={row => "{row.press}-{row.at}"}
     columns={@columns}
@@ -86,12 +85,12 @@ view Speeds() {
   live columns = [
     time_column("from", "From"),
     time_column("to", "Until"),
-    column("speed", "Copies an hour"),
-    column("reason", "Why", filter: true),
+    number_column("speed", "Copies an hour"),
+    text_column("reason", "Why", filter: true),
   ]
 
   <p class="note">"There's a record each time that a press's speed was changed."</p>
-  <Log
+  <LogTable
     rows={nights.night.runs().flat_map(logs.speed_rows)}
     id_of={row => "{row.press}-{row.from}"}
     columns={@columns}
@@ -102,8 +101,8 @@ view Speeds() {
 
 view Runs() {
   live columns = [
-    column("crew", "Crew"),
-    column("supplier", "Paper"),
+    text_column("crew", "Crew"),
+    text_column("supplier", "Paper"),
     time_column("from", "Began"),
     time_column("to", "Ended"),
     time_column("pages_due", "Pages due"),
@@ -111,53 +110,11 @@ view Runs() {
   ]
 
   <p class="note">"Late pages only cost time if the press was free before they came in."</p>
-  <Log
+  <LogTable
     rows={nights.night.runs().map(logs.run_row)}
     id_of={row => row.edition}
     columns={@columns}
     label="Runs and pages"
     sort="from"
   />
-}
-
-// A time is kept as minutes into the shift, which a search shouldn't find.
-fn time_column(field: Str, label: Str) -> Column {
-  column(field, label, cell_class: "time", searchable: false)
-}
-
-// A table whose rows begin with their press and edition.
-view Log<T: fields.Fields + Owned + Copy>(
-  rows: List<T>,
-  id_of: fn(T) -> Text,
-  columns: [Column],
-  label: Str,
-  sort: Str,
-) {
-  var query = Query { page_size: 10 }
-
-  // The search reads bare values, so the first column gives it the figures as they're drawn too.
-  live all_columns = [
-    column("press", "Press", filter: true, also_shows: ["shown"]),
-    column("edition", "Edition", filter: true),
-  ] + columns
-  live table = data_table.table(
-    rows,
-    id_of,
-    @all_columns,
-    @query,
-    default_sort: sort,
-    on.query: @query = value,
-  )
-
-  <data_table.DataTable table={@table} label={label} cards={false}>
-    view cell(row, field) {
-      text = @table.cell_text(row, field)
-      is_time = @table.column_for(field)?.cell_class == some("time")
-      match text.to_int() {
-        some(minute) if is_time => "{words.clock(minute)}"
-        some(number) => "{number.with_commas()}"
-        none => "{text}"
-      }
-    }
-  </data_table.DataTable>
 }
