@@ -128,6 +128,7 @@ pub proof fn late_pages_cost_no_press(night: Night, chosen: [Fix]) {
     holdup.press_minutes == holdups(night, chosen)[i].press_minutes and holdup.pages_minutes == 0
   }
 
+  // Removing late pages a second time makes no truck later, and none sooner.
   fixing_more_delays_no_truck(night, punctual, choose(punctual, removal(:late_pages)))
   fixing_more_delays_no_truck(night, choose(punctual, removal(:late_pages)), punctual)
 }

@@ -44,6 +44,7 @@ pub fn idle_waits_in(night: Night, fixes: [Fix]) -> List<IdleWait> {
   lanes = night.with_fixes(fixes).lanes
   var found = List<IdleWait>()
   for row, edition in Edition.all {
+    // Those found so far are for earlier editions, so adding this one's keeps the order.
     invariant are_in_order(found) and every it in found { Int(it.edition) < row }
 
     for column, press in Press.all {

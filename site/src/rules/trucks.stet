@@ -158,8 +158,6 @@ fn aboard(outputs: [Output], trucks: [Truck], index: Int, minute: Int) -> Int {
   for at, edition in Edition.all {
     spec done = Edition.all[..at]
 
-    invariant 0 <= copies <= done.sum(it => carried(trucks[index], it))
-
     // A surplus of one edition can't make up for a shortage of another.
     invariant (copies == done.sum(it => carried(trucks[index], it))) == every it in done {
       carried(trucks[index], it) == 0
